@@ -1,0 +1,41 @@
+// Parses a line into a request. A line is some words, and may end with a wording as a JSON string.
+import json
+import ./changes { Change }
+import ./refusal { Refusal }
+import ./state { Kind }
+import ./words { Id, Wording }
+
+// JSON can spend six bytes on each byte of a wording.
+pub const max_line_size = 6 * words.max_wording_size + 256
+
+pub type Request = change(Change) | show(Id)
+
+const commands: List<Text> = ["add", "show"]
+
+pub fn parse(line: [u8]) -> Request {
+  if not commands.any(command => line.words().first() == command.bytes) {
+    fail Refusal.unknown_command
+  }
+
+  parse_command(line) else fail Refusal.bad_request
+}
+
+fn parse_command(line: [u8]) -> Request? {
+  text = try line.utf8()
+  quote_at = text.find_or_end('"')
+  arguments = text[..quote_at].words().list()
+  if quote_at == text.size { return parse_without_wording(arguments) }
+
+  wording = try Wording.of(try json.try_decode<Text>(text[quote_at..]))
+  match arguments {
+    ["add", kind, id] => :change(:add(try Kind.from_name(kind), try Id.of(id), wording))
+    else => none
+  }
+}
+
+fn parse_without_wording(arguments: [Str]) -> Request? {
+  match arguments {
+    ["show", id] => :show(try Id.of(id))
+    else => none
+  }
+}
