@@ -1,4 +1,4 @@
-// live-trace --listen HOST:PORT --data DIR
+// live-trace --listen HOST:PORT --data DIR --team FILE
 //
 // Keeps a team's risks, requirements and tests, and shows which risks are covered. README.md has
 // the protocol.
@@ -10,10 +10,12 @@ import server/listener
 import server/saved_state
 import ./state { database }
 import ./talk
+import ./team { Team }
 
 data Options is cli.Cli {
   listen: net.Address,  // where clients connect
   data: cli.File,       // the folder to save in, which is created if it's missing
+  team: cli.File,       // who may sign in, with a line for each: NAME ROLE TOKEN
 }
 
 // The exit code is 2 for a bad option, 3 if the data is in use, 4 if it's damaged, and 1 for any
@@ -21,18 +23,19 @@ data Options is cli.Cli {
 fn main() {
   system.private_file_modes()  // so that this machine's other users can't read what it saves
   options = cli.read<Options>("live-trace")
+  members = team.read(options.team.path())
   with saved_state.Store = database.open_in(options.data.path()) {
-    database.upkeep().run(() => serve(options.listen))
+    database.upkeep().run(() => serve(options.listen, members))
   }
 }
 
-fn serve(address: net.Address) {
+fn serve(address: net.Address, members: Team) {
   has_listened = listener.serve(
     address.host,
     address.port,
     talk.options,
     port => Console.line("listening on {address.line_with_port(port)}"),
-    connection => talk.handle_connection(edit connection),
+    connection => talk.handle_connection(edit connection, members),
     talk.send_goodbye,
   )
   if not has_listened { tasks.quit(1) }

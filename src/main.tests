@@ -1,12 +1,38 @@
 // These tests run the real main on a simulated network, disk and clock.
 import tasks
-import server/scenarios { checkpoint, power_loss, send_sigterm, set_disk_fault, start, write_bytes }
+import server/scenarios {
+  checkpoint, close, power_loss, send_sigterm, set_disk_fault, start, write_bytes,
+}
 import ./words { fingerprint_of }
 
 with scenarios
 
+const flags: List<Text> = ["--listen", "127.0.0.1:8090", "--data", "data", "--team", "team"]
+const team_names: List<Text> = ["vic", "ann", "bo", "rita"]
+const team_file = """
+  vic 0 vic-0123456789abcdef
+  ann 1 ann-0123456789abcdef
+  bo 1 bo-0123456789abcdef
+  rita 2 rita-0123456789abcdef
+  """
+
+// Each of the team is signed in, on a connection that has their name.
 fn with_server(scenario: fn()) {
-  scenarios.run(main, settings: ["--listen", "127.0.0.1:8090", "--data", "data"], scenario)
+  scenarios.run(main, settings: flags.map(flag => flag[..]), files: [("team", team_file)], () => {
+    sign_in_team()
+    scenario()
+  })
+}
+
+fn sign_in_team() {
+  for name in team_names {
+    expect ask(name, "login {name}-0123456789abcdef").starts_with("ok {name} ")
+  }
+}
+
+fn reconnect_team() {
+  for name in team_names { close(name) }
+  sign_in_team()
 }
 
 // Sends a request on the named connection, which stays open, and returns what comes back.
@@ -21,6 +47,7 @@ test "an item that one client adds is there for another, even after a power fail
     expect ask("ann", `add risk R "Overdose"`) == "ok {overdose}"
     power_loss()
     start([])
+    reconnect_team()
     expect ask("bo", "show R") == "risk R {overdose} \"Overdose\"\nok"
     expect ask("bo", "show S") == "error no_such_item"
   })
@@ -28,7 +55,10 @@ test "an item that one client adds is there for another, even after a power fail
 
 test "when several clients add the same id at once, one gets it" {
   with_server(() => {
-    replies = simulate(only: [], () => tasks.map_index(3, i => ask("{i}", `add risk R "Overdose"`)))
+    replies = simulate(
+      only: [],
+      () => tasks.map(["ann", "bo", "rita"], name => ask(name, `add risk R "Overdose"`)),
+    )
     expect replies.sorted() == ["error id_taken", "error id_taken", "ok {overdose}"]
   })
 }
@@ -61,5 +91,35 @@ test "a shutdown doesn't wait for an idle client" {
     send_sigterm()
     expect since.exit_codes() == [0]
     expect checkpoint().at - since.at < 1000
+  })
+}
+
+test "a stranger is told nothing, and none of their later lines are run" {
+  with_server(() => {
+    (greeting, refusal) =
+      each(("show R", "login_first"), ("login", "login_first"), ("login ann", "bad_token"))
+    since = checkpoint()
+    lines = "{greeting}\nlogin ann-0123456789abcdef\nadd risk R \"Overdose\"\n"
+    reply = write_bytes("stranger", lines, 1s)
+    expect reply.bytes() == "error {refusal}\n".bytes
+    expect reply.is_closed()
+    expect ask("ann", "show R") == "error no_such_item"
+    expect since.places_reached("ann-0123456789abcdef").is_empty()
+  })
+}
+
+test "a viewer can read, but can't change anything" {
+  with_server(() => {
+    expect ask("wall", "login vic-0123456789abcdef") == "ok vic viewer"
+    expect ask("wall", `add risk R "Overdose"`) == "error forbidden"
+    expect ask("wall", "show R") == "error no_such_item"
+  })
+}
+
+test "the server doesn't start if the team's file leaves someone's name or role in doubt" {
+  line =
+    each("ann 2 another-0123456789abcdef", "cy 3 cy-0123456789abcdef", "c>y 1 cy-0123456789abcdef")
+  scenarios.run(main, autostart: false, files: [("team", "{team_file}\n{line}\n")], () => {
+    expect scenarios.start_command(flags.join(" ")).wait_for_exit(5s) == 2
   })
 }

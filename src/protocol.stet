@@ -12,6 +12,15 @@ pub type Request = change(Change) | show(Id)
 
 const commands: List<Text> = ["add", "show"]
 
+pub const max_login_size = 1_024
+
+// Returns the token from a connection's first line.
+pub fn parse_login(line: [u8]) -> Text {
+  ["login", token] =
+    (line.utf8() else fail Refusal.login_first).words().list() else fail Refusal.login_first
+  token
+}
+
 pub fn parse(line: [u8]) -> Request {
   if not commands.any(command => line.words().first() == command.bytes) {
     fail Refusal.unknown_command

@@ -2,6 +2,10 @@
 pub type Refusal =
   | unknown_command  // There's no such command.
   | bad_request      // An argument is missing, extra or malformed.
+  | login_first      // A connection has to begin with `login`.
+  | bad_token
+  | try_later  // Too many wrong tokens have come from this address.
+  | forbidden  // The user's role doesn't allow it.
   | no_such_item
   | id_taken
   | full  // It would go over one of the quotas in state.stet.

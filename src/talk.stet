@@ -10,6 +10,7 @@ import ./changes { Change }
 import ./protocol { Request }
 import ./refusal { Refusal }
 import ./state { database }
+import ./team { Team, User }
 
 pub const options: listener.Options = listener.Options {
   shutdown_timeout: 4s,
@@ -19,11 +20,23 @@ pub const options: listener.Options = listener.Options {
   limits: tasks.Limits { cpu: :per_slice(10s), memory: 64 << 20 },
 }
 
-pub fn handle_connection(edit connection: listener.Connection) {
+pub fn handle_connection(edit connection: listener.Connection, team: Team) {
+  connection.mark_idle()
+  greeting = connection.read_line(protocol.max_login_size)
+  user = team.sign_in(connection.socket, protocol.parse_login(greeting)) catch reason {
+    return connection.send("error {reason.name}\n")
+  }
+
+  connection.send("ok {user.name} {user.role.name}\n")
+  connection.idle_timeout = 1h
+  serve_requests(edit connection, user)
+}
+
+fn serve_requests(edit connection: listener.Connection, user: User) {
   loop {
     connection.mark_idle()  // A shutdown doesn't wait for a connection that is between requests.
     line = connection.read_line(protocol.max_line_size)
-    respond(edit connection, protocol.parse(line)) catch Refusal(reason) {
+    respond(edit connection, user, protocol.parse(line)) catch Refusal(reason) {
       connection.send("error {reason.name}\n")
 
       // The client may be speaking another protocol, so its later lines mustn't run as commands.
@@ -32,18 +45,18 @@ pub fn handle_connection(edit connection: listener.Connection) {
   }
 }
 
-fn respond(edit connection: listener.Connection, request: Request) {
+fn respond(edit connection: listener.Connection, user: User, request: Request) {
   match request {
-    :change(change) => connection.send(save(change))
+    :change(change) => connection.send(save(user, change))
     :show(id) => connection.send("{cards.card(database.state(), id)}ok\n")
   }
 }
 
 // Makes a change, and returns the reply.
-fn save(change: Change) -> Text {
+fn save(user: User, change: Change) -> Text {
   saved = database.change(
     rules.no_caller(),
-    (state, _) => changes.apply(edit state, change),
+    (state, _) => changes.apply(edit state, user, change),
   ) catch error.Error(failure) {
     Log.line("can't save a change: {failure}")
     return if failure.had_no_effect() { "error not_saved\n" } else { "error maybe_saved\n" }
