@@ -1,9 +1,23 @@
 // A card is all that a screen shows of one item.
 import json
-import ./state { State }
-import ./words { Id }
+import ./state { Signature, State }
+import ./words { Fingerprint, Id }
 
 pub fn card(state: State, id: Id) -> Text {
   item = state.item(id)
-  "{item.kind.name} {id} {item.fingerprint} {json.quote(item.wording)}\n"
+  wording = state.version(id, item.fingerprint).wording
+  "{item.kind.name} {id} {item.fingerprint} {json.quote(wording)}\n"
 }
+
+// Returns the fingerprint of each wording that the item has had, oldest first.
+pub fn history(state: State, id: Id) -> List<Fingerprint> {
+  numbered = state.versions.all().under(id).map(row => (row.value().number, row.key().1))
+  numbered.sorted().map(((_, fingerprint)) => fingerprint)
+}
+
+pub fn version_line(state: State, id: Id, fingerprint: Fingerprint) -> Text {
+  version = state.version(id, fingerprint)
+  "wording {fingerprint} {signed(version.author)} {json.quote(version.wording)}\n"
+}
+
+fn signed(signature: Signature) -> Text { "{signature.name} {signature.at}" }

@@ -1,17 +1,26 @@
 // The changes that a client can ask for. Nothing here waits, so each is made whole or not at all.
 import ./refusal { Refusal }
 import ./team { Role, User }
-import ./state { Kind, State }
+import ./state { Kind, Signature, State }
 import ./words { Fingerprint, Id, Wording }
 
-pub type Change = | add(kind: Kind, id: Id, wording: Wording)
+// `seen` is the fingerprint of the wording that the client was looking at.
+pub type Change =
+  | add(kind: Kind, id: Id, wording: Wording)
+  | reword(id: Id, seen: Fingerprint, wording: Wording)
+  | remove(id: Id, seen: Fingerprint)
 
 fn is_allowed(role: Role, _change: Change) -> Bool { role is not :viewer }
 
 // Returns the item's fingerprint, if the change gave it a wording.
-pub fn apply(edit state: State, user: User, change: Change) -> Fingerprint? {
+pub fn apply(edit state: State, user: User, now: Moment, change: Change) -> Fingerprint? {
   if not is_allowed(user.role, change) { fail Refusal.forbidden }
+  by = Signature { name: user.name, at: now }
   match change {
-    :add(kind, id, wording) => state.add(kind, id, wording)
+    :add(kind, id, wording) => return state.add(kind, id, wording, by)
+    :reword(id, seen, wording) => return state.reword(id, seen, wording, by)
+    :remove(id, seen) => state.remove(id, seen)
   }
+
+  none
 }

@@ -40,7 +40,19 @@ fn ask(connection: Str, request: Str) -> Text {
   write_bytes(connection, "{request}\n", 10s).bytes().utf8_lossy().trim_end()
 }
 
+// Every scene runs on the same day.
+fn without_times(reply: Str) -> Text {
+  reply.lines()
+    .map(line => {
+      line.split(' ')
+        .map(word => if word.starts_with("2027-03-01T09:") { "TIME" } else { word })
+        .join(" ")
+    })
+    .join("\n")
+}
+
 const overdose = fingerprint_of("Overdose")
+const underdose = fingerprint_of("Underdose")
 
 test "an item that one client adds is there for another, even after a power failure" {
   with_server(() => {
@@ -121,5 +133,37 @@ test "the server doesn't start if the team's file leaves someone's name or role 
     each("ann 2 another-0123456789abcdef", "cy 3 cy-0123456789abcdef", "c>y 1 cy-0123456789abcdef")
   scenarios.run(main, autostart: false, files: [("team", "{team_file}\n{line}\n")], () => {
     expect scenarios.start_command(flags.join(" ")).wait_for_exit(5s) == 2
+  })
+}
+
+test "when several members edit the same wording at once, one wins and the others are told" {
+  with_server(() => {
+    expect ask("ann", `add risk R "Overdose"`) == "ok {overdose}"
+    names = ["ann", "bo", "rita"]
+    replies =
+      simulate(only: [], () => tasks.map(names, name => ask(name, "edit R {overdose} \"{name}\"")))
+    expect replies.count(reply => reply == "error outdated") == 2
+
+    winner = names[replies.find_where(reply => reply.starts_with("ok")) else panic("nobody won")]
+    expect ask("vic", "show R").starts_with("risk R {fingerprint_of(winner)} \"{winner}\"\n")
+  })
+}
+
+test "each wording is listed once, oldest first, even after the item is removed" {
+  with_server(() => {
+    expect ask("vic", "history R") == "error no_such_item"
+    expect ask("ann", `add risk R "Overdose"`) == "ok {overdose}"
+    expect ask("bo", "edit R {overdose} \"Underdose\"") == "ok {underdose}"
+    expect ask("rita", "edit R {underdose} \"Overdose\"") == "ok {overdose}"
+    expect ask("bo", "remove R {underdose}") == "error outdated"
+    expect ask("bo", "remove R {overdose}") == "ok"
+    expect ask("vic", "show R") == "error no_such_item"
+    expect ask("ann", `add test R "Overdose"`) == "error id_taken"
+
+    expect without_times(ask("vic", "history R")) == """
+      wording {overdose} ann TIME "Overdose"
+      wording {underdose} bo TIME "Underdose"
+      ok
+      """
   })
 }

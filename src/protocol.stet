@@ -3,14 +3,14 @@ import json
 import ./changes { Change }
 import ./refusal { Refusal }
 import ./state { Kind }
-import ./words { Id, Wording }
+import ./words { Fingerprint, Id, Wording }
 
 // JSON can spend six bytes on each byte of a wording.
 pub const max_line_size = 6 * words.max_wording_size + 256
 
-pub type Request = change(Change) | show(Id)
+pub type Request = change(Change) | show(Id) | history(Id)
 
-const commands: List<Text> = ["add", "show"]
+const commands: List<Text> = ["add", "edit", "remove", "show", "history"]
 
 pub const max_login_size = 1_024
 
@@ -38,13 +38,16 @@ fn parse_command(line: [u8]) -> Request? {
   wording = try Wording.of(try json.try_decode<Text>(text[quote_at..]))
   match arguments {
     ["add", kind, id] => :change(:add(try Kind.from_name(kind), try Id.of(id), wording))
+    ["edit", id, seen] => :change(:reword(try Id.of(id), try Fingerprint.of(seen), wording))
     else => none
   }
 }
 
 fn parse_without_wording(arguments: [Str]) -> Request? {
   match arguments {
+    ["remove", id, seen] => :change(:remove(try Id.of(id), try Fingerprint.of(seen)))
     ["show", id] => :show(try Id.of(id))
+    ["history", id] => :history(try Id.of(id))
     else => none
   }
 }

@@ -7,5 +7,7 @@ pub type Refusal =
   | try_later  // Too many wrong tokens have come from this address.
   | forbidden  // The user's role doesn't allow it.
   | no_such_item
-  | id_taken
-  | full  // It would go over one of the quotas in state.stet.
+  | id_taken           // An item has that id, or had it before it was removed.
+  | outdated           // The fingerprint isn't that of the item's wording now.
+  | fingerprint_clash  // The item has had a different wording with the same fingerprint.
+  | full               // It would go over one of the quotas in state.stet.

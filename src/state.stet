@@ -5,29 +5,92 @@ import ./refusal { Refusal }
 import ./words { Fingerprint, Id, Wording, fingerprint_of }
 
 const max_items = 20_000
+const max_versions_per_item = 10_000
 
 pub type Kind = risk | requirement | test
 
-pub data Item { kind: Kind, fingerprint: Fingerprint, wording: Wording }
+pub data Item { kind: Kind, fingerprint: Fingerprint }
 
-pub type State { pub readonly items: store.Table<Id, Item> = store.Table() }
+// Who did something, and when.
+pub data Signature { name: Id, at: Moment }
+
+// A wording that an item has had. They're numbered from 1, in the order that they were first used.
+pub data Version { wording: Wording, number: Int, author: Signature }
+
+pub type State {
+  pub readonly items: store.Table<Id, Item> = store.Table(),
+  pub readonly versions: store.Table<(Id, Fingerprint), Version> = store.Table(),
+}
 
 pub State is store.Tables
 
 pub State is saved_state.Stored {
-  fn rules(_before: State, _after: State, edit _tx: saved_state.Tx) {}
+  // This runs after every change, and nothing is saved if a rule is broken.
+  fn rules(before: State, after: State, edit tx: saved_state.Tx) {
+    versions_are_fixed = after.versions.all_old_rows(before.versions, _ => false)
+    tx.guard_rule("a fingerprint names the same wording forever", versions_are_fixed)
+  }
 }
 
 pub const database = saved_state.Database<State>.new()
 
 pub fn State.new() -> State { State {} }
 
+// ## Items
+
 pub fn State.item(self, id: Id) -> Item { @items.get(id) else fail Refusal.no_such_item }
 
-pub fn State.add(edit self, kind: Kind, id: Id, wording: Wording) -> Fingerprint {
-  if @items.has(id) { fail Refusal.id_taken }
+// Returns the item, provided that it still has the wording that the client saw.
+fn State.item_as_seen(self, id: Id, seen: Fingerprint) -> Item {
+  item = @item(id)
+  if item.fingerprint != seen { fail Refusal.outdated }
+  item
+}
+
+pub fn State.version(self, id: Id, fingerprint: Fingerprint) -> Version {
+  @versions.get((id, fingerprint)) else panic("every wording that an item has had is kept")
+}
+
+// This is true of a removed item too, so that an id never comes to mean something else.
+pub fn State.has_used(self, id: Id) -> Bool { @items.has(id) or @versions.count_under(id) > 0 }
+
+pub fn State.add(edit self, kind: Kind, id: Id, wording: Wording, by: Signature) -> Fingerprint {
+  if @has_used(id) { fail Refusal.id_taken }
   if @items.size() >= max_items { fail Refusal.full }
+  fingerprint = @keep_version(id, wording, by)
+  @items.insert(id, Item { kind, fingerprint })
+  fingerprint
+}
+
+pub fn State.reword(
+  edit self,
+  id: Id,
+  seen: Fingerprint,
+  wording: Wording,
+  by: Signature,
+) -> Fingerprint {
+  item = @item_as_seen(id, seen)
+  fingerprint = @keep_version(id, wording, by)
+  @items.put(id, Item { ..item, fingerprint })
+  fingerprint
+}
+
+pub fn State.remove(edit self, id: Id, seen: Fingerprint) {
+  _ = @item_as_seen(id, seen)
+  @items.remove(id)
+}
+
+// Saves the wording unless the item has had it before, and returns its fingerprint.
+fn State.keep_version(edit self, id: Id, wording: Wording, author: Signature) -> Fingerprint {
   fingerprint = fingerprint_of(wording)
-  @items.insert(id, Item { kind, fingerprint, wording })
+  if @versions.get((id, fingerprint)) is some(earlier) {
+    // A fingerprint is short enough that someone could craft two wordings that share one.
+    if earlier.wording != wording { fail Refusal.fingerprint_clash }
+    return fingerprint
+  }
+
+  count = @versions.count_under(id)
+  if count >= max_versions_per_item { fail Refusal.full }
+  @versions.insert((id, fingerprint), Version { wording, number: count + 1, author })
   fingerprint
 }

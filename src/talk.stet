@@ -9,8 +9,11 @@ import ./cards
 import ./changes { Change }
 import ./protocol { Request }
 import ./refusal { Refusal }
-import ./state { database }
+import ./state { State, database }
 import ./team { Team, User }
+import ./words { Id }
+
+const batch_size = 32 << 10
 
 pub const options: listener.Options = listener.Options {
   shutdown_timeout: 4s,
@@ -49,14 +52,38 @@ fn respond(edit connection: listener.Connection, user: User, request: Request) {
   match request {
     :change(change) => connection.send(save(user, change))
     :show(id) => connection.send("{cards.card(database.state(), id)}ok\n")
+    :history(id) => send_history(edit connection, database.state(), id)
   }
+}
+
+fn send_history(edit connection: listener.Connection, state: State, id: Id) {
+  if not state.has_used(id) { fail Refusal.no_such_item }
+  send_each(
+    edit connection,
+    cards.history(state, id),
+    version => cards.version_line(state, id, version),
+  )
+  connection.send("ok\n")
+}
+
+// Sends the text for each key, in batches, so that a long reply needs little memory and doesn't
+// hold up other clients.
+fn send_each<K>(edit connection: listener.Connection, keys: [K], text_for: fn(K) -> Text) {
+  var batch = ""
+  for key in keys {
+    batch.add(text_for(key))
+    if batch.size >= batch_size { connection.send(replace(edit batch, "")) }
+    if not tasks.yield_now() { fail listener.EndReason.aborted }
+  }
+
+  connection.send(batch)
 }
 
 // Makes a change, and returns the reply.
 fn save(user: User, change: Change) -> Text {
   saved = database.change(
     rules.no_caller(),
-    (state, _) => changes.apply(edit state, user, change),
+    (state, tx) => changes.apply(edit state, user, tx.now, change),
   ) catch error.Error(failure) {
     Log.line("can't save a change: {failure}")
     return if failure.had_no_effect() { "error not_saved\n" } else { "error maybe_saved\n" }
