@@ -6,7 +6,9 @@ import ./words { Fingerprint, Id }
 pub fn card(state: State, id: Id) -> Text {
   item = state.item(id)
   wording = state.version(id, item.fingerprint).wording
-  "{item.kind.name} {id} {item.fingerprint} {json.quote(wording)}\n"
+  var text = "{item.kind.name} {id} {item.fingerprint} {json.quote(wording)}\n"
+  for lower in state.below(id) { text.add("  link {lower}\n") }
+  text
 }
 
 // Returns the fingerprint of each wording that the item has had, oldest first.

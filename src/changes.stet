@@ -9,6 +9,8 @@ pub type Change =
   | add(kind: Kind, id: Id, wording: Wording)
   | reword(id: Id, seen: Fingerprint, wording: Wording)
   | remove(id: Id, seen: Fingerprint)
+  | link(upper: Id, lower: Id)
+  | unlink(upper: Id, lower: Id)
 
 fn is_allowed(role: Role, _change: Change) -> Bool { role is not :viewer }
 
@@ -20,6 +22,8 @@ pub fn apply(edit state: State, user: User, now: Moment, change: Change) -> Fing
     :add(kind, id, wording) => return state.add(kind, id, wording, by)
     :reword(id, seen, wording) => return state.reword(id, seen, wording, by)
     :remove(id, seen) => state.remove(id, seen)
+    :link(upper, lower) => state.link(upper, lower)
+    :unlink(upper, lower) => state.unlink(upper, lower)
   }
 
   none

@@ -52,6 +52,7 @@ fn without_times(reply: Str) -> Text {
 }
 
 const overdose = fingerprint_of("Overdose")
+const limit = fingerprint_of("Limit")
 const underdose = fingerprint_of("Underdose")
 
 test "an item that one client adds is there for another, even after a power failure" {
@@ -165,5 +166,31 @@ test "each wording is listed once, oldest first, even after the item is removed"
       wording {underdose} bo TIME "Underdose"
       ok
       """
+  })
+}
+
+test "a card lists an item's links" {
+  with_server(() => {
+    expect ask("ann", `add risk R "Overdose"`) == "ok {overdose}"
+    expect ask("ann", `add requirement S "Limit"`) == "ok {limit}"
+    expect ask("ann", "link R S") == "ok"
+    expect ask("bo", "link R S") == "error already_linked"
+    expect ask("vic", "show R").contains("\n  link S")
+    expect ask("bo", "unlink R S") == "ok"
+    expect ask("ann", "unlink R S") == "error no_such_link"
+    expect not ask("vic", "show R").contains("link")
+  })
+}
+
+test "when one member links an item as another removes it, only one succeeds" {
+  with_server(() => {
+    expect ask("ann", `add risk R "Overdose"`) == "ok {overdose}"
+    expect ask("ann", `add requirement S "Limit"`) == "ok {limit}"
+    (linked, removed) = simulate(
+      only: [],
+      () => tasks.all(() => ask("ann", "link R S"), () => ask("bo", "remove S {limit}")),
+    )
+    expect (linked == "ok" and removed == "error still_linked")
+      or (linked == "error no_such_item" and removed == "ok")
   })
 }

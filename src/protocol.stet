@@ -10,7 +10,7 @@ pub const max_line_size = 6 * words.max_wording_size + 256
 
 pub type Request = change(Change) | show(Id) | history(Id)
 
-const commands: List<Text> = ["add", "edit", "remove", "show", "history"]
+const commands: List<Text> = ["add", "edit", "remove", "link", "unlink", "show", "history"]
 
 pub const max_login_size = 1_024
 
@@ -46,6 +46,8 @@ fn parse_command(line: [u8]) -> Request? {
 fn parse_without_wording(arguments: [Str]) -> Request? {
   match arguments {
     ["remove", id, seen] => :change(:remove(try Id.of(id), try Fingerprint.of(seen)))
+    ["link", upper, lower] => :change(:link(try Id.of(upper), try Id.of(lower)))
+    ["unlink", upper, lower] => :change(:unlink(try Id.of(upper), try Id.of(lower)))
     ["show", id] => :show(try Id.of(id))
     ["history", id] => :history(try Id.of(id))
     else => none

@@ -7,6 +7,10 @@ pub type Refusal =
   | try_later  // Too many wrong tokens have come from this address.
   | forbidden  // The user's role doesn't allow it.
   | no_such_item
+  | no_such_link
+  | already_linked
+  | still_linked       // An item can't be removed while it has links.
+  | wrong_kind         // The command doesn't apply to that kind of item.
   | id_taken           // An item has that id, or had it before it was removed.
   | outdated           // The fingerprint isn't that of the item's wording now.
   | fingerprint_clash  // The item has had a different wording with the same fingerprint.

@@ -5,6 +5,7 @@ import ./refusal { Refusal }
 import ./words { Fingerprint, Id, Wording, fingerprint_of }
 
 const max_items = 20_000
+const max_links = 100_000
 const max_versions_per_item = 10_000
 
 pub type Kind = risk | requirement | test
@@ -17,9 +18,25 @@ pub data Signature { name: Id, at: Moment }
 // A wording that an item has had. They're numbered from 1, in the order that they were first used.
 pub data Version { wording: Wording, number: Int, author: Signature }
 
+// A link is stored under the ids of its upper and lower ends. The upper depends on the lower.
+pub data Link {}
+
+pub data LinkIndexes { lower: store.Index<Id> }
+
+pub LinkIndexes is store.Indexes<(Id, Id), Link> {
+  fn add_keys(edit self, ends: (Id, Id), _link: Link) { @lower.add(ends.1) }
+}
+
+table can_link(upper: Kind, lower: Kind) -> Bool {
+  :risk        | :requirement => true
+  :requirement | :test        => true
+  _            | _            => false
+}
+
 pub type State {
   pub readonly items: store.Table<Id, Item> = store.Table(),
   pub readonly versions: store.Table<(Id, Fingerprint), Version> = store.Table(),
+  pub readonly links: store.Table<(Id, Id), Link, store.InMemory, LinkIndexes> = store.Table(),
 }
 
 pub State is store.Tables
@@ -29,6 +46,21 @@ pub State is saved_state.Stored {
   fn rules(before: State, after: State, edit tx: saved_state.Tx) {
     versions_are_fixed = after.versions.all_old_rows(before.versions, _ => false)
     tx.guard_rule("a fingerprint names the same wording forever", versions_are_fixed)
+
+    links_fit = after.links.all_changes(before.links, ((upper, lower), _, link) => {
+      link is none
+        or (after.items.get(upper) is some(a)
+          and after.items.get(lower) is some(b)
+          and can_link(a.kind, b.kind))
+    })
+
+    tx.guard_rule("a link goes from a risk to a requirement, or from that to a test", links_fit)
+
+    ends_stay = after.items.all_changes(before.items, (id, old_item, new_item) => {
+      new_item?.kind == old_item?.kind or not after.is_linked(id)
+    })
+
+    tx.guard_rule("a linked item stays, and keeps its kind", ends_stay)
   }
 }
 
@@ -77,6 +109,7 @@ pub fn State.reword(
 
 pub fn State.remove(edit self, id: Id, seen: Fingerprint) {
   _ = @item_as_seen(id, seen)
+  if @is_linked(id) { fail Refusal.still_linked }
   @items.remove(id)
 }
 
@@ -93,4 +126,25 @@ fn State.keep_version(edit self, id: Id, wording: Wording, author: Signature) ->
   if count >= max_versions_per_item { fail Refusal.full }
   @versions.insert((id, fingerprint), Version { wording, number: count + 1, author })
   fingerprint
+}
+
+// ## Links
+
+// Returns the ids of what this item is linked to, in order.
+pub fn State.below(self, id: Id) -> List<Id> { @links.all().under(id).keys().map(ends => ends.1) }
+
+fn State.is_linked(self, id: Id) -> Bool {
+  @links.count_under(id) > 0 or @links.count_by(it => it.lower, id) > 0
+}
+
+pub fn State.link(edit self, upper: Id, lower: Id) {
+  if not can_link(@item(upper).kind, @item(lower).kind) { fail Refusal.wrong_kind }
+  if @links.has((upper, lower)) { fail Refusal.already_linked }
+  if @links.size() >= max_links { fail Refusal.full }
+  @links.insert((upper, lower), Link {})
+}
+
+pub fn State.unlink(edit self, upper: Id, lower: Id) {
+  if not @links.has((upper, lower)) { fail Refusal.no_such_link }
+  @links.remove((upper, lower))
 }

@@ -35,3 +35,40 @@ test "an item that has had too many wordings can still go back to an old one" {
   expect state.reword("R", seen, "one more", ann) fails Refusal.full
   expect state.reword("R", seen, "1", ann) == fingerprint_of("1")
 }
+
+// Risk R is linked to safeguard S, and that to test T. Each one's wording is its id.
+fn chain() -> State {
+  var state = State.new()
+  for (kind, id) in [(Kind.risk, "R"), (Kind.requirement, "S"), (Kind.test, "T")] {
+    _ = state.add(kind, id, id, ann)
+  }
+
+  state.link("R", "S")
+  state.link("S", "T")
+  state
+}
+
+test "a link can only go one level down" {
+  var state = chain()
+  (upper, lower) = each(("R", "T"), ("S", "R"), ("T", "S"), ("T", "R"), ("S", "S"))
+  expect state.link(upper, lower) fails Refusal.wrong_kind
+  expect not is_allowed(state, after => after.links.put((upper, lower), Link {}))
+}
+
+test "a link's ends have to exist for as long as it does" {
+  var state = chain()
+  expect state.link("S", "U") fails Refusal.no_such_item
+  expect not is_allowed(state, after => after.links.put(("S", "U"), Link {}))
+
+  id = each("R", "S", "T")
+  expect state.remove(id, fingerprint_of(id)) fails Refusal.still_linked
+  expect not is_allowed(state, after => after.items.remove(id))
+}
+
+test "an id that begins with another doesn't share its links" {
+  var state = chain()
+  _ = state.add(:requirement, "S1", "S1", ann)
+  state.link("S1", "T")
+  state.unlink("S", "T")
+  expect state.below("S").is_empty()
+}
