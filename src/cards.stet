@@ -1,14 +1,30 @@
 // A card is all that a screen shows of one item.
 import json
-import ./state { Signature, State }
+import ./coverage { LinkStatus }
+import ./state { Review, Signature, State }
 import ./words { Fingerprint, Id }
 
 pub fn card(state: State, id: Id) -> Text {
   item = state.item(id)
   wording = state.version(id, item.fingerprint).wording
   var text = "{item.kind.name} {id} {item.fingerprint} {json.quote(wording)}\n"
-  for lower in state.below(id) { text.add("  link {lower}\n") }
+  for lower in state.below(id) {
+    text.add("  link {lower} {describe_link(coverage.link_status(state, id, lower))}\n")
+  }
+
   text
+}
+
+fn describe_link(status: LinkStatus) -> Text {
+  match status {
+    :unreviewed => "unreviewed"
+    :suspect(review) => "suspect {describe_review(review)}"
+    :confirmed(review) => "confirmed {describe_review(review)}"
+  }
+}
+
+fn describe_review(review: Review) -> Text {
+  "{review.upper} {review.lower} {signed(review.reviewer)}"
 }
 
 // Returns the fingerprint of each wording that the item has had, oldest first.

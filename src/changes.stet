@@ -11,8 +11,15 @@ pub type Change =
   | remove(id: Id, seen: Fingerprint)
   | link(upper: Id, lower: Id)
   | unlink(upper: Id, lower: Id)
+  | confirm(upper: Id, upper_seen: Fingerprint, lower: Id, lower_seen: Fingerprint)
 
-fn is_allowed(role: Role, _change: Change) -> Bool { role is not :viewer }
+fn is_allowed(role: Role, change: Change) -> Bool {
+  match role {
+    :viewer => false
+    :member => change is not :confirm(_, _, _, _)
+    :reviewer => true
+  }
+}
 
 // Returns the item's fingerprint, if the change gave it a wording.
 pub fn apply(edit state: State, user: User, now: Moment, change: Change) -> Fingerprint? {
@@ -24,6 +31,8 @@ pub fn apply(edit state: State, user: User, now: Moment, change: Change) -> Fing
     :remove(id, seen) => state.remove(id, seen)
     :link(upper, lower) => state.link(upper, lower)
     :unlink(upper, lower) => state.unlink(upper, lower)
+    :confirm(upper, upper_seen, lower, lower_seen) =>
+      state.confirm(upper, upper_seen, lower, lower_seen, by)
   }
 
   none

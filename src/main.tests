@@ -55,6 +55,12 @@ const overdose = fingerprint_of("Overdose")
 const limit = fingerprint_of("Limit")
 const underdose = fingerprint_of("Underdose")
 
+fn add_linked_risk() {
+  expect ask("ann", `add risk R "Overdose"`) == "ok {overdose}"
+  expect ask("ann", `add requirement S "Limit"`) == "ok {limit}"
+  expect ask("ann", "link R S") == "ok"
+}
+
 test "an item that one client adds is there for another, even after a power failure" {
   with_server(() => {
     expect ask("ann", `add risk R "Overdose"`) == "ok {overdose}"
@@ -171,11 +177,9 @@ test "each wording is listed once, oldest first, even after the item is removed"
 
 test "a card lists an item's links" {
   with_server(() => {
-    expect ask("ann", `add risk R "Overdose"`) == "ok {overdose}"
-    expect ask("ann", `add requirement S "Limit"`) == "ok {limit}"
-    expect ask("ann", "link R S") == "ok"
+    add_linked_risk()
     expect ask("bo", "link R S") == "error already_linked"
-    expect ask("vic", "show R").contains("\n  link S")
+    expect ask("vic", "show R").contains("\n  link S unreviewed\n")
     expect ask("bo", "unlink R S") == "ok"
     expect ask("ann", "unlink R S") == "error no_such_link"
     expect not ask("vic", "show R").contains("link")
@@ -192,5 +196,38 @@ test "when one member links an item as another removes it, only one succeeds" {
     )
     expect (linked == "ok" and removed == "error still_linked")
       or (linked == "error no_such_item" and removed == "ok")
+  })
+}
+
+test "only a reviewer can confirm, and the card names them and what they saw" {
+  with_server(() => {
+    add_linked_risk()
+    request = "confirm R {overdose} S {limit}"
+    for name in ["vic", "ann"] { expect ask(name, request) == "error forbidden" }
+    expect ask("rita", request) == "ok"
+    expect without_times(ask("vic", "show R"))
+      .contains("link S confirmed {overdose} {limit} rita TIME")
+
+    expect ask("ann", "edit R {overdose} \"Underdose\"") == "ok {underdose}"
+    expect without_times(ask("vic", "show R"))
+      .contains("link S suspect {overdose} {limit} rita TIME")
+  })
+}
+
+test "a confirmation that races with an edit never confirms the new wording" {
+  with_server(() => {
+    add_linked_risk()
+    (confirmed, edited) = simulate(
+      only: [],
+      () => tasks.all(
+        () => ask("rita", "confirm R {overdose} S {limit}"),
+        () => ask("ann", "edit R {overdose} \"Underdose\""),
+      ),
+    )
+    expect edited == "ok {underdose}"
+
+    card = ask("vic", "show R")
+    expect (confirmed == "ok" and card.contains("link S suspect"))
+      or (confirmed == "error outdated" and card.contains("link S unreviewed"))
   })
 }

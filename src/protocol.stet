@@ -10,7 +10,9 @@ pub const max_line_size = 6 * words.max_wording_size + 256
 
 pub type Request = change(Change) | show(Id) | history(Id)
 
-const commands: List<Text> = ["add", "edit", "remove", "link", "unlink", "show", "history"]
+const commands: List<Text> = [
+  "add", "edit", "remove", "link", "unlink", "confirm", "show", "history",
+]
 
 pub const max_login_size = 1_024
 
@@ -48,6 +50,14 @@ fn parse_without_wording(arguments: [Str]) -> Request? {
     ["remove", id, seen] => :change(:remove(try Id.of(id), try Fingerprint.of(seen)))
     ["link", upper, lower] => :change(:link(try Id.of(upper), try Id.of(lower)))
     ["unlink", upper, lower] => :change(:unlink(try Id.of(upper), try Id.of(lower)))
+    ["confirm", upper, upper_seen, lower, lower_seen] => :change(
+      :confirm(
+        try Id.of(upper),
+        try Fingerprint.of(upper_seen),
+        try Id.of(lower),
+        try Fingerprint.of(lower_seen),
+      )
+    )
     ["show", id] => :show(try Id.of(id))
     ["history", id] => :history(try Id.of(id))
     else => none

@@ -6,6 +6,7 @@ import ./words { Fingerprint, Id, Wording, fingerprint_of }
 
 const max_items = 20_000
 const max_links = 100_000
+const max_reviews_per_link = 1_000
 const max_versions_per_item = 10_000
 
 pub type Kind = risk | requirement | test
@@ -18,8 +19,16 @@ pub data Signature { name: Id, at: Moment }
 // A wording that an item has had. They're numbered from 1, in the order that they were first used.
 pub data Version { wording: Wording, number: Int, author: Signature }
 
+// A reviewer's word that a link is right, with exactly these wordings at its ends.
+pub data Review { upper: Fingerprint, lower: Fingerprint, reviewer: Signature }
+
 // A link is stored under the ids of its upper and lower ends. The upper depends on the lower.
-pub data Link {}
+// It keeps all of its reviews, oldest first, since any of their wordings may be restored.
+pub data Link { reviews: List<Review> = [] }
+
+pub fn Link.review_of(self, upper: Fingerprint, lower: Fingerprint) -> Review? {
+  @reviews.first_where(review => review.upper == upper and review.lower == lower)
+}
 
 pub data LinkIndexes { lower: store.Index<Id> }
 
@@ -61,7 +70,20 @@ pub State is saved_state.Stored {
     })
 
     tx.guard_rule("a linked item stays, and keeps its kind", ends_stay)
+
+    reviews_are_current = after.links.all_changes(before.links, (ends, old_link, new_link) => {
+      link = new_link else return true
+      earlier = old_link?.reviews else []
+      link.reviews.all(review => earlier.has(review) or after.has_wordings_of(ends, review))
+    })
+
+    tx.guard_rule("a new review is of the current wording", reviews_are_current)
   }
+}
+
+fn State.has_wordings_of(self, ends: (Id, Id), review: Review) -> Bool {
+  @items.get(ends.0)?.fingerprint == review.upper
+    and @items.get(ends.1)?.fingerprint == review.lower
 }
 
 pub const database = saved_state.Database<State>.new()
@@ -147,4 +169,21 @@ pub fn State.link(edit self, upper: Id, lower: Id) {
 pub fn State.unlink(edit self, upper: Id, lower: Id) {
   if not @links.has((upper, lower)) { fail Refusal.no_such_link }
   @links.remove((upper, lower))
+}
+
+pub fn State.confirm(
+  edit self,
+  upper: Id,
+  upper_seen: Fingerprint,
+  lower: Id,
+  lower_seen: Fingerprint,
+  reviewer: Signature,
+) {
+  var link = @links.get((upper, lower)) else fail Refusal.no_such_link
+  _ = @item_as_seen(upper, upper_seen)
+  _ = @item_as_seen(lower, lower_seen)
+  if link.review_of(upper_seen, lower_seen) is not none { return }
+  if link.reviews.size >= max_reviews_per_link { fail Refusal.full }
+  link.reviews.push(Review { upper: upper_seen, lower: lower_seen, reviewer })
+  @links.put((upper, lower), link)
 }

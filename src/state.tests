@@ -1,4 +1,4 @@
-const ann = Signature { name: "ann", at: Moment.epoch() }
+import ./helpers { ann, chain, confirm, reword, rita }
 
 // Returns whether `State.rules` allows the edit. The commands never break one, so these tests do.
 fn is_allowed(before: State, make_edit: fn(edit State)) -> Bool {
@@ -36,18 +36,6 @@ test "an item that has had too many wordings can still go back to an old one" {
   expect state.reword("R", seen, "1", ann) == fingerprint_of("1")
 }
 
-// Risk R is linked to safeguard S, and that to test T. Each one's wording is its id.
-fn chain() -> State {
-  var state = State.new()
-  for (kind, id) in [(Kind.risk, "R"), (Kind.requirement, "S"), (Kind.test, "T")] {
-    _ = state.add(kind, id, id, ann)
-  }
-
-  state.link("R", "S")
-  state.link("S", "T")
-  state
-}
-
 test "a link can only go one level down" {
   var state = chain()
   (upper, lower) = each(("R", "T"), ("S", "R"), ("T", "S"), ("T", "R"), ("S", "S"))
@@ -71,4 +59,39 @@ test "an id that begins with another doesn't share its links" {
   state.link("S1", "T")
   state.unlink("S", "T")
   expect state.below("S").is_empty()
+}
+
+test "a confirmation of outdated wording is refused, even if that wording was confirmed before" {
+  var state = chain()
+  if each(false, true) { confirm(edit state, "R", "S") }
+  reword(edit state, each("R", "S"), "new")
+  expect state.confirm(
+    "R",
+    fingerprint_of("R"),
+    "S",
+    fingerprint_of("S"),
+    rita,
+  ) fails Refusal.outdated
+}
+
+test "a review of outdated wording can't be saved by any other route" {
+  var state = chain()
+  link = Link {
+    reviews: [Review { upper: fingerprint_of("R"), lower: fingerprint_of("S"), reviewer: rita }],
+  }
+
+  expect is_allowed(state, after => after.links.put(("R", "S"), link))
+  reword(edit state, each("R", "S"), "new")
+  expect not is_allowed(state, after => after.links.put(("R", "S"), link))
+}
+
+test "a link holds a thousand reviews" {
+  var state = chain()
+  for n in 1..=1_000 {
+    reword(edit state, "R", "{n}")
+    confirm(edit state, "R", "S")
+  }
+
+  reword(edit state, "R", "one more")
+  expect confirm(edit state, "R", "S") fails Refusal.full
 }
