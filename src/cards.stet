@@ -1,7 +1,7 @@
 // A card is all that a screen shows of one item.
 import json
 import ./coverage { LinkStatus }
-import ./state { Review, Signature, State }
+import ./state { Review, Run, Signature, State }
 import ./words { Fingerprint, Id }
 
 pub fn card(state: State, id: Id) -> Text {
@@ -12,7 +12,15 @@ pub fn card(state: State, id: Id) -> Text {
     text.add("  link {lower} {describe_link(coverage.link_status(state, id, lower))}\n")
   }
 
+  if item.last_run is some(run) { text.add("  run {describe_run(run)}\n") }
   text
+}
+
+fn describe_run(run: Run) -> Text {
+  match run.outcome {
+    :passed(fingerprint) => "passed {fingerprint} {signed(run.reporter)}"
+    :failed => "failed {signed(run.reporter)}"
+  }
 }
 
 fn describe_link(status: LinkStatus) -> Text {

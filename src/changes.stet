@@ -1,7 +1,7 @@
 // The changes that a client can ask for. Nothing here waits, so each is made whole or not at all.
 import ./refusal { Refusal }
 import ./team { Role, User }
-import ./state { Kind, Signature, State }
+import ./state { Kind, Outcome, Signature, State }
 import ./words { Fingerprint, Id, Wording }
 
 // `seen` is the fingerprint of the wording that the client was looking at.
@@ -12,6 +12,7 @@ pub type Change =
   | link(upper: Id, lower: Id)
   | unlink(upper: Id, lower: Id)
   | confirm(upper: Id, upper_seen: Fingerprint, lower: Id, lower_seen: Fingerprint)
+  | record_run(id: Id, outcome: Outcome)
 
 fn is_allowed(role: Role, change: Change) -> Bool {
   match role {
@@ -33,6 +34,7 @@ pub fn apply(edit state: State, user: User, now: Moment, change: Change) -> Fing
     :unlink(upper, lower) => state.unlink(upper, lower)
     :confirm(upper, upper_seen, lower, lower_seen) =>
       state.confirm(upper, upper_seen, lower, lower_seen, by)
+    :record_run(id, outcome) => state.record_run(id, outcome, by)
   }
 
   none

@@ -52,6 +52,7 @@ fn without_times(reply: Str) -> Text {
 }
 
 const overdose = fingerprint_of("Overdose")
+const bolus = fingerprint_of("Bolus")
 const limit = fingerprint_of("Limit")
 const underdose = fingerprint_of("Underdose")
 
@@ -229,5 +230,26 @@ test "a confirmation that races with an edit never confirms the new wording" {
     card = ask("vic", "show R")
     expect (confirmed == "ok" and card.contains("link S suspect"))
       or (confirmed == "error outdated" and card.contains("link S unreviewed"))
+  })
+}
+
+test "a card has a test's last run, and a pass of outdated wording isn't one" {
+  with_server(() => {
+    expect ask("ann", `add test T "Bolus"`) == "ok {bolus}"
+    expect ask("bo", "pass T {bolus}") == "ok"
+    expect without_times(ask("vic", "show T")).contains("\n  run passed {bolus} bo TIME\n")
+
+    expect ask("ann", "edit T {bolus} \"Limit\"") == "ok {limit}"
+    expect ask("bo", "fail T") == "ok"
+    expect ask("bo", "pass T {bolus}") == "error outdated"
+    expect without_times(ask("vic", "show T")).contains("\n  run failed bo TIME\n")
+  })
+}
+
+test "only a test can pass or fail" {
+  with_server(() => {
+    add_linked_risk()
+    expect ask("ann", "pass R {overdose}") == "error wrong_kind"
+    expect ask("ann", "fail S") == "error wrong_kind"
   })
 }

@@ -11,7 +11,7 @@ pub const max_line_size = 6 * words.max_wording_size + 256
 pub type Request = change(Change) | show(Id) | history(Id)
 
 const commands: List<Text> = [
-  "add", "edit", "remove", "link", "unlink", "confirm", "show", "history",
+  "add", "edit", "remove", "link", "unlink", "confirm", "pass", "fail", "show", "history",
 ]
 
 pub const max_login_size = 1_024
@@ -58,6 +58,8 @@ fn parse_without_wording(arguments: [Str]) -> Request? {
         try Fingerprint.of(lower_seen),
       )
     )
+    ["pass", id, seen] => :change(:record_run(try Id.of(id), :passed(try Fingerprint.of(seen))))
+    ["fail", id] => :change(:record_run(try Id.of(id), :failed))
     ["show", id] => :show(try Id.of(id))
     ["history", id] => :history(try Id.of(id))
     else => none

@@ -11,7 +11,14 @@ const max_versions_per_item = 10_000
 
 pub type Kind = risk | requirement | test
 
-pub data Item { kind: Kind, fingerprint: Fingerprint }
+// Only a test has a run.
+pub data Item { kind: Kind, fingerprint: Fingerprint, last_run: Run? = none }
+
+// A pass only counts for the wording that was run. A failure counts whatever the wording, so that
+// neither an edit nor a restore can hide it.
+pub type Outcome = passed(Fingerprint) | failed
+
+pub data Run { outcome: Outcome, reporter: Signature }
 
 // Who did something, and when.
 pub data Signature { name: Id, at: Moment }
@@ -133,6 +140,13 @@ pub fn State.remove(edit self, id: Id, seen: Fingerprint) {
   _ = @item_as_seen(id, seen)
   if @is_linked(id) { fail Refusal.still_linked }
   @items.remove(id)
+}
+
+pub fn State.record_run(edit self, id: Id, outcome: Outcome, reporter: Signature) {
+  item = @item(id)
+  if item.kind is not :test { fail Refusal.wrong_kind }
+  if outcome is :passed(seen) and seen != item.fingerprint { fail Refusal.outdated }
+  @items.put(id, Item { ..item, last_run: Run { outcome, reporter } })
 }
 
 // Saves the wording unless the item has had it before, and returns its fingerprint.
