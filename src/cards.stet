@@ -1,7 +1,7 @@
 // A card is all that a screen shows of one item.
 import json
-import ./coverage { LinkStatus }
-import ./state { Review, Run, Signature, State }
+import ./coverage { Gap, LinkStatus }
+import ./state { Kind, Review, Run, Signature, State }
 import ./words { Fingerprint, Id }
 
 pub fn card(state: State, id: Id) -> Text {
@@ -13,7 +13,17 @@ pub fn card(state: State, id: Id) -> Text {
   }
 
   if item.last_run is some(run) { text.add("  run {describe_run(run)}\n") }
+  text.add("  {describe_verdict(item.kind, coverage.find_gap(state, id, item))}\n")
   text
+}
+
+fn describe_verdict(kind: Kind, gap: Gap?) -> Text {
+  if gap is some(found) { return "open {found.chain.join(" > ")} {found.reason.name}" }
+  match kind {
+    :risk => "covered"
+    :requirement => "verified"
+    :test => "passing"
+  }
 }
 
 fn describe_run(run: Run) -> Text {

@@ -1,5 +1,5 @@
-// Works out which links are confirmed. No verdict is saved, so none can be left over from before an
-// edit.
+// Works out which links are confirmed and which risks are covered. No verdict is saved, so none can
+// be left over from before an edit.
 import ./state { Item, Review, State }
 import ./words { Id }
 
@@ -14,6 +14,72 @@ pub fn link_status(state: State, upper: Id, lower: Id) -> LinkStatus {
   if review is some(current) { return :confirmed(current) }
   :suspect(link.reviews.last() else return :unreviewed)
 }
+
+pub type Reason =
+  | no_safeguard
+  | no_test
+  | link_unreviewed
+  | link_suspect
+  | test_not_run
+  | test_failed
+  | pass_outdated  // The test passed, but not with the wording that it has now.
+
+// Why an item is open. The chain leads from the item down its links, and the reason is about the
+// chain's last item, or its last link.
+pub data Gap { chain: List<Id>, reason: Reason }
+
+// Returns none for a covered risk, a verified requirement or a passing test. If there are several
+// gaps, it returns the first in the order of ids.
+pub fn find_gap(state: State, id: Id, item: Item) -> Gap? {
+  match item.kind {
+    :risk => risk_gap(state, id)
+    :requirement => requirement_gap(state, id)
+    :test => test_gap(state, id)
+  }
+}
+
+fn risk_gap(state: State, id: Id) -> Gap? {
+  safeguards = state.below(id)
+  if safeguards.is_empty() { return Gap { chain: [id], reason: :no_safeguard } }
+  for safeguard in safeguards {
+    if link_gap(state, id, safeguard) is some(gap) { return gap }
+    if requirement_gap(state, safeguard) is some(gap) { return gap.reached_from(id) }
+  }
+
+  none
+}
+
+fn requirement_gap(state: State, id: Id) -> Gap? {
+  tests = state.below(id)
+  if tests.is_empty() { return Gap { chain: [id], reason: :no_test } }
+  for test in tests {
+    if link_gap(state, id, test) is some(gap) { return gap }
+    if test_gap(state, test) is some(gap) { return gap.reached_from(id) }
+  }
+
+  none
+}
+
+fn test_gap(state: State, id: Id) -> Gap? {
+  item = linked_item(state, id)
+  reason: Reason = match item.last_run?.outcome {
+    none => :test_not_run
+    some(:failed) => :test_failed
+    some(:passed(seen)) => if seen == item.fingerprint { return none } else { :pass_outdated }
+  }
+
+  Gap { chain: [id], reason }
+}
+
+fn link_gap(state: State, upper: Id, lower: Id) -> Gap? {
+  match link_status(state, upper, lower) {
+    :unreviewed => Gap { chain: [upper, lower], reason: :link_unreviewed }
+    :suspect(_) => Gap { chain: [upper, lower], reason: :link_suspect }
+    :confirmed(_) => none
+  }
+}
+
+fn Gap.reached_from(self, upper: Id) -> Gap { Gap { chain: [upper] + @chain, reason: @reason } }
 
 fn linked_item(state: State, id: Id) -> Item {
   state.items.get(id) else panic("an item can't be removed while it's linked")

@@ -17,6 +17,14 @@ pub fn chain() -> State {
   state
 }
 
+pub fn covered_chain() -> State {
+  var state = chain()
+  confirm(edit state, "R", "S")
+  confirm(edit state, "S", "T")
+  pass(edit state, "T")
+  state
+}
+
 // These act as a client that has just read the items.
 
 pub fn reword(edit state: State, id: Id, wording: Wording) {
@@ -25,4 +33,8 @@ pub fn reword(edit state: State, id: Id, wording: Wording) {
 
 pub fn confirm(edit state: State, upper: Id, lower: Id) {
   state.confirm(upper, state.item(upper).fingerprint, lower, state.item(lower).fingerprint, rita)
+}
+
+pub fn pass(edit state: State, id: Id) {
+  state.record_run(id, :passed(state.item(id).fingerprint), ann)
 }

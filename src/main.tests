@@ -68,7 +68,7 @@ test "an item that one client adds is there for another, even after a power fail
     power_loss()
     start([])
     reconnect_team()
-    expect ask("bo", "show R") == "risk R {overdose} \"Overdose\"\nok"
+    expect ask("bo", "show R") == "risk R {overdose} \"Overdose\"\n  open R no_safeguard\nok"
     expect ask("bo", "show S") == "error no_such_item"
   })
 }
