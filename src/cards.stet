@@ -1,11 +1,10 @@
 // A card is all that a screen shows of one item.
 import json
 import ./coverage { Gap, LinkStatus }
-import ./state { Kind, Review, Run, Signature, State }
+import ./state { Item, Kind, Review, Run, Signature, State }
 import ./words { Fingerprint, Id }
 
-pub fn card(state: State, id: Id) -> Text {
-  item = state.item(id)
+pub fn card(state: State, id: Id, item: Item, gap: Gap?) -> Text {
   wording = state.version(id, item.fingerprint).wording
   var text = "{item.kind.name} {id} {item.fingerprint} {json.quote(wording)}\n"
   for lower in state.below(id) {
@@ -13,7 +12,7 @@ pub fn card(state: State, id: Id) -> Text {
   }
 
   if item.last_run is some(run) { text.add("  run {describe_run(run)}\n") }
-  text.add("  {describe_verdict(item.kind, coverage.find_gap(state, id, item))}\n")
+  text.add("  {describe_verdict(item.kind, gap)}\n")
   text
 }
 

@@ -62,6 +62,15 @@ fn add_linked_risk() {
   expect ask("ann", "link R S") == "ok"
 }
 
+fn add_covered_risk() {
+  add_linked_risk()
+  expect ask("ann", `add test T "Bolus"`) == "ok {bolus}"
+  expect ask("ann", "link S T") == "ok"
+  expect ask("ann", "pass T {bolus}") == "ok"
+  expect ask("rita", "confirm R {overdose} S {limit}") == "ok"
+  expect ask("rita", "confirm S {limit} T {bolus}") == "ok"
+}
+
 test "an item that one client adds is there for another, even after a power failure" {
   with_server(() => {
     expect ask("ann", `add risk R "Overdose"`) == "ok {overdose}"
@@ -251,5 +260,44 @@ test "only a test can pass or fail" {
     add_linked_risk()
     expect ask("ann", "pass R {overdose}") == "error wrong_kind"
     expect ask("ann", "fail S") == "error wrong_kind"
+  })
+}
+
+test "a report has every card, and counts the risks that are covered" {
+  with_server(() => {
+    expect ask("vic", "report") == "coverage 0/0\nok"
+    add_covered_risk()
+    expect ask("ann", `add risk Q "Underdose"`) == "ok {underdose}"
+    expect without_times(ask("vic", "report")) == """
+      risk Q {underdose} "Underdose"
+        open Q no_safeguard
+      risk R {overdose} "Overdose"
+        link S confirmed {overdose} {limit} rita TIME
+        covered
+      requirement S {limit} "Limit"
+        link T confirmed {limit} {bolus} rita TIME
+        verified
+      test T {bolus} "Bolus"
+        run passed {bolus} ann TIME
+        passing
+      coverage 1/2
+      ok
+      """
+  })
+}
+
+// This runs many times, with a crash, a power loss, a full disk or a failed sync at each write.
+test "whatever fails, an acknowledged edit is kept, and its doubt is kept with it" {
+  with_server(() => {
+    add_covered_risk()
+    reply = simulate(() => ask("ann", "edit T {bolus} \"Limit\""))
+
+    reconnect_team()
+    report = ask("vic", "report")
+    was_saved = report.contains("test T {limit}") and report.contains("coverage 0/1")
+    was_dropped = report.contains("test T {bolus}") and report.contains("coverage 1/1")
+    expect was_saved or was_dropped
+    if reply == "ok {limit}" { expect was_saved }
+    if reply == "error not_saved" { expect was_dropped }
   })
 }

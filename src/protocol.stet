@@ -8,10 +8,10 @@ import ./words { Fingerprint, Id, Wording }
 // JSON can spend six bytes on each byte of a wording.
 pub const max_line_size = 6 * words.max_wording_size + 256
 
-pub type Request = change(Change) | show(Id) | history(Id)
+pub type Request = change(Change) | show(Id) | history(Id) | report
 
 const commands: List<Text> = [
-  "add", "edit", "remove", "link", "unlink", "confirm", "pass", "fail", "show", "history",
+  "add", "edit", "remove", "link", "unlink", "confirm", "pass", "fail", "show", "history", "report",
 ]
 
 pub const max_login_size = 1_024
@@ -60,6 +60,7 @@ fn parse_without_wording(arguments: [Str]) -> Request? {
     )
     ["pass", id, seen] => :change(:record_run(try Id.of(id), :passed(try Fingerprint.of(seen))))
     ["fail", id] => :change(:record_run(try Id.of(id), :failed))
+    ["report"] => :report
     ["show", id] => :show(try Id.of(id))
     ["history", id] => :history(try Id.of(id))
     else => none

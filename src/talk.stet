@@ -7,8 +7,10 @@ import server/listener
 import server/rules
 import ./cards
 import ./changes { Change }
+import ./coverage
 import ./protocol { Request }
 import ./refusal { Refusal }
+import ./screen { Screen }
 import ./state { State, database }
 import ./team { Team, User }
 import ./words { Id }
@@ -51,9 +53,21 @@ fn serve_requests(edit connection: listener.Connection, user: User) {
 fn respond(edit connection: listener.Connection, user: User, request: Request) {
   match request {
     :change(change) => connection.send(save(user, change))
-    :show(id) => connection.send("{cards.card(database.state(), id)}ok\n")
+    :show(id) => send_card(edit connection, database.state(), id)
     :history(id) => send_history(edit connection, database.state(), id)
+    :report => send_report(edit connection, database.state())
   }
+}
+
+fn send_card(edit connection: listener.Connection, state: State, id: Id) {
+  item = state.item(id)
+  connection.send("{cards.card(state, id, item, coverage.find_gap(state, id, item))}ok\n")
+}
+
+fn send_report(edit connection: listener.Connection, state: State) {
+  var screen = Screen.new()
+  send_each(edit connection, state.items.all().keys(), id => screen.draw(state, id))
+  connection.send("{screen.totals()}ok\n")
 }
 
 fn send_history(edit connection: listener.Connection, state: State, id: Id) {
