@@ -1,9 +1,9 @@
 // These tests run the real main on a simulated network, disk and clock.
 import tasks
 import server/scenarios {
-  checkpoint, close, power_loss, send_sigterm, set_disk_fault, start, write_bytes,
+  checkpoint, close, power_loss, send_sigterm, set_disk_fault, start, wait, write_bytes,
 }
-import ./words { fingerprint_of }
+import ./words { Wording, fingerprint_of }
 
 with scenarios
 
@@ -38,6 +38,11 @@ fn reconnect_team() {
 // Sends a request on the named connection, which stays open, and returns what comes back.
 fn ask(connection: Str, request: Str) -> Text {
   write_bytes(connection, "{request}\n", 10s).bytes().utf8_lossy().trim_end()
+}
+
+// Returns what the server has sent without being asked.
+fn receive(connection: Str) -> Text {
+  write_bytes(connection, "", 1s).bytes().utf8_lossy().trim_end()
 }
 
 // Every scene runs on the same day.
@@ -265,7 +270,7 @@ test "only a test can pass or fail" {
 
 test "a report has every card, and counts the risks that are covered" {
   with_server(() => {
-    expect ask("vic", "report") == "coverage 0/0\nok"
+    expect ask("vic", "report") == "coverage 0/0 revision 0\nok"
     add_covered_risk()
     expect ask("ann", `add risk Q "Underdose"`) == "ok {underdose}"
     expect without_times(ask("vic", "report")) == """
@@ -280,7 +285,7 @@ test "a report has every card, and counts the risks that are covered" {
       test T {bolus} "Bolus"
         run passed {bolus} ann TIME
         passing
-      coverage 1/2
+      coverage 1/2 revision 9
       ok
       """
   })
@@ -299,5 +304,106 @@ test "whatever fails, an acknowledged edit is kept, and its doubt is kept with i
     expect was_saved or was_dropped
     if reply == "ok {limit}" { expect was_saved }
     if reply == "error not_saved" { expect was_dropped }
+  })
+}
+
+test "a screen is sent everything once, and then just the cards that an edit casts doubt on" {
+  with_server(() => {
+    add_covered_risk()
+    expect ask("ann", `add risk Q "Underdose"`) == "ok {underdose}"
+    report = ask("vic", "report").trim_suffix("ok")
+    expect ask("vic", "watch") == "ok\n{report.lines().map(line => "* {line}").join("\n")}"
+
+    expect ask("ann", "edit T {bolus} \"Limit\"") == "ok {limit}"
+    expect without_times(receive("vic")) == """
+      * risk R {overdose} "Overdose"
+      *   link S confirmed {overdose} {limit} rita TIME
+      *   open R > S > T link_suspect
+      * requirement S {limit} "Limit"
+      *   link T suspect {limit} {bolus} rita TIME
+      *   open S > T link_suspect
+      * test T {limit} "Limit"
+      *   run passed {bolus} ann TIME
+      *   open T pass_outdated
+      * coverage 0/2 revision 10
+      """
+
+    expect ask("bo", "edit T {limit} \"Bolus\"") == "ok {bolus}"
+    expect receive("vic").ends_with("\n* coverage 1/2 revision 11")
+    expect ask("bo", "remove Q {underdose}") == "ok"
+    expect receive("vic") == "* removed Q\n* coverage 1/1 revision 12"
+  })
+}
+
+test "a screen hears nothing of a change that's refused, isn't saved or makes no difference" {
+  with_server(() => {
+    add_covered_risk()
+    _ = ask("vic", "watch")
+    expect ask("ann", "edit T {limit} \"Limit\"") == "error outdated"
+    expect ask("ann", "edit T {bolus} \"Bolus\"") == "ok {bolus}"
+    set_disk_fault(:full)
+    expect ask("ann", "fail T") == "error not_saved"
+    expect receive("vic") == ""
+  })
+}
+
+test "a watcher can stay silent for days, and can still make changes" {
+  with_server(() => {
+    expect ask("ann", "watch") == "ok\n* coverage 0/0 revision 0"
+    wait(48h, jumps: 4)
+    expect receive("bo") == "bye idle"
+    expect ask("ann", "watch\nping") == "ok\nok"
+    expect ask("ann", `add risk R "Overdose"`) == """
+      ok {overdose}
+      * risk R {overdose} "Overdose"
+      *   open R no_safeguard
+      * coverage 0/1 revision 1
+      """
+
+    since = checkpoint()
+    send_sigterm()
+    expect checkpoint().at - since.at < 1000
+    expect receive("ann") == "bye shutting_down"
+  })
+}
+
+test "a screen that stops reading holds nobody up, and then skips ahead" {
+  with_server(() => {
+    add_covered_risk()
+    _ = ask("vic", "watch")
+    var seen = overdose
+    for n in 1..=40 {
+      wording: Wording = "{n} {"long ".repeat(1_500)}"
+      expect ask("ann", "edit R {seen} \"{wording}\"") == "ok {fingerprint_of(wording)}"
+      seen = fingerprint_of(wording)
+    }
+
+    updates = receive("vic")
+    expect updates.count("* coverage") < 20
+    expect updates.ends_with("* coverage 0/1 revision 48")
+  })
+}
+
+test "when several people work at once, each update is whole, and the last has everything" {
+  with_server(() => {
+    add_covered_risk()
+    _ = ask("vic", "watch")
+    simulate(only: [], () => {
+      requests = [
+        ("ann", "fail T"),
+        ("bo", `add risk Q "Underdose"`),
+        ("rita", "edit S {limit} \"Bolus\""),
+      ]
+      expect tasks
+        .map(requests, ((name, line)) => ask(name, line))
+        .all(reply => reply.starts_with("ok"))
+    })
+
+    updates = receive("vic")
+    expect updates.ends_with("* coverage 0/2 revision 11")
+    for update in updates.split_text("* coverage") {
+      has_doubt = update.contains("run failed") or update.contains("suspect")
+      expect has_doubt == update.contains("*   open R > S")
+    }
   })
 }

@@ -8,10 +8,11 @@ import ./words { Fingerprint, Id, Wording }
 // JSON can spend six bytes on each byte of a wording.
 pub const max_line_size = 6 * words.max_wording_size + 256
 
-pub type Request = change(Change) | show(Id) | history(Id) | report
+pub type Request = change(Change) | show(Id) | history(Id) | report | watch | ping
 
 const commands: List<Text> = [
   "add", "edit", "remove", "link", "unlink", "confirm", "pass", "fail", "show", "history", "report",
+  "watch", "ping",
 ]
 
 pub const max_login_size = 1_024
@@ -61,6 +62,8 @@ fn parse_without_wording(arguments: [Str]) -> Request? {
     ["pass", id, seen] => :change(:record_run(try Id.of(id), :passed(try Fingerprint.of(seen))))
     ["fail", id] => :change(:record_run(try Id.of(id), :failed))
     ["report"] => :report
+    ["watch"] => :watch
+    ["ping"] => :ping
     ["show", id] => :show(try Id.of(id))
     ["history", id] => :history(try Id.of(id))
     else => none

@@ -49,7 +49,18 @@ table can_link(upper: Kind, lower: Kind) -> Bool {
   _            | _            => false
 }
 
+// The revision in which an item, or one of the links below it, last changed. It outlasts the item.
+pub data Stamp { revision: Int }
+
+pub data StampIndexes { revision: store.Index<Int> }
+
+pub StampIndexes is store.Indexes<Id, Stamp> {
+  fn add_keys(edit self, _id: Id, stamp: Stamp) { @revision.add(stamp.revision) }
+}
+
 pub type State {
+  pub readonly revision: Int = 0,  // This counts the changes that made a difference.
+  stamps: store.Table<Id, Stamp, store.InMemory, StampIndexes> = store.Table(),
   pub readonly items: store.Table<Id, Item> = store.Table(),
   pub readonly versions: store.Table<(Id, Fingerprint), Version> = store.Table(),
   pub readonly links: store.Table<(Id, Id), Link, store.InMemory, LinkIndexes> = store.Table(),
@@ -58,6 +69,11 @@ pub type State {
 pub State is store.Tables
 
 pub State is saved_state.Stored {
+  // Stamping here, and not in each command, means that no command can forget to tell the screens.
+  fn add_to_change(before: State, edit after: State, edit _tx: saved_state.Tx) {
+    after.stamp_changes(before)
+  }
+
   // This runs after every change, and nothing is saved if a rule is broken.
   fn rules(before: State, after: State, edit tx: saved_state.Tx) {
     versions_are_fixed = after.versions.all_old_rows(before.versions, _ => false)
@@ -169,6 +185,11 @@ fn State.keep_version(edit self, id: Id, wording: Wording, author: Signature) ->
 // Returns the ids of what this item is linked to, in order.
 pub fn State.below(self, id: Id) -> List<Id> { @links.all().under(id).keys().map(ends => ends.1) }
 
+// Returns the ids of what is linked to this item.
+pub fn State.above(self, id: Id) -> List<Id> {
+  @links.all_with_key(it => it.lower, id).keys().map(ends => ends.0)
+}
+
 fn State.is_linked(self, id: Id) -> Bool {
   @links.count_under(id) > 0 or @links.count_by(it => it.lower, id) > 0
 }
@@ -200,4 +221,28 @@ pub fn State.confirm(
   if link.reviews.size >= max_reviews_per_link { fail Refusal.full }
   link.reviews.push(Review { upper: upper_seen, lower: lower_seen, reviewer })
   @links.put((upper, lower), link)
+}
+
+// ## Revisions
+
+pub fn State.stamp_changes(edit self, before: State) {
+  var changed = List<Id>()
+  _ = @items.all_changes(before.items, (id, _, _) => {
+    changed.push(id)
+    true
+  })
+
+  _ = @links.all_changes(before.links, ((upper, _), _, _) => {
+    changed.push(upper)
+    true
+  })
+
+  if changed.is_empty() { return }
+
+  @revision += 1
+  for id in changed { @stamps.put(id, Stamp { revision: @revision }) }
+}
+
+pub fn State.changed_since(self, revision: Int) -> List<Id> {
+  @stamps.all_by(it => it.revision).after(revision).keys()
 }

@@ -19,6 +19,7 @@ const batch_size = 32 << 10
 
 pub const options: listener.Options = listener.Options {
   shutdown_timeout: 4s,
+  read_timeout: 30s,
   request_read_timeout: 30s,
   files_per_connection: 0,
   memory_per_connection: 1 << 20,
@@ -38,10 +39,16 @@ pub fn handle_connection(edit connection: listener.Connection, team: Team) {
 }
 
 fn serve_requests(edit connection: listener.Connection, user: User) {
+  var watching: Screen? = none
   loop {
     connection.mark_idle()  // A shutdown doesn't wait for a connection that is between requests.
-    line = connection.read_line(protocol.max_line_size)
-    respond(edit connection, user, protocol.parse(line)) catch Refusal(reason) {
+    line = if edit watching is some(screen) {
+      update_until_request(edit connection, edit screen)
+    } else {
+      connection.read_line(protocol.max_line_size)
+    }
+
+    respond(edit connection, user, edit watching, protocol.parse(line)) catch Refusal(reason) {
       connection.send("error {reason.name}\n")
 
       // The client may be speaking another protocol, so its later lines mustn't run as commands.
@@ -50,12 +57,42 @@ fn serve_requests(edit connection: listener.Connection, user: User) {
   }
 }
 
-fn respond(edit connection: listener.Connection, user: User, request: Request) {
+// Keeps the screen up to date until the client sends a line, and returns that.
+fn update_until_request(edit connection: listener.Connection, edit screen: Screen) -> List<u8> {
+  loop {
+    if screen.is_behind(database.state()) {
+      send_update(edit connection, edit screen, database.state())
+    }
+
+    news = database.watch(state => screen.is_behind(state)) catch _ {
+      fail listener.EndReason.aborted
+    }
+
+    connection.mark_idle()
+    return connection.read_line_or(protocol.max_line_size, news.key, () => news.is_due())
+      else continue
+  }
+}
+
+fn respond(
+  edit connection: listener.Connection,
+  user: User,
+  edit watching: Screen?,
+  request: Request,
+) {
   match request {
     :change(change) => connection.send(save(user, change))
     :show(id) => send_card(edit connection, database.state(), id)
     :history(id) => send_history(edit connection, database.state(), id)
     :report => send_report(edit connection, database.state())
+    :watch => {
+      if watching is none { watching = Screen.new() }
+
+      // A screen may only listen. TCP keepalive drops a dead one.
+      connection.idle_timeout = forever
+      connection.send("ok\n")
+    }
+    :ping => connection.send("ok\n")
   }
 }
 
@@ -66,9 +103,17 @@ fn send_card(edit connection: listener.Connection, state: State, id: Id) {
 
 fn send_report(edit connection: listener.Connection, state: State) {
   var screen = Screen.new()
-  send_each(edit connection, state.items.all().keys(), id => screen.draw(state, id))
-  connection.send("{screen.totals()}ok\n")
+  send_each(edit connection, screen.ids_to_draw(state), id => screen.draw(state, id))
+  connection.send("{screen.finish(state)}ok\n")
 }
+
+fn send_update(edit connection: listener.Connection, edit screen: Screen, state: State) {
+  send_each(edit connection, screen.ids_to_draw(state), id => pushed(screen.draw(state, id)))
+  connection.send(pushed(screen.finish(state)))
+}
+
+// Marks each line as one that isn't part of a reply.
+fn pushed(text: Str) -> Text { text.lines().map(line => "* {line}\n").join("") }
 
 fn send_history(edit connection: listener.Connection, state: State, id: Id) {
   if not state.has_used(id) { fail Refusal.no_such_item }
