@@ -10,7 +10,7 @@ pub type LinkStatus = unreviewed | suspect(Review) | confirmed(Review)
 pub fn link_status(state: State, upper: Id, lower: Id) -> LinkStatus {
   link = state.links.get((upper, lower)) else panic("the caller found this link")
   review =
-    link.review_of(linked_item(state, upper).fingerprint, linked_item(state, lower).fingerprint)
+    link.review_of(known_item(state, upper).fingerprint, known_item(state, lower).fingerprint)
   if review is some(current) { return :confirmed(current) }
   :suspect(link.reviews.last() else return :unreviewed)
 }
@@ -28,25 +28,38 @@ pub type Reason =
 // chain's last item, or its last link.
 pub data Gap { chain: List<Id>, reason: Reason }
 
+// Finds gaps in one State. Many risks can share a safeguard, so it remembers each requirement's
+// answer. It borrows the State, which therefore can't change under those answers.
+pub type Survey { pub readonly state: read State, requirement_gaps: Map<Id, Gap?> = Map() }
+
+pub fn Survey.new(state: State) -> Survey { Survey { state } }
+
 // Returns none for a covered risk, a verified requirement or a passing test. If there are several
 // gaps, it returns the first in the order of ids.
-pub fn find_gap(state: State, id: Id, item: Item) -> Gap? {
-  match item.kind {
-    :risk => risk_gap(state, id)
-    :requirement => requirement_gap(state, id)
-    :test => test_gap(state, id)
+pub fn Survey.gap(edit self, id: Id) -> Gap? {
+  match known_item(@state, id).kind {
+    :risk => @risk_gap(id)
+    :requirement => @remembered_requirement_gap(id)
+    :test => test_gap(@state, id)
   }
 }
 
-fn risk_gap(state: State, id: Id) -> Gap? {
-  safeguards = state.below(id)
+fn Survey.risk_gap(edit self, id: Id) -> Gap? {
+  safeguards = @state.below(id)
   if safeguards.is_empty() { return Gap { chain: [id], reason: :no_safeguard } }
   for safeguard in safeguards {
-    if link_gap(state, id, safeguard) is some(gap) { return gap }
-    if requirement_gap(state, safeguard) is some(gap) { return gap.reached_from(id) }
+    if link_gap(@state, id, safeguard) is some(gap) { return gap }
+    if @remembered_requirement_gap(safeguard) is some(gap) { return gap.reached_from(id) }
   }
 
   none
+}
+
+fn Survey.remembered_requirement_gap(edit self, id: Id) -> Gap? {
+  if @requirement_gaps.get(id) is some(known) { return known }
+  gap = requirement_gap(@state, id)
+  @requirement_gaps[id] = gap
+  gap
 }
 
 fn requirement_gap(state: State, id: Id) -> Gap? {
@@ -61,7 +74,7 @@ fn requirement_gap(state: State, id: Id) -> Gap? {
 }
 
 fn test_gap(state: State, id: Id) -> Gap? {
-  item = linked_item(state, id)
+  item = known_item(state, id)
   reason: Reason = match item.last_run?.outcome {
     none => :test_not_run
     some(:failed) => :test_failed
@@ -81,6 +94,6 @@ fn link_gap(state: State, upper: Id, lower: Id) -> Gap? {
 
 fn Gap.reached_from(self, upper: Id) -> Gap { Gap { chain: [upper] + @chain, reason: @reason } }
 
-fn linked_item(state: State, id: Id) -> Item {
-  state.items.get(id) else panic("an item can't be removed while it's linked")
+fn known_item(state: State, id: Id) -> Item {
+  state.items.get(id) else panic("the caller found this item, or a link to it")
 }

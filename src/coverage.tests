@@ -2,7 +2,8 @@ import ./helpers { ann, chain, confirm, covered_chain, pass, reword, rita }
 import ./words { fingerprint_of }
 
 fn why_open(state: State, id: Id) -> Text {
-  gap = find_gap(state, id, state.item(id)) else return "it isn't"
+  var survey = Survey(state)
+  gap = survey.gap(id) else return "it isn't"
   "{gap.chain.join(" ")} {gap.reason.name}"
 }
 

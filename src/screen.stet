@@ -1,7 +1,7 @@
 // What one client has been shown of the whole trace, and what it needs in order to catch up. A
 // client that falls behind skips to the latest revision, so nothing queues up for it.
 import ./cards
-import ./coverage
+import ./coverage { Survey }
 import ./state { State }
 import ./words { Id }
 
@@ -29,17 +29,17 @@ fn with_dependents(state: State, ids: Set<Id>) -> Set<Id> {
 }
 
 // Returns the item's card, and counts it toward the totals.
-pub fn Screen.draw(edit self, state: State, id: Id) -> Text {
+pub fn Screen.draw(edit self, edit survey: Survey, id: Id) -> Text {
   @risks.swap_remove(id)
   @covered.swap_remove(id)
-  item = state.items.get(id) else return "removed {id}\n"
-  gap = coverage.find_gap(state, id, item)
+  item = survey.state.items.get(id) else return "removed {id}\n"
+  gap = survey.gap(id)
   if item.kind is :risk {
     @risks.add(id)
     if gap is none { @covered.add(id) }
   }
 
-  cards.card(state, id, item, gap)
+  cards.card(survey.state, id, item, gap)
 }
 
 // Returns the line that ends a report or an update.

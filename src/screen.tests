@@ -135,8 +135,9 @@ type Mirror { screen: Screen = Screen.new(), cards: Map<Text, Text> = Map(), tot
 
 fn Mirror.catch_up(edit self, state: State) {
   if not @screen.is_behind(state) { return }
+  var survey = Survey(state)
   for id in @screen.ids_to_draw(state) {
-    card = @screen.draw(state, id)
+    card = @screen.draw(edit survey, id)
     if card == "removed {id}\n" { _ = @cards.swap_remove(id) } else { @cards[id] = card }
   }
 

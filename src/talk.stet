@@ -7,7 +7,7 @@ import server/listener
 import server/rules
 import ./cards
 import ./changes { Change }
-import ./coverage
+import ./coverage { Survey }
 import ./protocol { Request }
 import ./refusal { Refusal }
 import ./screen { Screen }
@@ -98,17 +98,19 @@ fn respond(
 
 fn send_card(edit connection: listener.Connection, state: State, id: Id) {
   item = state.item(id)
-  connection.send("{cards.card(state, id, item, coverage.find_gap(state, id, item))}ok\n")
+  var survey = Survey(state)
+  connection.send("{cards.card(state, id, item, survey.gap(id))}ok\n")
 }
 
 fn send_report(edit connection: listener.Connection, state: State) {
-  var screen = Screen.new()
-  send_each(edit connection, screen.ids_to_draw(state), id => screen.draw(state, id))
+  var screen = Screen.new(), survey = Survey(state)
+  send_each(edit connection, screen.ids_to_draw(state), id => screen.draw(edit survey, id))
   connection.send("{screen.finish(state)}ok\n")
 }
 
 fn send_update(edit connection: listener.Connection, edit screen: Screen, state: State) {
-  send_each(edit connection, screen.ids_to_draw(state), id => pushed(screen.draw(state, id)))
+  var survey = Survey(state)
+  send_each(edit connection, screen.ids_to_draw(state), id => pushed(screen.draw(edit survey, id)))
   connection.send(pushed(screen.finish(state)))
 }
 

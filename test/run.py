@@ -1,33 +1,139 @@
 #!/usr/bin/env python3
-"""Runs the built server on real sockets and a real disk."""
+"""Runs the built server on real sockets and a real disk, with the largest trace that it allows."""
+import concurrent.futures
+import contextlib
+import hashlib
+import json
 import os
 import socket
 import subprocess
+import time
 
 PORT = int(os.environ["PORT"])
 TOKEN = os.urandom(16).hex()
 
+# 20,000 items and 100,000 links, in the costliest shape: every risk depends on every test.
+RISKS = [f"R{n}" for n in range(5_000)]
+SAFEGUARDS = [f"S{n}" for n in range(10)]
+TESTS = [f"T{n}" for n in range(5_000)]
+SPARES = [f"U{n}" for n in range(9_990)]
+LINKS = [(r, s) for r in RISKS for s in SAFEGUARDS] + [(s, t) for s in SAFEGUARDS for t in TESTS]
 
-def start():
-    with open("team", "w") as team:
-        team.write(f"rita 2 {TOKEN}\n")
+
+def wording(name):
+    return name.ljust(8_000, ".")
+
+
+def fingerprint(text):
+    return hashlib.sha256(text.encode()).hexdigest()[:16]
+
+
+SEEN = {name: fingerprint(wording(name)) for name in RISKS + SAFEGUARDS + TESTS + SPARES}
+
+
+class Client:
+    def __init__(self):
+        self.socket = socket.create_connection(("127.0.0.1", PORT), timeout=120)
+        self.lines = self.socket.makefile("rb")
+        assert self.ask(f"login {TOKEN}") == "ok rita reviewer"
+
+    def read_through(self, *prefixes):
+        """Returns the next line that begins with one of the prefixes."""
+        for line in self.lines:
+            if line.startswith(prefixes):
+                return line.decode().rstrip("\n")
+        raise AssertionError("the server closed the connection")
+
+    def send(self, request):
+        self.socket.sendall(f"{request}\n".encode())
+
+    def ask(self, request):
+        self.send(request)
+        return self.read_through(b"ok", b"error")
+
+    def next_coverage(self):
+        return self.read_through(b"coverage", b"* coverage").split()[-3]
+
+
+@contextlib.contextmanager
+def running_server():
     server = subprocess.Popen(
         [os.environ["PROGRAM"], "--listen", f"127.0.0.1:{PORT}", "--data", "data", "--team", "team"],
         stdout=subprocess.PIPE,
     )
-    assert server.stdout.readline().startswith(b"listening"), "the server didn't start"
-    return server
+    try:
+        assert server.stdout.readline().startswith(b"listening"), "the server didn't start"
+        yield server
+    finally:
+        server.kill()
+        server.wait()
 
 
-server = start()
-try:
-    clients = [socket.create_connection(("127.0.0.1", PORT), timeout=60) for _ in range(100)]
-    for client in clients:
-        client.sendall(f'login {TOKEN}\nadd risk R "abc"\n'.encode())
-        client.shutdown(socket.SHUT_WR)
-    replies = sorted(client.makefile().readlines()[1] for client in clients)
-    assert replies == ["error id_taken\n"] * 99 + ["ok ba7816bf8f01cfea\n"], replies
+@contextlib.contextmanager
+def timed(what):
+    began = time.monotonic()
+    yield
+    print(f"{time.monotonic() - began:6.2f} s  {what}", flush=True)
+
+
+def send_all(requests):
+    """Shares the requests among 100 clients, and expects each to be accepted."""
+
+    def send_share(share):
+        client = Client()
+        client.send("\n".join(share))
+        for request in share:
+            reply = client.read_through(b"ok", b"error")
+            assert reply.startswith("ok"), (request[:80], reply)
+
+    with concurrent.futures.ThreadPoolExecutor(100) as pool:
+        list(pool.map(send_share, [requests[n::100] for n in range(100)]))
+
+
+def build_trace():
+    kinds = {"R": "risk", "S": "requirement", "T": "test", "U": "test"}
+    send_all([f"add {kinds[name[0]]} {name} {json.dumps(wording(name))}" for name in SEEN])
+    send_all([f"link {upper} {lower}" for upper, lower in LINKS])
+    send_all([f"confirm {upper} {SEEN[upper]} {lower} {SEEN[lower]}" for upper, lower in LINKS])
+    send_all([f"pass {test} {SEEN[test]}" for test in TESTS])
+
+
+def check_quotas(client):
+    assert client.ask('add risk one-more "a"') == "error full"
+    assert client.ask("link S0 U0") == "error full"
+
+
+def check_one_edit_opens_every_risk(client):
+    screen = Client()
+    with timed("a new screen"):
+        assert screen.ask("watch") == "ok"
+        assert screen.next_coverage() == "5000/5000"
+    with timed("an edit that opens every risk"):
+        assert client.ask(f'edit T999 {SEEN["T999"]} "new"') == f"ok {fingerprint('new')}"
+        assert screen.next_coverage() == "0/5000"
+    with timed("a restore that covers them again"):
+        client.ask(f'edit T999 {fingerprint("new")} {json.dumps(wording("T999"))}')
+        assert screen.next_coverage() == "5000/5000"
+
+
+with open("team", "w") as team:
+    team.write(f"rita 2 {TOKEN}\n")
+
+with running_server():
+    with timed("225,000 changes"):
+        build_trace()
+
+# That server was killed, so this one has only what it saved.
+with running_server() as server:
+    client = Client()
+    check_quotas(client)
+    with timed("one risk's card"):
+        assert client.ask("show R0") == "ok"
+    with timed("a report"):
+        client.send("report")
+        assert client.next_coverage() == "5000/5000"
+        client.read_through(b"ok")
+    check_one_edit_opens_every_risk(client)
+
     server.terminate()
     assert server.wait(10) == 0, "the server didn't stop cleanly"
-finally:
-    server.kill()
