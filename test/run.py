@@ -56,9 +56,9 @@ class Client:
 
 
 @contextlib.contextmanager
-def running_server():
+def running_server(data):
     server = subprocess.Popen(
-        [os.environ["PROGRAM"], "--listen", f"127.0.0.1:{PORT}", "--data", "data", "--team", "team"],
+        [os.environ["PROGRAM"], "--listen", f"127.0.0.1:{PORT}", "--data", data, "--team", "team"],
         stdout=subprocess.PIPE,
     )
     try:
@@ -116,15 +116,48 @@ def check_one_edit_opens_every_risk(client):
         assert screen.next_coverage() == "5000/5000"
 
 
+def check_busy_screens():
+    """Fifty screens watch while one test gets every wording that it may have."""
+    screens = [Client() for _ in range(50)]
+    for screen in screens:
+        screen.send("watch")
+        screen.next_coverage()
+    writer = Client()
+    writer.ask(f'add test T {json.dumps(wording("0"))}')
+
+    def reword_until_full():
+        for n in range(10_000):
+            reply = writer.ask(f'edit T {fingerprint(wording(str(n)))} "{wording(str(n + 1))}"')
+            assert reply == "error full" if n == 9_999 else reply.startswith("ok"), (n, reply)
+        writer.ask('add risk last "a"')
+
+    with concurrent.futures.ThreadPoolExecutor() as pool:
+        writing = pool.submit(reword_until_full)
+        for _ in range(100):
+            assert screens[0].ask("ping") == "ok"
+        assert not writing.done(), "updates kept a watcher's own requests waiting"
+        writing.result()
+
+    # These read nothing meanwhile, and mustn't have held up the writer.
+    for screen in screens:
+        screen.read_through(b"* coverage 0/1")
+    writer.send("history T")
+    for n in range(10_000):
+        assert writer.read_through(b"wording").split()[1] == fingerprint(wording(str(n)))
+
+
 with open("team", "w") as team:
     team.write(f"rita 2 {TOKEN}\n")
 
-with running_server():
+with running_server("busy"), timed("10,000 edits with 50 screens"):
+    check_busy_screens()
+
+with running_server("largest"):
     with timed("225,000 changes"):
         build_trace()
 
 # That server was killed, so this one has only what it saved.
-with running_server() as server:
+with running_server("largest") as server:
     client = Client()
     check_quotas(client)
     with timed("one risk's card"):
