@@ -1,5 +1,8 @@
 // Works out which links are confirmed and which risks are covered. No verdict is saved, so none can
 // be left over from before an edit.
+import ./meaning {
+  explains, has_failed, is_confirmed, is_covered, is_linked, is_passing, is_verified, was_reviewed,
+}
 import ./state { Item, Review, State }
 import ./words { Id }
 
@@ -8,6 +11,9 @@ import ./words { Id }
 pub type LinkStatus = unreviewed | suspect(Review) | confirmed(Review)
 
 pub fn link_status(state: State, upper: Id, lower: Id) -> LinkStatus {
+  claim (result is :confirmed(_)) == is_confirmed(state, upper, lower)
+  claim (result is :unreviewed) == not was_reviewed(state, upper, lower)
+
   link = state.links.get((upper, lower)) else panic("the caller found this link")
   review =
     link.review_of(known_item(state, upper).fingerprint, known_item(state, lower).fingerprint)
@@ -31,12 +37,36 @@ pub data Gap { chain: List<Id>, reason: Reason }
 // Finds gaps in one State. Many risks can share a safeguard, so it remembers each requirement's
 // answer. It borrows the State, which therefore can't change under those answers.
 pub type Survey { pub readonly state: read State, requirement_gaps: Map<Id, Gap?> = Map() }
+  claim every id, gap in @requirement_gaps {
+    (gap is none) == is_verified(@state, id)
+      and if gap is some(found) { explains(@state, id, found) }
+  }
 
 pub fn Survey.new(state: State) -> Survey { Survey { state } }
 
 // Returns none for a covered risk, a verified requirement or a passing test. If there are several
 // gaps, it returns the first in the order of ids.
 pub fn Survey.gap(edit self, id: Id) -> Gap? {
+  claim identical(@state, old @state)
+  claim if @state.items.row(id) is some(item) {
+    (result is none) == match item.kind {
+      :risk => is_covered(@state, id)
+      :requirement => is_verified(@state, id)
+      :test => is_passing(@state, id)
+    }
+  }
+
+  claim if result is some(gap) { explains(@state, id, gap) }
+
+  // Whatever else is true, a risk is never covered while a test below it is failing.
+  claim if @state.items.row(id)?.kind == :risk and result is none {
+    every safeguard: Id, test: Id {
+      not (is_linked(@state, id, safeguard)
+        and is_linked(@state, safeguard, test)
+        and has_failed(@state, test))
+    }
+  }
+
   match known_item(@state, id).kind {
     :risk => @risk_gap(id)
     :requirement => @remembered_requirement_gap(id)
@@ -45,9 +75,18 @@ pub fn Survey.gap(edit self, id: Id) -> Gap? {
 }
 
 fn Survey.risk_gap(edit self, id: Id) -> Gap? {
+  claim identical(@state, old @state)
+  claim (result is none) == is_covered(@state, id)
+  claim if result is some(gap) { explains(@state, id, gap) }
+
   safeguards = @state.below(id)
   if safeguards.is_empty() { return Gap { chain: [id], reason: :no_safeguard } }
-  for safeguard in safeguards {
+  for at, safeguard in safeguards {
+    invariant identical(@state, old @state)
+    invariant every done in safeguards[..at] {
+      is_confirmed(@state, id, done) and is_verified(@state, done)
+    }
+
     if link_gap(@state, id, safeguard) is some(gap) { return gap }
     if @remembered_requirement_gap(safeguard) is some(gap) { return gap.reached_from(id) }
   }
@@ -56,6 +95,10 @@ fn Survey.risk_gap(edit self, id: Id) -> Gap? {
 }
 
 fn Survey.remembered_requirement_gap(edit self, id: Id) -> Gap? {
+  claim identical(@state, old @state)
+  claim (result is none) == is_verified(@state, id)
+  claim if result is some(gap) { explains(@state, id, gap) }
+
   if @requirement_gaps.get(id) is some(known) { return known }
   gap = requirement_gap(@state, id)
   @requirement_gaps[id] = gap
@@ -63,6 +106,9 @@ fn Survey.remembered_requirement_gap(edit self, id: Id) -> Gap? {
 }
 
 fn requirement_gap(state: State, id: Id) -> Gap? {
+  claim (result is none) == is_verified(state, id)
+  claim if result is some(gap) { explains(state, id, gap) }
+
   tests = state.below(id)
   if tests.is_empty() { return Gap { chain: [id], reason: :no_test } }
   for test in tests {
@@ -74,6 +120,9 @@ fn requirement_gap(state: State, id: Id) -> Gap? {
 }
 
 fn test_gap(state: State, id: Id) -> Gap? {
+  claim (result is none) == is_passing(state, id)
+  claim if result is some(gap) { explains(state, id, gap) }
+
   item = known_item(state, id)
   reason: Reason = match item.last_run?.outcome {
     none => :test_not_run

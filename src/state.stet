@@ -1,6 +1,7 @@
 // The saved data, and the only functions that can change it.
 import server/saved_state
 import server/store
+import ./meaning
 import ./refusal { Refusal }
 import ./words { Fingerprint, Id, Wording, fingerprint_of }
 
@@ -183,7 +184,11 @@ fn State.keep_version(edit self, id: Id, wording: Wording, author: Signature) ->
 // ## Links
 
 // Returns the ids of what this item is linked to, in order.
-pub fn State.below(self, id: Id) -> List<Id> { @links.all().under(id).keys().map(ends => ends.1) }
+pub fn State.below(self, id: Id) -> List<Id> {
+  claim every lower: Id { result.has(lower) == meaning.is_linked(self, id, lower) }
+
+  @links.all().under(id).keys().map(ends => ends.1)
+}
 
 // Returns the ids of what is linked to this item.
 pub fn State.above(self, id: Id) -> List<Id> {

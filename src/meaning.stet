@@ -1,0 +1,81 @@
+// What SPEC.md's words mean, for the claims. These read the saved rows directly, and share no
+// function with the code that they judge.
+import ./coverage { Gap }
+import ./state { State }
+import ./words { Fingerprint, Id }
+
+pub spec fn is_current(state: State, id: Id, seen: Fingerprint) -> Bool {
+  state.items.row(id) is some(item) and item.fingerprint == seen
+}
+
+pub spec fn is_linked(state: State, upper: Id, lower: Id) -> Bool {
+  state.links.row((upper, lower)) is not none
+}
+
+pub spec fn has_links(state: State, upper: Id) -> Bool {
+  any lower: Id { is_linked(state, upper, lower) }
+}
+
+pub spec fn was_reviewed(state: State, upper: Id, lower: Id) -> Bool {
+  state.links.row((upper, lower)) is some(link) and link.reviews.size > 0
+}
+
+pub spec fn is_confirmed(state: State, upper: Id, lower: Id) -> Bool {
+  state.links.row((upper, lower)) is some(link) and any review in link.reviews {
+    is_current(state, upper, review.upper) and is_current(state, lower, review.lower)
+  }
+}
+
+pub spec fn has_failed(state: State, test: Id) -> Bool {
+  state.items.row(test) is some(item) and item.last_run is some(run) and run.outcome is :failed
+}
+
+pub spec fn is_passing(state: State, test: Id) -> Bool {
+  state.items.row(test) is some(item)
+    and item.last_run is some(run)
+    and run.outcome is :passed(seen)
+    and seen == item.fingerprint
+}
+
+pub spec fn is_verified(state: State, requirement: Id) -> Bool {
+  has_links(state, requirement) and every test: Id {
+    if is_linked(state, requirement, test) {
+      is_confirmed(state, requirement, test) and is_passing(state, test)
+    }
+  }
+}
+
+pub spec fn is_covered(state: State, risk: Id) -> Bool {
+  has_links(state, risk) and every safeguard: Id {
+    if is_linked(state, risk, safeguard) {
+      is_confirmed(state, risk, safeguard) and is_verified(state, safeguard)
+    }
+  }
+}
+
+// The gap's chain starts at the item and follows real links, and its reason is true where it ends.
+pub spec fn explains(state: State, id: Id, gap: Gap) -> Bool {
+  chain = gap.chain
+  chain.size >= 1
+    and chain[0] == id
+    and (every i in 1..chain.size { is_linked(state, chain[i - 1], chain[i]) })
+    and is_reason_true(state, gap)
+}
+
+spec fn is_reason_true(state: State, gap: Gap) -> Bool {
+  last = gap.chain.last() else return false
+  before_last = gap.chain.get(gap.chain.size - 2)
+  match gap.reason {
+    :no_safeguard | :no_test => not has_links(state, last)
+    :link_unreviewed => before_last is some(upper) and not was_reviewed(state, upper, last)
+    :link_suspect => before_last is some(upper)
+      and was_reviewed(state, upper, last)
+      and not is_confirmed(state, upper, last)
+    :test_not_run => state.items.row(last) is some(item) and item.last_run is none
+    :test_failed => has_failed(state, last)
+    :pass_outdated => state.items.row(last) is some(item)
+      and item.last_run is some(run)
+      and run.outcome is :passed(seen)
+      and seen != item.fingerprint
+  }
+}
