@@ -1,4 +1,5 @@
 // The changes that a client can ask for. Nothing here waits, so each is made whole or not at all.
+import ./meaning { has_failed, is_current }
 import ./refusal { Refusal }
 import ./team { Role, User }
 import ./state { Kind, Outcome, Signature, State }
@@ -24,6 +25,38 @@ fn is_allowed(role: Role, change: Change) -> Bool {
 
 // Returns the item's fingerprint, if the change gave it a wording.
 pub fn apply(edit state: State, user: User, now: Moment, change: Change) -> Fingerprint? {
+  claim if user.role is :viewer { fails and identical(state, old state) }
+
+  // Whatever the change is, a review can only come from a reviewer, in their own name.
+  claim every ends: (Id, Id) {
+    if state.links.row(ends) is some(link) {
+      every review in link.reviews {
+        ((old state).links.row(ends) is some(earlier) and earlier.reviews.has(review))
+          or (user.role is :reviewer and review.reviewer.name == user.name)
+      }
+    }
+  }
+
+  // A link keeps every review for as long as it's linked.
+  claim every upper: Id, lower: Id {
+    if (old state).links.row((upper, lower)) is some(earlier) and change != :unlink(upper, lower) {
+      state.links.row((upper, lower)) is some(link)
+        and every review in earlier.reviews { link.reviews.has(review) }
+    }
+  }
+
+  // A failure that's accepted counts at once.
+  claim if succeeds and change is :record_run(id, :failed) { has_failed(state, id) }
+
+  // A failed test doesn't pass until someone reports a pass of the wording that it has then.
+  claim every test: Id {
+    if has_failed(old state, test)
+        and not has_failed(state, test)
+        and state.items.row(test) is not none {
+      change is :record_run(id, :passed(seen)) and id == test and is_current(state, test, seen)
+    }
+  }
+
   if not is_allowed(user.role, change) { fail Refusal.forbidden }
   by = Signature { name: user.name, at: now }
   match change {

@@ -2,7 +2,7 @@
 // function with the code that they judge.
 import ./coverage { Gap }
 import ./state { State }
-import ./words { Fingerprint, Id }
+import ./words { Fingerprint, Id, Wording, fingerprint_of }
 
 pub spec fn is_current(state: State, id: Id, seen: Fingerprint) -> Bool {
   state.items.row(id) is some(item) and item.fingerprint == seen
@@ -78,4 +78,42 @@ spec fn is_reason_true(state: State, gap: Gap) -> Bool {
       and run.outcome is :passed(seen)
       and seen != item.fingerprint
   }
+}
+
+// ## Fingerprints and exact wording
+
+pub spec fn wording_of(state: State, id: Id, fingerprint: Fingerprint) -> Wording? {
+  state.versions.row((id, fingerprint))?.wording
+}
+
+pub spec fn wording_now(state: State, id: Id) -> Wording? {
+  item = state.items.row(id) else return none
+  wording_of(state, id, item.fingerprint)
+}
+
+// Every item's wording is saved, and every saved wording is under its own fingerprint.
+// `State.rules` proves that each change keeps this true.
+pub spec fn is_valid(state: State) -> Bool {
+  (every id: Id {
+    if state.items.row(id) is not none { wording_now(state, id) is not none }
+  })
+    and every id: Id, fingerprint: Fingerprint {
+      if wording_of(state, id, fingerprint) is some(wording) {
+        fingerprint_of(wording) == fingerprint
+      }
+    }
+}
+
+pub proof fn new_state_is_valid() { claim is_valid(State.new()) }
+
+// A link is confirmed just when one of its reviews saw what both ends say now, byte for byte,
+// whatever they said in between. This doesn't assume that fingerprints never clash.
+pub proof fn only_exact_wording_counts(state: State, upper: Id, lower: Id) {
+  require is_valid(state), state.items.row(upper) is not none, state.items.row(lower) is not none
+
+  claim is_confirmed(state, upper, lower)
+    == (state.links.row((upper, lower)) is some(link) and any review in link.reviews {
+      wording_of(state, upper, review.upper) == wording_now(state, upper)
+        and wording_of(state, lower, review.lower) == wording_now(state, lower)
+    })
 }

@@ -1,7 +1,7 @@
 // The saved data, and the only functions that can change it.
 import server/saved_state
 import server/store
-import ./meaning
+import ./meaning { is_confirmed, is_current, is_valid, wording_now, wording_of }
 import ./refusal { Refusal }
 import ./words { Fingerprint, Id, Wording, fingerprint_of }
 
@@ -78,22 +78,29 @@ pub State is saved_state.Stored {
   // This runs after every change, and nothing is saved if a rule is broken.
   fn rules(before: State, after: State, edit tx: saved_state.Tx) {
     versions_are_fixed = after.versions.all_old_rows(before.versions, _ => false)
-    tx.guard_rule("a fingerprint names the same wording forever", versions_are_fixed)
+    kept_versions_are_fixed =
+      tx.keeps_rule("a fingerprint names the same wording forever", versions_are_fixed)
+    proved require kept_versions_are_fixed
 
-    links_fit = after.links.all_changes(before.links, ((upper, lower), _, link) => {
-      link is none
+    links_fit = after.links.all_changes(before.links, ((upper, lower), old_link, _) => {
+      old_link is not none
         or (after.items.get(upper) is some(a)
           and after.items.get(lower) is some(b)
           and can_link(a.kind, b.kind))
     })
 
-    tx.guard_rule("a link goes from a risk to a requirement, or from that to a test", links_fit)
+    kept_links_fit = tx.keeps_rule(
+      "a new link goes from a risk to a requirement, or from that to a test",
+      links_fit,
+    )
+    proved require kept_links_fit
 
     ends_stay = after.items.all_changes(before.items, (id, old_item, new_item) => {
-      new_item?.kind == old_item?.kind or not after.is_linked(id)
+      old_item is none or new_item?.kind == old_item?.kind or not after.is_linked(id)
     })
 
-    tx.guard_rule("a linked item stays, and keeps its kind", ends_stay)
+    kept_ends_stay = tx.keeps_rule("a linked item stays, and keeps its kind", ends_stay)
+    proved require kept_ends_stay
 
     reviews_are_current = after.links.all_changes(before.links, (ends, old_link, new_link) => {
       link = new_link else return true
@@ -101,7 +108,13 @@ pub State is saved_state.Stored {
       link.reviews.all(review => earlier.has(review) or after.has_wordings_of(ends, review))
     })
 
-    tx.guard_rule("a new review is of the current wording", reviews_are_current)
+    kept_reviews_are_current =
+      tx.keeps_rule("a new review is of the current wording", reviews_are_current)
+    proved require kept_reviews_are_current
+
+    if not tx.skips_proof {
+      proved require if is_valid(before) { is_valid(after) }
+    }
   }
 }
 
@@ -147,6 +160,21 @@ pub fn State.reword(
   wording: Wording,
   by: Signature,
 ) -> Fingerprint {
+  claim if succeeds {
+    is_current(old self, id, seen) and wording_now(self, id) == wording
+  }
+
+  claim if fails { identical(self, old self) }
+
+  // Restoring a wording is never refused, and no edit costs a link its reviews.
+  claim if is_current(old self, id, seen)
+      and wording_of(old self, id, fingerprint_of(wording)) == wording {
+    succeeds
+  }
+
+  claim identical(@links, old @links)
+  claim every other: Id { other == id or @items.row(other) == (old @items).row(other) }
+
   item = @item_as_seen(id, seen)
   fingerprint = @keep_version(id, wording, by)
   @items.put(id, Item { ..item, fingerprint })
@@ -219,6 +247,18 @@ pub fn State.confirm(
   lower_seen: Fingerprint,
   reviewer: Signature,
 ) {
+  spec saw_current =
+    is_current(old self, upper, upper_seen) and is_current(old self, lower, lower_seen)
+  claim if not saw_current { fails }
+  claim if saw_current
+      and (old @links).row((upper, lower)) is some(found)
+      and found.reviews.size < 1_000 {
+    succeeds
+  }
+
+  claim if succeeds { is_confirmed(self, upper, lower) } else { identical(self, old self) }
+  claim @links.differs_only_at(old @links, (upper, lower)) and identical(@items, old @items)
+
   var link = @links.get((upper, lower)) else fail Refusal.no_such_link
   _ = @item_as_seen(upper, upper_seen)
   _ = @item_as_seen(lower, lower_seen)
