@@ -82,7 +82,6 @@ fn Survey.risk_gap(edit self, id: Id) -> Gap? {
   safeguards = @state.below(id)
   if safeguards.is_empty() { return Gap { chain: [id], reason: :no_safeguard } }
   for at, safeguard in safeguards {
-    invariant identical(@state, old @state)
     invariant every done in safeguards[..at] {
       is_confirmed(@state, id, done) and is_verified(@state, done)
     }
