@@ -22,7 +22,7 @@ pub const options: listener.Options = listener.Options {
   read_timeout: 30s,
   request_read_timeout: 30s,
   files_per_connection: 0,
-  memory_per_connection: 1 << 20,
+  memory_per_connection: 2 << 20,
   limits: tasks.Limits { cpu: :per_slice(10s), memory: 64 << 20 },
 }
 
@@ -142,10 +142,11 @@ fn send_each<K>(edit connection: listener.Connection, keys: [K], text_for: fn(K)
 
 // Makes a change, and returns the reply.
 fn save(user: User, change: Change) -> Text {
-  saved = database.change(
-    rules.no_caller(),
-    (state, tx) => changes.apply(edit state, user, tx.now, change),
-  ) catch error.Error(failure) {
+  saved = database.change(rules.no_caller(), (state, tx) => {
+    // If a failure were turned away, its risks would go on showing as covered.
+    if change is :record_run(_, :failed) { tx.allow_when_full() }
+    changes.apply(edit state, user, tx.now, change)
+  }) catch error.Error(failure) {
     Log.line("can't save a change: {failure}")
     return if failure.had_no_effect() { "error not_saved\n" } else { "error maybe_saved\n" }
   }

@@ -56,10 +56,11 @@ class Client:
 
 
 @contextlib.contextmanager
-def running_server(data):
+def running_server(data, **settings):
     server = subprocess.Popen(
         [os.environ["PROGRAM"], "--listen", f"127.0.0.1:{PORT}", "--data", data, "--team", "team"],
         stdout=subprocess.PIPE,
+        env={**os.environ, **settings},
     )
     try:
         assert server.stdout.readline().startswith(b"listening"), "the server didn't start"
@@ -146,8 +147,22 @@ def check_busy_screens():
         assert writer.read_through(b"wording").split()[1] == fingerprint(wording(str(n)))
 
 
+def check_failure_counts_when_full():
+    client = Client()
+    client.ask('add test T "a"')
+    names = iter(SEEN)
+    for text in [wording("a"), "a"]:
+        while (reply := client.ask(f'add risk {next(names)} "{text}"')).startswith("ok"):
+            pass
+        assert reply == "error not_saved", reply
+    assert client.ask("fail T") == "ok"
+
+
 with open("team", "w") as team:
     team.write(f"rita 2 {TOKEN}\n")
+
+with running_server("small", STET_MEMORY="64M"), timed("filling the memory"):
+    check_failure_counts_when_full()
 
 with running_server("busy"), timed("10,000 edits with 50 screens"):
     check_busy_screens()
