@@ -4,7 +4,7 @@
 SPEC.md leaves these open. Each says what the server does today.
 - **Does a pass go out of date when the product is rebuilt?** The server knows nothing of builds. A pass is *current* while the test has the wording that was run, and no failure has been reported since.
 - **Is one passing test enough for a safeguard that has several?** No. Every link under a risk has to be confirmed, including those to its safeguards, and every linked test has to pass.
-- **Should removing a link need a review?** It doesn't, so a member who unlinks a failing test can make a risk covered by the confirmed, passing tests that are left.
+- **Should removing a link need a review?** It doesn't, so a member who unlinks a failing test can make a risk covered by the confirmed, passing tests that are left. A member can also unlink and remove an open risk.
 - **May a reviewer confirm wording that they wrote?** They may. Both names are kept.
 - **Can a requirement be refined by other requirements?** No. A link goes from a risk to a requirement, which is then its *safeguard*, or from a requirement to a test.
 
@@ -16,3 +16,15 @@ SPEC.md leaves these open. Each says what the server does today.
 5. Only reviewers confirm, only members and reviewers change anything, and strangers see nothing.
 6. Every screen catches up with every change, and never shows a half-made one.
 7. What the server has acknowledged survives a crash.
+
+## Other rules
+- The run that's reported last is the one that counts. So if a test passes, is reworded, is run again and is then restored, it needs another run. With no run in between, the old pass counts again.
+- Unlinking drops the link's reviews, which is how to take back a confirmation that was a mistake.
+- Confirming a link that's already confirmed is accepted, and leaves the first reviewer's name on it.
+- An open item shows one chain, the first in the order of ids.
+- A removed item's id can't be used again, and its history stays.
+- A wording can't be blank. Nor can it hold a control character other than a tab or a line feed, a change of text direction, or U+FFFD.
+- The quotas are 20,000 items, 100,000 links, 10,000 wordings for an item and 1,000 reviews for a link. A change that would go over one gets `error full`.
+- A test's failure is still accepted when memory is too full for new items.
+- The team's file is read at startup, so revoking a token takes a restart. The server doesn't start if a name there has two roles, or isn't written like an id.
+- A client is disconnected if it takes a minute to log in, is silent for an hour while not watching, or reads nothing for a minute while the server waits to send.
