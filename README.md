@@ -123,7 +123,8 @@ src/meaning.stet defines the terms. The proofs trust the library's store.
   reviewer, in their own name.
 
 **Only tested**
-- Reading requests, signing in, and so which role a connection gets.
+- Reading requests, signing in, and so which role a connection gets. "Accepted" and "never refused"
+  above suppose a role that allows it, and room to save.
 - Writing those verdicts on cards, the totals, and that every screen catches up. These are also
   compared with a plain model, on random steps.
 - That an acknowledged change survives crashes and disk faults, and that clients who race get

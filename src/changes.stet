@@ -1,5 +1,5 @@
 // The changes that a client can ask for. Nothing here waits, so each is made whole or not at all.
-import ./meaning { has_failed, is_current }
+import ./meaning { has_failed, is_current, wording_now }
 import ./refusal { Refusal }
 import ./team { Role, User }
 import ./state { Kind, Outcome, Signature, State }
@@ -26,6 +26,18 @@ fn is_allowed(role: Role, change: Change) -> Bool {
 // Returns the item's fingerprint, if the change gave it a wording.
 pub fn apply(edit state: State, user: User, now: Moment, change: Change) -> Fingerprint? {
   claim if user.role is :viewer { fails and identical(state, old state) }
+
+  // The fingerprints that count are the ones that the client sent.
+  claim if change is :confirm(upper, upper_seen, lower, lower_seen) {
+    if not is_current(old state, upper, upper_seen)
+        or not is_current(old state, lower, lower_seen) {
+      fails and identical(state, old state)
+    }
+  }
+
+  claim if succeeds and change is :reword(id, seen, wording) {
+    is_current(old state, id, seen) and wording_now(state, id) == wording
+  }
 
   // Whatever the change is, a review can only come from a reviewer, in their own name.
   claim every ends: (Id, Id) {
