@@ -1,9 +1,10 @@
 // Works out which links are confirmed and which risks are covered. No verdict is saved, so none can
 // be left over from before an edit.
 import ./meaning {
-  explains, has_failed, is_confirmed, is_covered, is_linked, is_passing, is_verified, was_reviewed,
+  explains, fits_its_item, has_failed, is_a, is_confirmed, is_covered, is_layered, is_linked,
+  is_passing, is_verified, was_reviewed,
 }
-import ./state { Item, Review, State }
+import ./state { Item, Kind, Review, State }
 import ./words { Id }
 
 // A suspect link has been confirmed, but not with the wording that it has now. It holds its latest
@@ -41,6 +42,14 @@ pub type Survey { pub readonly state: read State, requirement_gaps: Map<Id, Gap?
     (gap is none) == is_verified(@state, id)
       and if gap is some(found) { explains(@state, id, found) }
   }
+  claim every id, gap in @requirement_gaps { fits(@state, id, :requirement, gap) }
+
+// The gap fits the item where it ends, provided that it starts from an item of this kind.
+spec fn fits(state: State, id: Id, kind: Kind, gap: Gap?) -> Bool {
+  if is_layered(state) and is_a(state, id, kind) and gap is some(found) {
+    fits_its_item(state, found)
+  }
+}
 
 pub fn Survey.new(state: State) -> Survey { Survey { state } }
 
@@ -57,6 +66,7 @@ pub fn Survey.gap(edit self, id: Id) -> Gap? {
   }
 
   claim if result is some(gap) { explains(@state, id, gap) }
+  claim if is_layered(@state) and result is some(gap) { fits_its_item(@state, gap) }
 
   // Whatever else is true, a risk is never covered while a test below it is failing.
   claim if @state.items.row(id)?.kind == :risk and result is none {
@@ -78,6 +88,7 @@ fn Survey.risk_gap(edit self, id: Id) -> Gap? {
   claim identical(@state, old @state)
   claim (result is none) == is_covered(@state, id)
   claim if result is some(gap) { explains(@state, id, gap) }
+  claim fits(@state, id, :risk, result)
 
   safeguards = @state.below(id)
   if safeguards.is_empty() { return Gap { chain: [id], reason: :no_safeguard } }
@@ -97,6 +108,7 @@ fn Survey.remembered_requirement_gap(edit self, id: Id) -> Gap? {
   claim identical(@state, old @state)
   claim (result is none) == is_verified(@state, id)
   claim if result is some(gap) { explains(@state, id, gap) }
+  claim fits(@state, id, :requirement, result)
 
   if @requirement_gaps.get(id) is some(known) { return known }
   gap = requirement_gap(@state, id)
@@ -107,6 +119,7 @@ fn Survey.remembered_requirement_gap(edit self, id: Id) -> Gap? {
 fn requirement_gap(state: State, id: Id) -> Gap? {
   claim (result is none) == is_verified(state, id)
   claim if result is some(gap) { explains(state, id, gap) }
+  claim fits(state, id, :requirement, result)
 
   tests = state.below(id)
   if tests.is_empty() { return Gap { chain: [id], reason: :no_test } }
@@ -121,6 +134,7 @@ fn requirement_gap(state: State, id: Id) -> Gap? {
 fn test_gap(state: State, id: Id) -> Gap? {
   claim (result is none) == is_passing(state, id)
   claim if result is some(gap) { explains(state, id, gap) }
+  claim fits(state, id, :test, result)
 
   item = known_item(state, id)
   reason: Reason = match item.last_run?.outcome {

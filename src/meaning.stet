@@ -1,11 +1,15 @@
 // What SPEC.md's words mean, for the claims. These read the saved rows directly, and share no
 // function with the code that they judge.
 import ./coverage { Gap }
-import ./state { State }
+import ./state { Kind, State }
 import ./words { Fingerprint, Id, Wording, fingerprint_of }
 
 pub spec fn is_current(state: State, id: Id, seen: Fingerprint) -> Bool {
   state.items.row(id) is some(item) and item.fingerprint == seen
+}
+
+pub spec fn is_a(state: State, id: Id, kind: Kind) -> Bool {
+  state.items.row(id) is some(item) and item.kind == kind
 }
 
 pub spec fn is_linked(state: State, upper: Id, lower: Id) -> Bool {
@@ -14,6 +18,17 @@ pub spec fn is_linked(state: State, upper: Id, lower: Id) -> Bool {
 
 pub spec fn has_links(state: State, upper: Id) -> Bool {
   any lower: Id { is_linked(state, upper, lower) }
+}
+
+// Both ends of every link exist, and the lower is one level down. `State.rules` proves that each
+// change keeps this true.
+pub spec fn is_layered(state: State) -> Bool {
+  every upper: Id, lower: Id {
+    if is_linked(state, upper, lower) {
+      (is_a(state, upper, :risk) and is_a(state, lower, :requirement))
+        or (is_a(state, upper, :requirement) and is_a(state, lower, :test))
+    }
+  }
 }
 
 pub spec fn was_reviewed(state: State, upper: Id, lower: Id) -> Bool {
@@ -62,6 +77,26 @@ pub spec fn explains(state: State, id: Id, gap: Gap) -> Bool {
     and is_reason_true(state, gap)
 }
 
+// The reason is one that the item at the chain's end can have. A risk has never been run, and a
+// test has no links below it, but that's not why either is open.
+pub spec fn fits_its_item(state: State, gap: Gap) -> Bool {
+  last = gap.chain.last() else return false
+  match gap.reason {
+    :no_safeguard => is_a(state, last, :risk)
+    :no_test => is_a(state, last, :requirement)
+    :link_unreviewed | :link_suspect => is_a(state, last, :requirement) or is_a(state, last, :test)
+    :test_not_run | :test_failed | :pass_outdated => is_a(state, last, :test)
+  }
+}
+
+// Whatever gap these two allow is a real obstacle: no covered risk has one.
+pub proof fn no_gap_fits_a_covered_risk(state: State, risk: Id, gap: Gap) {
+  require is_layered(state), is_a(state, risk, :risk)
+  require explains(state, risk, gap), fits_its_item(state, gap)
+
+  claim not is_covered(state, risk)
+}
+
 spec fn is_reason_true(state: State, gap: Gap) -> Bool {
   last = gap.chain.last() else return false
   before_last = gap.chain.get(gap.chain.size - 2)
@@ -104,7 +139,7 @@ pub spec fn is_valid(state: State) -> Bool {
     }
 }
 
-pub proof fn new_state_is_valid() { claim is_valid(State.new()) }
+pub proof fn new_state_is_valid() { claim is_valid(State.new()) and is_layered(State.new()) }
 
 // A link is confirmed just when one of its reviews saw what both ends say now, byte for byte,
 // whatever they said in between. This doesn't assume that fingerprints never clash.

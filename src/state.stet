@@ -1,7 +1,7 @@
 // The saved data, and the only functions that can change it.
 import server/saved_state
 import server/store
-import ./meaning { is_confirmed, is_current, is_valid, wording_now, wording_of }
+import ./meaning { is_confirmed, is_current, is_layered, is_valid, wording_now, wording_of }
 import ./refusal { Refusal }
 import ./words { Fingerprint, Id, Wording, fingerprint_of }
 
@@ -114,6 +114,7 @@ pub State is saved_state.Stored {
 
     if not tx.skips_proof {
       proved require if is_valid(before) { is_valid(after) }
+      proved require if is_layered(before) { is_layered(after) }
     }
   }
 }
