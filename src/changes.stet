@@ -1,5 +1,5 @@
 // The changes that a client can ask for. Nothing here waits, so each is made whole or not at all.
-import ./meaning { has_failed, is_current, wording_now }
+import ./meaning { has_failed, is_current, is_passing, last_run, wording_now, wording_of }
 import ./refusal { Refusal }
 import ./team { Role, User }
 import ./state { Kind, Outcome, Signature, State }
@@ -66,6 +66,36 @@ pub fn apply(edit state: State, user: User, now: Moment, change: Change) -> Fing
         and not has_failed(state, test)
         and state.items.row(test) is not none {
       change is :record_run(id, :passed(seen)) and id == test and is_current(state, test, seen)
+    }
+  }
+
+  // A pass of outdated wording is refused.
+  claim if change is :record_run(id, :passed(seen)) and not is_current(old state, id, seen) {
+    fails and identical(state, old state)
+  }
+
+  // Only a report changes a test's last run, which is then just what was reported, and by whom.
+  claim every test: Id {
+    if state.items.row(test) is not none and last_run(state, test) != last_run(old state, test) {
+      change is :record_run(id, outcome)
+        and id == test
+        and last_run(state, test) is some(run)
+        and run.outcome == outcome
+        and run.reporter.name == user.name
+    }
+  }
+
+  // A test never starts to pass on wording that nobody ran. Either this is a pass of its wording,
+  // or it's an edit back to the very wording of its last pass.
+  claim every test: Id {
+    if is_passing(state, test) and not is_passing(old state, test) {
+      match change {
+        :record_run(id, :passed(seen)) => id == test and is_current(old state, test, seen)
+        :reword(id, _, wording) => id == test
+          and last_run(old state, test)?.outcome is some(:passed(ran))
+          and wording_of(state, test, ran) == wording
+        else => false
+      }
     }
   }
 

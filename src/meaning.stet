@@ -1,7 +1,7 @@
 // What SPEC.md's words mean, for the claims. These read the saved rows directly, and share no
 // function with the code that they judge.
 import ./coverage { Gap }
-import ./state { Kind, State }
+import ./state { Kind, Run, State }
 import ./words { Fingerprint, Id, Wording, fingerprint_of }
 
 pub spec fn is_current(state: State, id: Id, seen: Fingerprint) -> Bool {
@@ -40,6 +40,8 @@ pub spec fn is_confirmed(state: State, upper: Id, lower: Id) -> Bool {
     is_current(state, upper, review.upper) and is_current(state, lower, review.lower)
   }
 }
+
+pub spec fn last_run(state: State, test: Id) -> Run? { state.items.row(test)?.last_run }
 
 pub spec fn has_failed(state: State, test: Id) -> Bool {
   state.items.row(test) is some(item) and item.last_run is some(run) and run.outcome is :failed

@@ -112,6 +112,16 @@ pub State is saved_state.Stored {
       tx.keeps_rule("a new review is of the current wording", reviews_are_current)
     proved require kept_reviews_are_current
 
+    passes_are_current = after.items.all_changes(before.items, (_, old_item, new_item) => {
+      run = new_item?.last_run else return true
+      :passed(seen) = run.outcome else return true
+      run == old_item?.last_run or (seen == old_item?.fingerprint and seen == new_item?.fingerprint)
+    })
+
+    kept_passes_are_current =
+      tx.keeps_rule("a new pass is of wording that the test had, and still has", passes_are_current)
+    proved require kept_passes_are_current
+
     if not tx.skips_proof {
       proved require if is_valid(before) { is_valid(after) }
       proved require if is_layered(before) { is_layered(after) }

@@ -1,4 +1,4 @@
-import ./helpers { ann, chain, confirm, reword, rita }
+import ./helpers { ann, chain, confirm, covered_chain, reword, rita }
 
 // Returns whether `State.rules` allows the edit. The commands never break one, so these tests do.
 fn is_allowed(before: State, make_edit: fn(edit State)) -> Bool {
@@ -6,6 +6,12 @@ fn is_allowed(before: State, make_edit: fn(edit State)) -> Bool {
   make_edit(edit after)
   saved_state.run_rules(before, after, edit tx)
   tx.broken_rule is none
+}
+
+// Saves a pass of that wording for test T, with no checks.
+fn State.plant_pass(edit self, wording: Wording) {
+  run = Run { outcome: :passed(fingerprint_of(wording)), reporter: rita }
+  @items.put("T", Item { ..@item("T"), last_run: run })
 }
 
 test "a wording can't be changed or removed once it's saved" {
@@ -83,6 +89,19 @@ test "a review of outdated wording can't be saved by any other route" {
   expect is_allowed(state, after => after.links.put(("R", "S"), link))
   reword(edit state, each("R", "S"), "new")
   expect not is_allowed(state, after => after.links.put(("R", "S"), link))
+}
+
+test "no route can carry a pass over to new wording, or save one of outdated wording" {
+  var state = covered_chain()
+  expect is_allowed(state, after => reword(edit after, "T", "new"))
+  expect not is_allowed(state, after => {
+    reword(edit after, "T", "new")
+    after.plant_pass("new")
+  })
+
+  reword(edit state, "T", "new")
+  expect is_allowed(state, after => after.plant_pass("new"))
+  expect not is_allowed(state, after => after.plant_pass("T"))
 }
 
 test "a link holds a thousand reviews" {
