@@ -1,9 +1,12 @@
 // The changes that a client can ask for. Nothing here waits, so each is made whole or not at all.
-import ./meaning { has_failed, is_current, is_passing, last_run, wording_now, wording_of }
+import ./meaning {
+  has_failed, is_a, is_confirmed, is_covered, is_current, is_passing, is_valid, last_run,
+  wording_now, wording_of,
+}
 import ./refusal { Refusal }
 import ./team { Role, User }
 import ./state { Kind, Outcome, Signature, State }
-import ./words { Fingerprint, Id, Wording }
+import ./words { Fingerprint, Id, Wording, fingerprint_of }
 
 // `seen` is the fingerprint of the wording that the client was looking at.
 pub type Change =
@@ -26,6 +29,7 @@ fn is_allowed(role: Role, change: Change) -> Bool {
 // Returns the item's fingerprint, if the change gave it a wording.
 pub fn apply(edit state: State, user: User, now: Moment, change: Change) -> Fingerprint? {
   claim if user.role is :viewer { fails and identical(state, old state) }
+  claim if fails { identical(state, old state) }
 
   // The fingerprints that count are the ones that the client sent.
   claim if change is :confirm(upper, upper_seen, lower, lower_seen) {
@@ -37,6 +41,44 @@ pub fn apply(edit state: State, user: User, now: Moment, change: Change) -> Fing
 
   claim if succeeds and change is :reword(id, seen, wording) {
     is_current(old state, id, seen) and wording_now(state, id) == wording
+  }
+
+  claim if change is :remove(id, seen) and not is_current(old state, id, seen) { fails }
+
+  // Whatever the change is, an item only loses its wording to someone who has seen it.
+  claim every id: Id, seen: Fingerprint {
+    if is_current(old state, id, seen) and not is_current(state, id, seen) {
+      change == :remove(id, seen)
+        or (change is :reword(edited, saw, _) and edited == id and saw == seen)
+    }
+  }
+
+  // A reviewer's confirmation of current wording is accepted, and counts at once.
+  claim if user.role is :reviewer
+      and change is :confirm(upper, upper_seen, lower, lower_seen)
+      and is_current(old state, upper, upper_seen)
+      and is_current(old state, lower, lower_seen)
+      and (old state).links.row((upper, lower)) is some(link)
+      and link.reviews.size < 1_000 {
+    succeeds and is_confirmed(state, upper, lower)
+  }
+
+  // So is an edit back to a wording that the item has had.
+  claim if user.role is not :viewer
+      and change is :reword(id, seen, wording)
+      and is_current(old state, id, seen)
+      and wording_of(old state, id, fingerprint_of(wording)) == wording {
+    succeeds
+  }
+
+  // So are a test's failure, and a pass of its current wording.
+  claim if user.role is not :viewer
+      and change is :record_run(id, outcome)
+      and is_a(old state, id, :test) {
+    match outcome {
+      :failed => succeeds
+      :passed(seen) => if is_current(old state, id, seen) { succeeds and is_passing(state, id) }
+    }
   }
 
   // Whatever the change is, a review can only come from a reviewer, in their own name.
@@ -54,6 +96,19 @@ pub fn apply(edit state: State, user: User, now: Moment, change: Change) -> Fing
     if (old state).links.row((upper, lower)) is some(earlier) and change != :unlink(upper, lower) {
       state.links.row((upper, lower)) is some(link)
         and every review in earlier.reviews { link.reviews.has(review) }
+    }
+  }
+
+  // Only `link` makes a link, and only `confirm` adds a review, of the wording that was seen.
+  claim every upper: Id, lower: Id {
+    if state.links.row((upper, lower)) is some(link) {
+      match (old state).links.row((upper, lower)) {
+        none => change == :link(upper, lower) and link.reviews.is_empty()
+        some(earlier) => every review in link.reviews {
+          earlier.reviews.has(review)
+            or change == :confirm(upper, review.upper, lower, review.lower)
+        }
+      }
     }
   }
 
@@ -113,4 +168,31 @@ pub fn apply(edit state: State, user: User, now: Moment, change: Change) -> Fing
   }
 
   none
+}
+
+// This is only here for its proof. After any edit, any member can restore the wording, and then
+// just the same links are confirmed, and the same risks covered, as before.
+pub fn restoring_undoes_an_edit(
+  edit state: State,
+  editor: User,
+  restorer: User,
+  now: Moment,
+  id: Id,
+  wording: Wording,
+) -> ProofOnly<Bool> {
+  proved require is_valid(state), restorer.role is not :viewer
+  claim succeeds and result
+
+  seen = state.items.get(id)?.fingerprint else return proof_only(true)
+  original = state.version(id, seen).wording
+  _ = apply(edit state, editor, now, :reword(id, seen, wording)) catch _ { return proof_only(true) }
+  _ = apply(edit state, restorer, now, :reword(id, fingerprint_of(wording), original))
+
+  proof_only(
+    every upper: Id,
+    lower: Id {
+      is_confirmed(state, upper, lower) == is_confirmed(old state, upper, lower)
+        and is_covered(state, upper) == is_covered(old state, upper)
+    },
+  )
 }
