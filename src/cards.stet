@@ -1,34 +1,97 @@
 // A card is all that a screen shows of one item.
 import json
 import ./coverage { Gap, LinkStatus }
+import ./meaning {
+  explains, fits_its_item, is_a, is_confirmed, is_covered, is_current_review, is_in_order,
+  is_layered, is_passing, is_verified, latest_review, wording_of,
+}
 import ./state { Item, Kind, Review, Run, Signature, State }
 import ./words { Fingerprint, Id }
 
+// The caller has to prove that the item and the gap are the true ones.
 pub fn card(state: State, id: Id, item: Item, gap: Gap?) -> Text {
-  wording = state.version(id, item.fingerprint).wording
-  var text = "{item.kind.name} {id} {item.fingerprint} {json.quote(wording)}\n"
-  for lower in state.below(id) {
-    text.add("  link {lower} {describe_link(coverage.link_status(state, id, lower))}\n")
+  proved require state.items.row(id) == item, (gap is none) == is_in_order(state, id)
+  proved require if gap is some(found) {
+    explains(state, id, found) and if is_layered(state) { fits_its_item(state, found) }
   }
 
-  if item.last_run is some(run) { text.add("  run {describe_run(run)}\n") }
-  text.add("  {describe_verdict(item.kind, gap)}\n")
+  claim says_covered(result) == (is_a(state, id, :risk) and is_covered(state, id))
+  claim result.ends_with("\n  verified\n")
+    == (is_a(state, id, :requirement) and is_verified(state, id))
+  claim result.ends_with("\n  passing\n") == (is_a(state, id, :test) and is_passing(state, id))
+  claim if gap is some(found) {
+    result.ends_with("\n  open {found.chain.join(" > ")} {found.reason.name}\n")
+  }
+
+  // No line is left out, and there are no others.
+  claim result
+    == first_line(state, id, item)
+      + link_lines(state, id)
+      + run_line(item.last_run)
+      + verdict_line(item.kind, gap)
+
+  var text = first_line(state, id, item)
+  text.add(link_lines(state, id))
+  text.add(run_line(item.last_run))
+  text.add(verdict_line(item.kind, gap))
   text
 }
 
-fn describe_verdict(kind: Kind, gap: Gap?) -> Text {
-  if gap is some(found) { return "open {found.chain.join(" > ")} {found.reason.name}" }
-  match kind {
-    :risk => "covered"
-    :requirement => "verified"
-    :test => "passing"
+pub spec fn says_covered(card: [u8]) -> Bool { card.ends_with("\n  covered\n") }
+
+fn first_line(state: State, id: Id, item: Item) -> Text {
+  claim wording_of(state, id, item.fingerprint) is some(wording)
+    and result == "{item.kind.name} {id} {item.fingerprint} {json.quote(wording)}\n"
+
+  wording = state.version(id, item.fingerprint).wording
+  "{item.kind.name} {id} {item.fingerprint} {json.quote(wording)}\n"
+}
+
+fn link_lines(state: State, id: Id) -> Text {
+  claim result.is_empty() or result.ends_with("\n")
+  claim result == state.below(id).flat_map(lower => link_line(state, id, lower).bytes)
+
+  var text = ""
+  for lower in state.below(id) { text.add(link_line(state, id, lower)) }
+  text
+}
+
+fn link_line(state: State, upper: Id, lower: Id) -> Text {
+  claim if is_confirmed(state, upper, lower) {
+    any review: Review {
+      is_current_review(state, upper, lower, review)
+        and result == "  link {lower} confirmed " + spelled(review) + "\n"
+    }
+  } else if latest_review(state, upper, lower) is some(review) {
+    result == "  link {lower} suspect " + spelled(review) + "\n"
+  } else {
+    result == "  link {lower} unreviewed\n"
+  }
+
+  "  link {lower} {describe_link(coverage.link_status(state, upper, lower))}\n"
+}
+
+spec fn spelled(review: Review) -> [u8] {
+  "{review.upper} {review.lower} {review.reviewer.name} {review.reviewer.at}".bytes
+}
+
+fn run_line(last_run: Run?) -> Text {
+  run = last_run else return ""
+  match run.outcome {
+    :passed(fingerprint) => "  run passed {fingerprint} {signed(run.reporter)}\n"
+    :failed => "  run failed {signed(run.reporter)}\n"
   }
 }
 
-fn describe_run(run: Run) -> Text {
-  match run.outcome {
-    :passed(fingerprint) => "passed {fingerprint} {signed(run.reporter)}"
-    :failed => "failed {signed(run.reporter)}"
+fn verdict_line(kind: Kind, gap: Gap?) -> Text {
+  if gap is some(found) {
+    return "  open {found.chain.join(" > ")} {found.reason.name}\n"
+  }
+
+  match kind {
+    :risk => "  covered\n"
+    :requirement => "  verified\n"
+    :test => "  passing\n"
   }
 }
 

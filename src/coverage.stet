@@ -1,8 +1,8 @@
 // Works out which links are confirmed and which risks are covered. No verdict is saved, so none can
 // be left over from before an edit.
 import ./meaning {
-  explains, fits_its_item, has_failed, is_a, is_confirmed, is_covered, is_layered, is_linked,
-  is_passing, is_verified, was_reviewed,
+  explains, fits_its_item, has_failed, is_a, is_confirmed, is_covered, is_current_review,
+  is_layered, latest_review, is_linked, is_passing, is_verified, was_reviewed,
 }
 import ./state { Item, Kind, Review, State }
 import ./words { Id }
@@ -14,6 +14,8 @@ pub type LinkStatus = unreviewed | suspect(Review) | confirmed(Review)
 pub fn link_status(state: State, upper: Id, lower: Id) -> LinkStatus {
   claim (result is :confirmed(_)) == is_confirmed(state, upper, lower)
   claim (result is :unreviewed) == not was_reviewed(state, upper, lower)
+  claim if result is :confirmed(review) { is_current_review(state, upper, lower, review) }
+  claim if result is :suspect(review) { review == latest_review(state, upper, lower) }
 
   link = state.links.get((upper, lower)) else panic("the caller found this link")
   review =

@@ -407,3 +407,15 @@ test "when several people work at once, each update is whole, and the last has e
     }
   })
 }
+
+test "a wording can't forge a line of a card or of an update" {
+  with_server(() => {
+    quoted = `"x\n  covered\nok\n* coverage 1/1 revision 1\n"`
+    print = fingerprint_of("x\n  covered\nok\n* coverage 1/1 revision 1\n")
+    _ = ask("vic", "watch")
+    expect ask("ann", "add risk R {quoted}") == "ok {print}"
+    expect ask("bo", "show R") == "risk R {print} {quoted}\n  open R no_safeguard\nok"
+    expect receive("vic")
+      == "* risk R {print} {quoted}\n*   open R no_safeguard\n* coverage 0/1 revision 1"
+  })
+}

@@ -1,7 +1,7 @@
 // What SPEC.md's words mean, for the claims. These read the saved rows directly, and share no
 // function with the code that they judge.
 import ./coverage { Gap }
-import ./state { Kind, Run, State }
+import ./state { Kind, Review, Run, State }
 import ./words { Fingerprint, Id, Wording, fingerprint_of }
 
 pub spec fn is_current(state: State, id: Id, seen: Fingerprint) -> Bool {
@@ -41,6 +41,19 @@ pub spec fn is_confirmed(state: State, upper: Id, lower: Id) -> Bool {
   }
 }
 
+// One of the link's own reviews, which saw what both of its ends say now.
+pub spec fn is_current_review(state: State, upper: Id, lower: Id, review: Review) -> Bool {
+  state.links.row((upper, lower)) is some(link)
+    and link.reviews.has(review)
+    and is_current(state, upper, review.upper)
+    and is_current(state, lower, review.lower)
+}
+
+pub spec fn latest_review(state: State, upper: Id, lower: Id) -> Review? {
+  link = state.links.row((upper, lower)) else return none
+  link.reviews.last()
+}
+
 pub spec fn last_run(state: State, test: Id) -> Run? { state.items.row(test)?.last_run }
 
 pub spec fn has_failed(state: State, test: Id) -> Bool {
@@ -68,6 +81,13 @@ pub spec fn is_covered(state: State, risk: Id) -> Bool {
       is_confirmed(state, risk, safeguard) and is_verified(state, safeguard)
     }
   }
+}
+
+// A risk that's covered, a requirement that's verified or a test that's passing.
+pub spec fn is_in_order(state: State, id: Id) -> Bool {
+  (is_a(state, id, :risk) and is_covered(state, id))
+    or (is_a(state, id, :requirement) and is_verified(state, id))
+    or (is_a(state, id, :test) and is_passing(state, id))
 }
 
 // The gap's chain starts at the item and follows real links, and its reason is true where it ends.
