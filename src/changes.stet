@@ -1,7 +1,7 @@
 // The changes that a client can ask for. Nothing here waits, so each is made whole or not at all.
 import ./meaning {
-  has_failed, is_a, is_confirmed, is_covered, is_current, is_passing, is_valid, last_run,
-  wording_now, wording_of,
+  has_failed, is_a, is_confirmed, is_covered, is_current, is_layered, is_passing, is_valid,
+  last_run, wording_now, wording_of,
 }
 import ./refusal { Refusal }
 import ./team { Role, User }
@@ -153,6 +153,10 @@ pub fn apply(edit state: State, user: User, now: Moment, change: Change) -> Fing
       }
     }
   }
+
+  // `State.rules` asks for these.
+  claim state.is_draft_of(old state)
+  claim if is_layered(old state) { is_layered(state) }
 
   if not is_allowed(user.role, change) { fail Refusal.forbidden }
   by = Signature { name: user.name, at: now }

@@ -174,3 +174,30 @@ pub proof fn only_exact_wording_counts(state: State, upper: Id, lower: Id) {
         and wording_of(state, lower, review.lower) == wording_now(state, lower)
     })
 }
+
+// ## Revisions
+
+pub spec fn has_same_rows(earlier: State, later: State, id: Id) -> Bool {
+  earlier.items.row(id) == later.items.row(id) and every lower: Id {
+    earlier.links.row((id, lower)) == later.links.row((id, lower))
+  }
+}
+
+pub spec fn is_stamped_after(state: State, id: Id, revision: Int) -> Bool {
+  state.stamps.row(id) is some(stamp) and stamp.revision > revision
+}
+
+// All that differs between the two has a stamp from in between. `State.rules` proves this of each
+// change that its guard lets through, and the lemma below extends that to any number of them.
+pub spec fn leads_to(earlier: State, later: State) -> Bool {
+  earlier.revision <= later.revision and every id: Id {
+    (has_same_rows(earlier, later, id) and earlier.stamps.row(id) == later.stamps.row(id))
+      or (earlier.revision < later.revision and is_stamped_after(later, id, earlier.revision))
+  }
+}
+
+pub proof fn changes_add_up(first: State, second: State, third: State) {
+  require leads_to(first, second), leads_to(second, third)
+
+  claim leads_to(first, third)
+}

@@ -1,7 +1,10 @@
 // The saved data, and the only functions that can change it.
 import server/saved_state
 import server/store
-import ./meaning { is_confirmed, is_current, is_layered, is_valid, wording_now, wording_of }
+import ./meaning {
+  is_confirmed, is_current, is_layered, is_stamped_after, is_valid, leads_to, wording_now,
+  wording_of,
+}
 import ./refusal { Refusal }
 import ./words { Fingerprint, Id, Wording, fingerprint_of }
 
@@ -61,7 +64,7 @@ pub StampIndexes is store.Indexes<Id, Stamp> {
 
 pub type State {
   pub readonly revision: Int = 0,  // This counts the changes that made a difference.
-  stamps: store.Table<Id, Stamp, store.InMemory, StampIndexes> = store.Table(),
+  pub readonly stamps: store.Table<Id, Stamp, store.InMemory, StampIndexes> = store.Table(),
   pub readonly items: store.Table<Id, Item> = store.Table(),
   pub readonly versions: store.Table<(Id, Fingerprint), Version> = store.Table(),
   pub readonly links: store.Table<(Id, Id), Link, store.InMemory, LinkIndexes> = store.Table(),
@@ -122,9 +125,14 @@ pub State is saved_state.Stored {
       tx.keeps_rule("a new pass is of wording that the test had, and still has", passes_are_current)
     proved require kept_passes_are_current
 
+    // A proof can't follow how `stamp_changes` collects its ids, so this rule is only checked.
+    is_stamped = after.stamps_every_change(before)
+    tx.guard_rule("whatever changes is stamped with a new revision", is_stamped)
+
     if not tx.skips_proof {
       proved require if is_valid(before) { is_valid(after) }
       proved require if is_layered(before) { is_layered(after) }
+      proved require if is_stamped { leads_to(before, after) }
     }
   }
 }
@@ -132,6 +140,26 @@ pub State is saved_state.Stored {
 fn State.has_wordings_of(self, ends: (Id, Id), review: Review) -> Bool {
   @items.get(ends.0)?.fingerprint == review.upper
     and @items.get(ends.1)?.fingerprint == review.lower
+}
+
+// `all_changes` can only compare a table with an earlier copy from the same change.
+pub spec fn State.is_draft_of(self, before: State) -> Bool {
+  @items.has_same_origin(before.items)
+    and @links.has_same_origin(before.links)
+    and @stamps.has_same_origin(before.stamps)
+}
+
+fn State.stamps_every_change(self, before: State) -> Bool {
+  claim if result and @is_draft_of(before) { leads_to(before, self) }
+
+  @revision >= before.revision
+    and @items.all_changes(before.items, (id, _, _) => @stamps_anew(before, id))
+    and @links.all_changes(before.links, (ends, _, _) => @stamps_anew(before, ends.0))
+    and @stamps.all_changes(before.stamps, (id, _, _) => @stamps_anew(before, id))
+}
+
+fn State.stamps_anew(self, before: State, id: Id) -> Bool {
+  @revision > before.revision and @stamps.get(id)?.revision == @revision
 }
 
 pub const database = saved_state.Database<State>.new()
@@ -193,6 +221,8 @@ pub fn State.reword(
 }
 
 pub fn State.remove(edit self, id: Id, seen: Fingerprint) {
+  claim if is_layered(old self) { is_layered(self) }
+
   _ = @item_as_seen(id, seen)
   if @is_linked(id) { fail Refusal.still_linked }
   @items.remove(id)
@@ -231,14 +261,22 @@ pub fn State.below(self, id: Id) -> List<Id> {
 
 // Returns the ids of what is linked to this item.
 pub fn State.above(self, id: Id) -> List<Id> {
+  claim every upper: Id { result.has(upper) == meaning.is_linked(self, upper, id) }
+
   @links.all_with_key(it => it.lower, id).keys().map(ends => ends.0)
 }
 
 fn State.is_linked(self, id: Id) -> Bool {
+  claim every other: Id {
+    if meaning.is_linked(self, id, other) or meaning.is_linked(self, other, id) { result }
+  }
+
   @links.count_under(id) > 0 or @links.count_by(it => it.lower, id) > 0
 }
 
 pub fn State.link(edit self, upper: Id, lower: Id) {
+  claim if is_layered(old self) { is_layered(self) }
+
   if not can_link(@item(upper).kind, @item(lower).kind) { fail Refusal.wrong_kind }
   if @links.has((upper, lower)) { fail Refusal.already_linked }
   if @links.size() >= max_links { fail Refusal.full }
@@ -282,6 +320,9 @@ pub fn State.confirm(
 // ## Revisions
 
 pub fn State.stamp_changes(edit self, before: State) {
+  claim identical(@items, old @items) and identical(@links, old @links)
+  claim identical(@versions, old @versions) and @is_draft_of(old self)
+
   var changed = List<Id>()
   _ = @items.all_changes(before.items, (id, _, _) => {
     changed.push(id)
@@ -300,5 +341,7 @@ pub fn State.stamp_changes(edit self, before: State) {
 }
 
 pub fn State.changed_since(self, revision: Int) -> List<Id> {
+  claim every id: Id { result.has(id) == is_stamped_after(self, id, revision) }
+
   @stamps.all_by(it => it.revision).after(revision).keys()
 }

@@ -114,3 +114,17 @@ test "a link holds a thousand reviews" {
   reword(edit state, "R", "one more")
   expect confirm(edit state, "R", "S") fails Refusal.full
 }
+
+test "a change that the screens wouldn't hear of can't be saved" {
+  before = chain()
+  var after = copy before
+  if each(false, true) { reword(edit after, "S", "new") } else { after.unlink("S", "T") }
+  expect not after.stamps_every_change(before)
+
+  after.stamp_changes(before)
+  expect after.stamps_every_change(before)
+  expect after.changed_since(before.revision) == ["S"]
+
+  // Nor can a stamp be dropped, which a screen that's behind may still need.
+  expect not is_allowed(after, later => later.stamps.remove("S"))
+}
