@@ -183,6 +183,27 @@ pub spec fn has_same_rows(earlier: State, later: State, id: Id) -> Bool {
   }
 }
 
+// Nothing that the item's card is made from differs: its own row, those of the items up to two
+// levels below it, and their links.
+pub spec fn is_untouched(earlier: State, later: State, id: Id) -> Bool {
+  has_same_rows(earlier, later, id) and every lower: Id {
+    if is_linked(later, id, lower) {
+      has_same_rows(earlier, later, lower) and every lowest: Id {
+        if is_linked(later, lower, lowest) { has_same_rows(earlier, later, lowest) }
+      }
+    }
+  }
+}
+
+pub proof fn untouched_keeps_its_verdict(earlier: State, later: State, id: Id) {
+  require is_untouched(earlier, later, id)
+
+  about is_untouched(earlier, later, id)
+
+  claim is_covered(earlier, id) == is_covered(later, id)
+  claim is_in_order(earlier, id) == is_in_order(later, id)
+}
+
 pub spec fn is_stamped_after(state: State, id: Id, revision: Int) -> Bool {
   state.stamps.row(id) is some(stamp) and stamp.revision > revision
 }

@@ -1,20 +1,104 @@
 // What one client has been shown of the whole trace, and what it needs in order to catch up. A
 // client that falls behind skips to the latest revision, so nothing queues up for it.
-import ./cards
+import ./cards { says_covered }
 import ./coverage { Survey }
+import ./meaning { is_a, is_covered, is_linked, is_untouched, leads_to }
 import ./state { State }
 import ./words { Id }
 
 // `revision` is none until it has been shown anything.
 pub type Screen { revision: Int? = none, risks: Set<Id> = Set(), covered: Set<Id> = Set() }
 
-pub fn Screen.new() -> Screen { Screen {} }
+pub fn Screen.new() -> Screen {
+  claim result.is_blank()
 
-pub fn Screen.is_behind(self, state: State) -> Bool { @revision != state.revision }
+  Screen {}
+}
 
-// Returns the ids whose cards may have changed, in order. To catch up, `draw` each of them and then
-// `finish`, all from the same State.
-pub fn Screen.ids_to_draw(self, state: State) -> List<Id> {
+pub spec fn Screen.is_blank(self) -> Bool {
+  @revision is none and @risks.size == 0 and @covered.size == 0
+}
+
+// It has caught up with this State, and its totals count just the right risks.
+pub spec fn Screen.shows(self, state: State) -> Bool {
+  @revision == state.revision and every id: Id { @counts(state, id) }
+}
+
+spec fn Screen.counts(self, state: State, id: Id) -> Bool {
+  @risks.has(id) == is_a(state, id, :risk)
+    and @covered.has(id) == (is_a(state, id, :risk) and is_covered(state, id))
+}
+
+pub fn Screen.is_behind(self, state: State) -> Bool {
+  // A screen that isn't behind has missed nothing.
+  claim every earlier: State, id: Id {
+    if not result and @shows(earlier) and leads_to(earlier, state) {
+      is_untouched(earlier, state, id)
+    }
+  }
+
+  @revision != state.revision
+}
+
+// Passes `send` each card that may have changed, in order. Returns the line that ends the report or
+// update.
+pub fn Screen.catch_up<E>(edit self, state: State, send: fn(Str) fails E) -> Text {
+  claim if succeeds and (old self).is_blank() { @shows(state) }
+  claim every earlier: State {
+    if succeeds and (old self).shows(earlier) and leads_to(earlier, state) { @shows(state) }
+  }
+
+  claim if succeeds {
+    result == "coverage {@covered.size}/{@risks.size} revision {state.revision}\n"
+  }
+
+  // It draws every card at first, and later leaves one out only if nothing behind it has changed.
+  claim every id: Id {
+    if succeeds and (old self).is_blank() and state.items.row(id) is not none { was_drawn(id) }
+  }
+
+  claim every earlier: State, id: Id {
+    if succeeds and (old self).shows(earlier) and leads_to(earlier, state) {
+      was_drawn(id) or is_untouched(earlier, state, id)
+    }
+  }
+
+  var survey = Survey(state)
+  ids = @ids_to_draw(state)
+  for at, id in ids {
+    invariant identical(survey.state, state)
+    invariant every done in ids[..at] { was_drawn(done) }
+    invariant every other: Id {
+      if ids[..at].has(other) {
+        @counts(state, other)
+      } else {
+        @risks.has(other) == (old @risks).has(other)
+          and @covered.has(other) == (old @covered).has(other)
+      }
+    }
+
+    send(@draw(edit survey, id))
+  }
+
+  @revision = state.revision
+  "coverage {@covered.size}/{@risks.size} revision {state.revision}\n"
+}
+
+spec fn was_drawn(id: Id) -> Bool {
+  any Screen.draw(_, _, drawn) returned _ { drawn == id }
+}
+
+fn Screen.ids_to_draw(self, state: State) -> List<Id> {
+  claim if @revision is none {
+    every id: Id { result.has(id) == (state.items.row(id) is not none) }
+  }
+
+  claim every earlier: State, id: Id {
+    if @revision == earlier.revision and leads_to(earlier, state) {
+      result.has(id) or is_untouched(earlier, state, id)
+    }
+  }
+
   shown = @revision else return state.items.all().keys()
 
   // Doubt spreads up from a test to its requirements, and from those to their risks.
@@ -23,13 +107,32 @@ pub fn Screen.ids_to_draw(self, state: State) -> List<Id> {
 }
 
 fn with_dependents(state: State, ids: Set<Id>) -> Set<Id> {
+  claim every id: Id {
+    if ids.has(id) { result.has(id) }
+  }
+
+  claim every upper: Id, lower: Id {
+    if ids.has(lower) and is_linked(state, upper, lower) { result.has(upper) }
+  }
+
   var reached = copy ids
   for id in ids { reached.extend(state.above(id)) }
   reached
 }
 
 // Returns the item's card, and counts it toward the totals.
-pub fn Screen.draw(edit self, edit survey: Survey, id: Id) -> Text {
+fn Screen.draw(edit self, edit survey: Survey, id: Id) -> Text {
+  claim identical(survey.state, old survey.state) and @revision == old @revision
+  claim @counts(survey.state, id)
+  claim every other: Id {
+    other == id
+      or (@risks.has(other) == (old @risks).has(other)
+        and @covered.has(other) == (old @covered).has(other))
+  }
+
+  // The total counts a risk just when its card says so.
+  claim says_covered(result) == @covered.has(id)
+
   @risks.swap_remove(id)
   @covered.swap_remove(id)
   item = survey.state.items.get(id) else return "removed {id}\n"
@@ -40,10 +143,4 @@ pub fn Screen.draw(edit self, edit survey: Survey, id: Id) -> Text {
   }
 
   cards.card(survey.state, id, item, gap)
-}
-
-// Returns the line that ends a report or an update.
-pub fn Screen.finish(edit self, state: State) -> Text {
-  @revision = state.revision
-  "coverage {@covered.size}/{@risks.size} revision {state.revision}\n"
 }

@@ -135,13 +135,12 @@ type Mirror { screen: Screen = Screen.new(), cards: Map<Text, Text> = Map(), tot
 
 fn Mirror.catch_up(edit self, state: State) {
   if not @screen.is_behind(state) { return }
-  var survey = Survey(state)
-  for id in @screen.ids_to_draw(state) {
-    card = @screen.draw(edit survey, id)
+  var sent = List<Text>()
+  @totals = @screen.catch_up(state, card => sent.push(card))
+  for card in sent {
+    id = card.words().get(1) else panic("a card's second word is its id")
     if card == "removed {id}\n" { _ = @cards.swap_remove(id) } else { @cards[id] = card }
   }
-
-  @totals = @screen.finish(state)
 }
 
 fn Mirror.expect_to_show(self, model: Model) {

@@ -103,15 +103,15 @@ fn send_card(edit connection: listener.Connection, state: State, id: Id) {
 }
 
 fn send_report(edit connection: listener.Connection, state: State) {
-  var screen = Screen.new(), survey = Survey(state)
-  send_each(edit connection, screen.ids_to_draw(state), id => screen.draw(edit survey, id))
-  connection.send("{screen.finish(state)}ok\n")
+  var screen = Screen.new(), batch = ""
+  totals = screen.catch_up(state, card => add_to_batch(edit connection, edit batch, card))
+  connection.send("{batch}{totals}ok\n")
 }
 
 fn send_update(edit connection: listener.Connection, edit screen: Screen, state: State) {
-  var survey = Survey(state)
-  send_each(edit connection, screen.ids_to_draw(state), id => pushed(screen.draw(edit survey, id)))
-  connection.send(pushed(screen.finish(state)))
+  var batch = ""
+  totals = screen.catch_up(state, card => add_to_batch(edit connection, edit batch, pushed(card)))
+  connection.send("{batch}{pushed(totals)}")
 }
 
 // Marks each line as one that isn't part of a reply.
@@ -119,25 +119,20 @@ fn pushed(text: Str) -> Text { text.lines().map(line => "* {line}\n").join("") }
 
 fn send_history(edit connection: listener.Connection, state: State, id: Id) {
   if not state.has_used(id) { fail Refusal.no_such_item }
-  send_each(
-    edit connection,
-    cards.history(state, id),
-    version => cards.version_line(state, id, version),
-  )
-  connection.send("ok\n")
-}
-
-// Sends the text for each key, in batches, so that a long reply needs little memory and doesn't
-// hold up other clients.
-fn send_each<K>(edit connection: listener.Connection, keys: [K], text_for: fn(K) -> Text) {
   var batch = ""
-  for key in keys {
-    batch.add(text_for(key))
-    if batch.size >= batch_size { connection.send(replace(edit batch, "")) }
-    if not tasks.yield_now() { fail listener.EndReason.aborted }
+  for version in cards.history(state, id) {
+    add_to_batch(edit connection, edit batch, cards.version_line(state, id, version))
   }
 
-  connection.send(batch)
+  connection.send("{batch}ok\n")
+}
+
+// A long reply is sent in batches, so that it needs little memory and doesn't hold up other
+// clients. The caller sends what's left at the end.
+fn add_to_batch(edit connection: listener.Connection, edit batch: Text, text: Str) {
+  batch.add(text)
+  if batch.size >= batch_size { connection.send(replace(edit batch, "")) }
+  if not tasks.yield_now() { fail listener.EndReason.aborted }
 }
 
 // Makes a change, and returns the reply.
