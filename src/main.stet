@@ -12,6 +12,10 @@ import ./state { database }
 import ./talk
 import ./team { Team }
 
+// No change gets round `save`, and none is made for a connection that hasn't signed in.
+claim never uses saved_state.Database.change except [talk.save]
+claim before talk.save(_, _) inside talk.handle_connection { Team.sign_in returned _ }
+
 data Options is cli.Cli {
   listen: net.Address,  // where clients connect
   data: cli.File,       // the folder to save in, which is created if it's missing

@@ -5,6 +5,7 @@ import net
 import tasks
 import server/listener
 import server/rules
+import server/saved_state
 import ./cards
 import ./changes { Change }
 import ./coverage { Survey }
@@ -27,6 +28,17 @@ pub const options: listener.Options = listener.Options {
 }
 
 pub fn handle_connection(edit connection: listener.Connection, team: Team) {
+  // Nothing is read or changed for a stranger.
+  claim never uses saved_state.Store except [serve_requests]
+  claim before serve_requests(_, _) { Team.sign_in returned _ }
+
+  // Every change is the request that was last read, made as the user who signed in.
+  claim before save(user, change) {
+    (any Team.sign_in returned signed_in { signed_in == user })
+      and last protocol.parse returned request
+      and request == :change(change)
+  }
+
   connection.mark_idle()
   greeting = connection.read_line(protocol.max_login_size)
   user = team.sign_in(connection.socket, protocol.parse_login(greeting)) catch reason {
@@ -137,7 +149,13 @@ fn add_to_batch(edit connection: listener.Connection, edit batch: Text, text: St
 
 // Makes a change, and returns the reply.
 fn save(user: User, change: Change) -> Text {
+  // "ok" means that the store has the change on disk.
+  claim if succeeds and result.starts_with("ok") { saved_state.Database.change returned _ }
+
   saved = database.change(rules.no_caller(), (state, tx) => {
+    claim before changes.apply(_, by, _, made) { by == user and made == change }
+    claim if succeeds { changes.apply returned _ }
+
     // If a failure were turned away, its risks would go on showing as covered.
     if change is :record_run(_, :failed) { tx.allow_when_full() }
     changes.apply(edit state, user, tx.now, change)

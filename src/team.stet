@@ -15,6 +15,10 @@ pub table Role | number: Int {
 pub data User { name: Id, role: Role }
 
 pub type Team { tokens: config.Tokens, users: Map<Text, User> }
+  // Everyone has their own name, and a role that the team's file gives to that name.
+  claim every name, user in @users {
+    user.name == name and @tokens.names_with(user.role.number).has(name)
+  }
 
 pub fn read(file: Path) -> Team {
   tokens = config.tokens_from_file(file)
@@ -40,6 +44,14 @@ pub fn read(file: Path) -> Team {
 }
 
 pub fn Team.sign_in(self, socket: net.Conn, token: Str) -> User {
+  claim if succeeds {
+    any auth_throttle.verify_token_text(_, checked, _) returned outcome {
+      checked == token and outcome == :valid(result.name)
+    }
+  }
+
+  claim if succeeds { @tokens.names_with(result.role.number).has(result.name) }
+
   match auth_throttle.verify_token_text(socket, token, @tokens) {
     :valid(name) => @users.get(name) else panic("every token's name has a role")
     :invalid => fail Refusal.bad_token
