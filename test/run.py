@@ -11,6 +11,8 @@ import time
 
 PORT = int(os.environ["PORT"])
 TOKEN = os.urandom(16).hex()
+LONG_NAME = "n" * 64
+LONG_TOKEN = os.urandom(16).hex()
 
 # 20,000 items and 100,000 links, in the costliest shape: every risk depends on every test.
 RISKS = [f"R{n}" for n in range(5_000)]
@@ -32,10 +34,10 @@ SEEN = {name: fingerprint(wording(name)) for name in RISKS + SAFEGUARDS + TESTS 
 
 
 class Client:
-    def __init__(self):
+    def __init__(self, token=TOKEN, greeting="ok rita reviewer"):
         self.socket = socket.create_connection(("127.0.0.1", PORT), timeout=120)
         self.lines = self.socket.makefile("rb")
-        assert self.ask(f"login {TOKEN}") == "ok rita reviewer"
+        assert self.ask(f"login {token}") == greeting
 
     def read_through(self, *prefixes):
         """Returns the next line that begins with one of the prefixes."""
@@ -148,18 +150,31 @@ def check_busy_screens():
 
 
 def check_failure_counts_when_full():
-    client = Client()
-    client.ask('add test T "a"')
-    names = iter(SEEN)
-    for text in [wording("a"), "a"]:
-        while (reply := client.ask(f'add risk {next(names)} "{text}"')).startswith("ok"):
-            pass
-        assert reply == "error not_saved", reply
-    assert client.ask("fail T") == "ok"
+    """A full store lets any row grow by a little, so these runs have the longest name there is."""
+    client = Client(LONG_TOKEN, f"ok {LONG_NAME} member")
+    tests = TESTS[:100]
+    for test in tests:
+        assert client.ask(f'add test {test} "a"').startswith("ok")
+    names = iter(SPARES)
+    passes = []
+    for test in tests:
+        # The server frees a little memory now and then, so fill it up each time.
+        for text in [wording("a"), "a"]:
+            while (reply := client.ask(f'add risk {next(names)} "{text}"')).startswith("ok"):
+                pass
+            assert reply == "error not_saved", reply
+        passes.append(client.ask(f"pass {test} {fingerprint('a')}"))
+        assert client.ask(f"fail {test}") == "ok"
+
+    # Otherwise this check would pass even if a failure got no special treatment.
+    assert passes.count("error not_saved") > 50, "a run no longer needs room in a full store"
+    for test in tests:
+        client.send(f"show {test}")
+        assert client.read_through(b"  open", b"  passing") == f"  open {test} test_failed"
 
 
 with open("team", "w") as team:
-    team.write(f"rita 2 {TOKEN}\n")
+    team.write(f"rita 2 {TOKEN}\n{LONG_NAME} 1 {LONG_TOKEN}\n")
 
 with running_server("small", STET_MEMORY="64M"), timed("filling the memory"):
     check_failure_counts_when_full()
