@@ -1,5 +1,7 @@
 // These tests run the real main on a simulated network, disk and clock.
+import fake_net
 import tasks
+import server/listener
 import server/scenarios {
   checkpoint, close, power_loss, send_sigterm, set_disk_fault, start, wait, write_bytes,
 }
@@ -139,6 +141,78 @@ test "a stranger is told nothing, and none of their later lines are run" {
     expect reply.is_closed()
     expect ask("ann", "show R") == "error no_such_item"
     expect since.places_reached("ann-0123456789abcdef").is_empty()
+  })
+}
+
+// Tries a token on a new connection from that address, and returns the reply.
+fn log_in_from(address: Str, token: Str) -> Text {
+  fake_net.at(address)
+  :ok(socket) = Net.connect("127.0.0.1", 8090) else panic("the server is listening")
+  var connection = listener.wrap_outgoing(socket.id(), 1s)
+  connection.send("login {token}\n")
+  connection.read_line(100).utf8_lossy()
+}
+
+test "someone who keeps guessing tokens is slowed down, and locks nobody else out" {
+  with_server(() => {
+    guesser = fake_net.nth_address(1)
+    for n in 0..30 { expect log_in_from(guesser, "guess{n}") == "error bad_token" }
+
+    expect log_in_from(guesser, "guess") == "error try_later"
+    expect log_in_from(guesser, "ann-0123456789abcdef") == "ok ann member"
+    expect log_in_from(fake_net.nth_address(3), "guess") == "error bad_token"
+
+    wait(2s)
+    expect log_in_from(guesser, "guess") == "error bad_token"
+  })
+}
+
+test "a stranger hears the same, however near their guess and whatever is saved" {
+  with_server(() => {
+    if each(false, true) { add_covered_risk() }
+    for guess in [
+      "x", "rita", "rita-0123456789abcde", "rita-0123456789abcdefg", "RITA-0123456789ABCDEF",
+    ] {
+      expect log_in_from("", guess) == "error bad_token"
+    }
+
+    reply = write_bytes("stranger", concat(["login ", [0xff], "\nreport\n"]), 1s)
+    expect reply.bytes() == "error login_first\n" and reply.is_closed()
+  })
+}
+
+test "a token never reaches a reply, the log or the saved data, even if it's mistyped" {
+  with_server(() => {
+    secret = "0123456789abcdef"
+    since = checkpoint()
+    reconnect_team()
+    add_covered_risk()
+    expect log_in_from("", "rita-{secret}x") == "error bad_token"
+    expect ask("stranger", "rita-{secret}") == "error login_first"
+    expect ask("bo", "login bo-{secret}") == "error unknown_command"
+    set_disk_fault(:full)
+    expect ask("ann", "fail T") == "error not_saved"
+
+    for request in ["report", "history R", "watch"] {
+      expect not ask("vic", request).contains(secret)
+    }
+
+    expect since.places_reached(secret).is_empty()
+    expect scenarios.count_writes_containing(secret) == 0
+
+    // Those two do find what's there.
+    expect since.places_reached("can't save a change") == [:log]
+    expect scenarios.count_writes_containing("Overdose") > 0
+  })
+}
+
+test "a client has a minute to log in" {
+  with_server(() => {
+    expect receive("stranger") == ""
+    wait(55s)
+    expect receive("stranger") == ""
+    wait(5s)
+    expect receive("stranger") == "bye idle"
   })
 }
 
