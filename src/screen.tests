@@ -2,7 +2,7 @@
 // shows with what the model says. The model keeps whole wordings, and calls none of the real code.
 import ./changes
 import ./protocol
-import ./team { User }
+import ./team { Role, User }
 import ./words { fingerprint_of }
 
 // With so few names and wordings, random steps often meet, and often restore a wording.
@@ -28,6 +28,13 @@ type Step =
   | passes(Name, seen: Words)
   | breaks(Name)
 
+table Person | role: Role {
+  rita       | :reviewer
+  ravi       | :reviewer
+  ann        | :member
+  vic        | :viewer
+}
+
 fn Name.kind(self) -> Str { @name[..@name.size - 1] }
 
 // ## The model
@@ -36,13 +43,17 @@ type Model {
   used: List<Name> = [],
   wordings: Map<Name, Words> = Map(),
   links: List<Pair> = [],
-  reviews: List<(Pair, Words, Words)> = [],
-  passed_as: Map<Name, Words> = Map(),
+  reviews: List<ModelReview> = [],
+  runs: Map<Name, ModelRun> = Map(),
 }
+
+type ModelReview { pair: Pair, upper: Words, lower: Words, reviewer: Person }
+type ModelRun { passed_as: Words?, reporter: Person }
 
 fn Model.says(self, name: Name, words: Words) -> Bool { @wordings.get(name) == words }
 
-fn Model.allows(self, step: Step) -> Bool {
+fn Model.allows(self, person: Person, step: Step) -> Bool {
+  if person is :vic or (person is :ann and step is :confirm(_, _, _)) { return false }
   match step {
     :add(name) => not @used.has(name)
     :reword(name, seen, _) => @says(name, seen)
@@ -57,7 +68,7 @@ fn Model.allows(self, step: Step) -> Bool {
   }
 }
 
-fn Model.apply(edit self, step: Step) {
+fn Model.apply(edit self, person: Person, step: Step) {
   match step {
     :add(name) => {
       @used.push(name)
@@ -68,31 +79,81 @@ fn Model.apply(edit self, step: Step) {
     :link(pair) => @links.push(pair)
     :unlink(pair) => {
       @links.retain(other => other != pair)
-      @reviews.retain(review => review.0 != pair)
+      @reviews.retain(review => review.pair != pair)
     }
-    :confirm(pair, upper, lower) => @reviews.push((pair, upper, lower))
-    :passes(name, seen) => @passed_as[name] = seen
-    :breaks(name) => _ = @passed_as.swap_remove(name)
+    :confirm(pair, upper, lower) => {
+      review = ModelReview { pair, upper, lower, reviewer: person }
+      if @current_review(pair) is none { @reviews.push(review) }
+    }
+    :passes(name, seen) => @runs[name] = ModelRun { passed_as: seen, reporter: person }
+    :breaks(name) => @runs[name] = ModelRun { passed_as: none, reporter: person }
   }
 }
 
-fn Model.link_status(self, pair: Pair) -> Str {
-  reviews = @reviews.filter(review => review.0 == pair)
-  if reviews.is_empty() { return "unreviewed" }
-  is_current =
-    reviews.any(((_, upper, lower)) => @says(pair.upper, upper) and @says(pair.lower, lower))
-  if is_current { "confirmed" } else { "suspect" }
+fn Model.current_review(self, pair: Pair) -> ModelReview? {
+  @reviews.first_where(review => {
+    review.pair == pair and @says(pair.upper, review.upper) and @says(pair.lower, review.lower)
+  })
 }
 
-// Whether a risk is covered, a requirement is verified or a test is passing.
-fn Model.is_good(self, name: Name) -> Bool {
+fn Model.latest_review(self, pair: Pair) -> ModelReview? {
+  @reviews.last_where(review => review.pair == pair)
+}
+
+fn Model.below(self, name: Name) -> List<Pair> {
+  @links.filter(pair => pair.upper == name).sorted_by(pair => pair.lower.name)
+}
+
+// Returns the chain and its reason, or none if the item is covered, verified or passing.
+fn Model.why_open(self, name: Name) -> Text? {
   if name.kind() == "test" {
-    return @passed_as.get(name) is some(words) and @says(name, words)
+    run = @runs.get(name) else return "{name} test_not_run"
+    words = run.passed_as else return "{name} test_failed"
+    return if @says(name, words) { none } else { "{name} pass_outdated" }
   }
 
-  below = @links.filter(pair => pair.upper == name)
-  not below.is_empty()
-    and below.all(pair => @link_status(pair) == "confirmed" and @is_good(pair.lower))
+  if @below(name).is_empty() {
+    return if name.kind() == "risk" { "{name} no_safeguard" } else { "{name} no_test" }
+  }
+
+  for pair in @below(name) {
+    if @latest_review(pair) is none { return "{name} > {pair.lower} link_unreviewed" }
+    if @current_review(pair) is none { return "{name} > {pair.lower} link_suspect" }
+    if @why_open(pair.lower) is some(rest) { return "{name} > {rest}" }
+  }
+
+  none
+}
+
+// Every step is taken at this time.
+const time = "1970-01-01T00:00:00.000Z"
+
+fn ModelReview.print(self) -> Text { "{@upper.print()} {@lower.print()} {@reviewer} {time}" }
+
+// Returns the card that README.md describes.
+fn Model.card(self, name: Name) -> Text {
+  var card = "{name.kind()} {name} {@wordings[name].print()} \"{@wordings[name]}\"\n"
+  for pair in @below(name) {
+    status: Text = match (@current_review(pair), @latest_review(pair)) {
+      (some(review), _) => "confirmed {review.print()}"
+      (none, some(review)) => "suspect {review.print()}"
+      (none, none) => "unreviewed"
+    }
+
+    card.add("  link {pair.lower} {status}\n")
+  }
+
+  if @runs.get(name) is some(run) {
+    outcome: Text = if run.passed_as is some(words) { "passed {words.print()}" } else { "failed" }
+    card.add("  run {outcome} {run.reporter} {time}\n")
+  }
+
+  if @why_open(name) is some(why) { return "{card}  open {why}\n" }
+  match name.kind() {
+    "risk" => "{card}  covered\n"
+    "requirement" => "{card}  verified\n"
+    else => "{card}  passing\n"
+  }
 }
 
 // ## The real code
@@ -114,12 +175,12 @@ fn Step.line(self) -> Text {
 }
 
 // Returns whether the step was accepted.
-fn run(edit state: State, step: Step) -> Bool {
+fn run(edit state: State, person: Person, step: Step) -> Bool {
   :change(change) = protocol.parse(step.line()) else panic("every step is a change")
   before = copy state
   _ = changes.apply(
     edit state,
-    User { name: "rita", role: :reviewer },
+    User { name: person.name, role: person.role },
     Moment.epoch(),
     change,
   ) catch _ {
@@ -145,20 +206,11 @@ fn Mirror.catch_up(edit self, state: State) {
 
 fn Mirror.expect_to_show(self, model: Model) {
   expect @cards.size == model.wordings.size
-  for name, words in model.wordings {
-    card = @cards[name.name]
-    expect card.starts_with("{name.kind()} {name} {words.print()} \"{words}\"\n")
-    expect card.contains("\n  open ") == not model.is_good(name)
-
-    below = model.links.filter(pair => pair.upper == name)
-    expect card.count("\n  link ") == below.size
-    for pair in below {
-      expect card.contains("\n  link {pair.lower} {model.link_status(pair)}")
-    }
-  }
+  for name, _ in model.wordings { expect @cards[name.name] == model.card(name) }
 
   risks = model.wordings.keys().filter(name => name.kind() == "risk")
-  expect @totals.starts_with("coverage {risks.count(risk => model.is_good(risk))}/{risks.size} ")
+  covered = risks.count(risk => model.why_open(risk) is none)
+  expect @totals.starts_with("coverage {covered}/{risks.size} ")
 }
 
 // Random steps would seldom cover a risk, so a run begins with some or all of these.
@@ -168,12 +220,34 @@ fn steps_to_cover_everything() -> List<Step> {
     + [Step.passes(:test1, :a), Step.passes(:test2, :a)]
 }
 
+// A prompt screen catches up after every step, and a slow one only when it's told to.
+type Trial {
+  state: State = State.new(),
+  model: Model = Model {},
+  prompt: Mirror = Mirror {},
+  slow: Mirror = Mirror {},
+}
+
+fn Trial.take_step(edit self, person: Person, step: Step, slow_catches_up: Bool) {
+  is_allowed = @model.allows(person, step)
+  expect run(edit @state, person, step) == is_allowed
+  if is_allowed { @model.apply(person, step) }
+
+  var fresh = Mirror {}
+  fresh.catch_up(@state)
+  fresh.expect_to_show(@model)
+
+  @prompt.catch_up(@state)
+  expect @prompt.cards == fresh.cards and @prompt.totals == fresh.totals
+  if slow_catches_up {
+    @slow.catch_up(@state)
+    expect @slow.cards == fresh.cards and @slow.totals == fresh.totals
+  }
+}
+
 type Start = empty | unlinked | covered
 
-test "every screen agrees with the model, however far it falls behind" (
-  start: Start,
-  steps: List<(Step, Bool)>,
-) {
+fn Trial.new(start: Start) -> Trial {
   setup = steps_to_cover_everything()
   setup_size = match start {
     :empty => 0
@@ -181,21 +255,32 @@ test "every screen agrees with the model, however far it falls behind" (
     :covered => setup.size
   }
 
-  var state = State.new(), model = Model {}, prompt = Mirror {}, slow = Mirror {}
-  for (step, slow_catches_up) in setup[..setup_size].map(step => (step, true)) + steps {
-    expect run(edit state, step) == model.allows(step)
-    if model.allows(step) { model.apply(step) }
+  var trial = Trial {}
+  for step in setup[..setup_size] { trial.take_step(:rita, step, slow_catches_up: true) }
+  trial
+}
 
-    prompt.catch_up(state)
-    prompt.expect_to_show(model)
+test "every screen agrees with the model, however far it falls behind" (
+  start: Start,
+  steps: List<(Person, Step, Bool)>,
+) {
+  var trial = Trial(start)
+  for (person, step, slow_catches_up) in steps {
+    trial.take_step(person, step, slow_catches_up)
 
-    // This also compares the chains, which the model doesn't work out.
-    var fresh = Mirror {}
-    fresh.catch_up(state)
-    expect prompt.cards == fresh.cards
-    if slow_catches_up {
-      slow.catch_up(state)
-      expect slow.cards == fresh.cards and slow.totals == fresh.totals
-    }
+    // A reviewer tries it too, so that a lack of rights never keeps a step from being tested.
+    if person.role is not :reviewer { trial.take_step(:ravi, step, slow_catches_up) }
   }
+}
+
+test "a suspect link names its latest review, and a restored one the review that saw it" {
+  var trial = Trial(:covered)
+  steps: List<Step> = [
+    :reword(:requirement1, :a, :b),
+    :confirm(:r1s1, :a, :b),
+    :reword(:risk1, :a, :b),
+    :reword(:requirement1, :b, :a),
+    :reword(:risk1, :b, :a),
+  ]
+  for step in steps { trial.take_step(:ravi, step, slow_catches_up: false) }
 }
