@@ -381,6 +381,29 @@ test "whatever fails, an acknowledged edit is kept, and its doubt is kept with i
   })
 }
 
+test "whatever fails, any change is kept whole or not at all, and its reply tells the truth" {
+  (request, sign) = each(
+    ("fail T", "open R > S > T test_failed"),
+    ("unlink S T", "open R > S no_test"),
+    ("confirm R {overdose} S {limit}", "link S confirmed"),
+  )
+
+  with_server(() => {
+    if request.starts_with("confirm") { add_linked_risk() } else { add_covered_risk() }
+    before = ask("vic", "report")
+    reply = simulate(() => ask("rita", request))
+
+    power_loss()
+    start([])
+    reconnect_team()
+    after = ask("vic", "report")
+    expect not before.contains(sign)
+    expect after.contains(sign) or after == before
+    if reply == "ok" { expect after.contains(sign) }
+    if reply == "error not_saved" { expect after == before }
+  })
+}
+
 test "a screen is sent everything once, and then just the cards that an edit casts doubt on" {
   with_server(() => {
     add_covered_risk()
@@ -455,6 +478,44 @@ test "a screen that stops reading holds nobody up, and then skips ahead" {
     updates = receive("vic")
     expect updates.count("* coverage") < 20
     expect updates.ends_with("* coverage 0/1 revision 48")
+  })
+}
+
+// These make a report far longer than a connection's buffers. Their cards come before R's.
+fn add_long_cards() {
+  for n in 0..20 {
+    expect ask("ann", "add test A{n} \"{"long ".repeat(1_500)}\"").starts_with("ok")
+  }
+}
+
+test "a change that comes partway through a long update waits for the next one" {
+  with_server(() => {
+    add_covered_risk()
+    add_long_cards()
+    report = ask("bo", "report").trim_suffix("ok")
+
+    // Vic reads just the start, so the server stops to wait for him.
+    opening = scenarios.write_bytes_until("vic", "watch\n", 0s, _ => true).bytes().utf8_lossy()
+    wait(1s)
+    expect not opening.contains("risk R")
+    expect ask("ann", "fail T") == "ok"
+
+    (first, second) = (opening + receive("vic")).cut_text("* coverage 1/1 revision 28\n")
+    expect first + "* coverage 1/1 revision 28\n"
+      == "ok\n" + report.lines().map(line => "* {line}\n").join("")
+    update = second else ""
+    expect update.contains("open R > S > T test_failed")
+    expect update.ends_with("* coverage 0/1 revision 29")
+  })
+}
+
+test "a screen that reads nothing for a minute is disconnected" {
+  with_server(() => {
+    _ = ask("vic", "watch")
+    add_long_cards()
+    pause = each(50s, 70s)
+    wait(pause)
+    expect write_bytes("vic", "", 1s).is_closed() == (pause > 1m)
   })
 }
 
