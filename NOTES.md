@@ -25,6 +25,7 @@ SPEC.md leaves these open. Each says what the server does today.
 - A removed item's id can't be used again, and its history stays.
 - A wording can't be blank. Nor can it hold a control character other than a tab or a line feed, a change of text direction, or U+FFFD.
 - The quotas are 20,000 items, 100,000 links, 10,000 wordings for an item and 1,000 reviews for a link. A change that would go over one gets `error full`.
-- A test's failure is still accepted when memory is too full for new items.
+- A test's failure is still accepted when memory is too full for new items. If the disk can't be written, it gets `error not_saved` like any change, and has to be sent again.
 - The team's file is read at startup, so revoking a token takes a restart. The server doesn't start if a name there has two roles, or isn't written like an id.
+- After 30 wrong tokens, a public address gets `error try_later`, with one more try every 2 seconds. That doesn't apply to a local or private address, as with a tunnel, or to a token of 16 bytes or more.
 - A client is disconnected if it takes a minute to log in, is silent for an hour while not watching, or reads nothing for a minute while the server waits to send.

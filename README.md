@@ -107,27 +107,59 @@ those that you have, and `removed ID` for an item that's gone. An update ends wi
 line, so redraw then. A screen that falls behind skips to the latest revision.
 
 ## What's proved, and what's only tested
-src/meaning.stet defines the terms. The proofs trust the library's store.
+src/meaning.stet defines the terms. The proofs trust the library's store and its check of a token.
+They start once a request has been parsed, and stop at the text of a card or a total.
 
-**Proved**
-- A confirmation of outdated wording is refused and changes nothing. One of current wording is
-  accepted, if the link exists and has under 1,000 reviews.
-- A link is confirmed exactly when one of its reviews saw what both ends say now, byte for byte. A
-  link keeps its reviews until it's unlinked, and an edit from the current wording back to an earlier
-  one is never refused. So restoring the reviewed wording restores the confirmation.
-- A risk is found to be covered exactly when the definition at the top holds, and so never while a
-  test below it is failing. An open item's chain follows real links, and its reason is true.
-- An edit of outdated wording is refused, and a saved wording is never changed or lost.
-- A failed test stays failed until a pass of its current wording is reported, or it's removed.
-- A user whose role is viewer changes nothing. A review can only come from one whose role is
-  reviewer, in their own name.
+**Proved of changes** (src/changes.stet). "Accepted" supposes a role that allows it, and room to save.
+- A confirmation, edit, removal or pass of outdated wording is refused. A refusal changes nothing.
+- A confirmation of current wording is accepted and counts at once, if the link exists and has under
+  1,000 reviews. So is a pass of a test's current wording, and so is any failure of a test.
+- A link is confirmed exactly when one of its reviews saw what both ends say now, byte for byte. Only
+  `confirm` adds a review, and a link keeps its reviews until it's unlinked.
+- An edit back to an earlier wording is accepted. If it undoes the last change, just the same links
+  are confirmed and the same risks covered as before.
+- An item only loses its wording to an edit or a removal that names that wording. A saved wording is
+  never changed or lost.
+- A test only starts to pass by a pass of its current wording, or by an edit back to the very wording
+  of its last run, if that passed. Only `pass` and `fail` change its last run. A failed test stays
+  failed until a pass of its current wording is reported, or it's removed.
+- A viewer changes nothing. A review can only come from a reviewer, in their own name.
+
+**Proved of what's shown** (src/coverage.stet, src/cards.stet, src/screen.stet)
+- A card ends with `covered` exactly when it's a risk's and the definition at the top holds, and so
+  never while a test below it is failing. The same goes for `verified` and `passing`.
+- Otherwise it ends with a chain that follows real links, and a reason that's true and that fits the
+  kind of item where the chain ends.
+- A card has a line for each link. That says `confirmed` exactly when the link is, and names a review
+  of the present wording. A `suspect` one names the latest review.
+- A report draws every card, and its `coverage` line counts exactly the covered risks and all risks.
+- An update's line does too, and it leaves out a card only if nothing that the card is made from has
+  changed. This rests on the check below, and on the store giving a screen its revisions in order.
+
+**Proved of a connection** (src/talk.stet, src/team.stet)
+- It reaches no saved data until it has signed in. It then has the name that its token was found
+  under, and a role that the team's file gives that name.
+- Each change that it makes is the request that was last parsed, made as that user. The reply is only
+  `ok` if the store said that the change was saved.
+
+Some of these suppose that every link goes one level down, and that every item's wording is saved.
+That's proved of a new store and of every change, but isn't checked of the data at startup.
+
+**Checked at run time**
+- Each change stamps the items that it touches with a new revision, which is how screens find them.
+  One that didn't would be refused.
 
 **Only tested**
-- Reading requests, signing in, and so which role a connection gets. "Accepted" and "never refused"
-  above suppose a role that allows it, and room to save.
-- Writing those verdicts on cards, the totals, and that every screen catches up. These are also
-  compared with a plain model, on random steps.
+- Parsing requests, which error a refusal gets, and that a valid `add`, `link`, `unlink`, `remove` or
+  edit to new wording is accepted.
+- Which chain a card shows if there are several, its `run` line, and that a wording can't forge a
+  line. Whole cards and totals are compared with a plain model, on random steps in every role.
+- That the cards which are drawn reach the client, that a watcher is woken by each change, and that
+  an update is never mixed with a later one. `history` is only tested too.
+- That a good token is let in, that guessing is slowed down, and that no token reaches a reply, the
+  log or the saved data.
 - That an acknowledged change survives crashes and disk faults, and that clients who race get
   consistent answers. These are simulated.
-- The largest trace, on the built server: 20,000 items of 8,000 bytes, and 100,000 links. It takes
-  about 220 MB, and a report takes about half a second.
+- On the built server: that a test's failure is accepted when memory is full, and the largest trace,
+  of 20,000 items of 8,000 bytes and 100,000 links. It takes about 220 MB, and a report takes about
+  half a second.
