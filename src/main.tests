@@ -382,6 +382,7 @@ test "whatever fails, an acknowledged edit is kept, and its doubt is kept with i
 }
 
 test "whatever fails, any change is kept whole or not at all, and its reply tells the truth" {
+  set_time_limit(120s)
   (request, sign) = each(
     ("fail T", "open R > S > T test_failed"),
     ("unlink S T", "open R > S no_test"),
