@@ -167,6 +167,17 @@ test "someone who keeps guessing tokens is slowed down, and locks nobody else ou
   })
 }
 
+test "guessing tokens through a tunnel is slowed down too" {
+  with_server(() => {
+    for n in 0..30 {
+      expect log_in_from("127.0.0.1", "guess{n}") == "error bad_token"
+    }
+
+    expect log_in_from("127.0.0.1", "guess") == "error try_later"
+    expect log_in_from("127.0.0.1", "ann-0123456789abcdef") == "ok ann member"
+  })
+}
+
 test "a stranger hears the same, however near their guess and whatever is saved" {
   with_server(() => {
     if each(false, true) { add_covered_risk() }
