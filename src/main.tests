@@ -178,6 +178,41 @@ test "guessing tokens through a tunnel is slowed down too" {
   })
 }
 
+// A guesser who is nearby can easily change address, so those do for every try.
+type Origin = public_v4 | public_v6 | loopback | private_v4 | private_v6 | link_local | unknown
+
+fn Origin.address(self, attempt: Int) -> Text {
+  match self {
+    :public_v4 => fake_net.nth_address(1)
+    :public_v6 => "2a00:1:1:{attempt}::1"
+    :loopback => "127.0.{attempt}.1"
+    :private_v4 => "10.0.{attempt}.1"
+    :private_v6 => "fd00:{attempt}::1"
+    :link_local => "169.254.{attempt}.1"
+    :unknown => ""
+  }
+}
+
+test "wherever a guesser is, only 30 wrong guesses at a short token are checked at a time" {
+  origin = each(Origin.all)
+  file = "{team_file}\ncy 2 1234\n"
+  scenarios.run(main, settings: flags.map(flag => flag[..]), files: [("team", file)], () => {
+    for n in 0..30 {
+      // Signing in neither uses up a try nor wins one back.
+      expect log_in_from(origin.address(n), "1234") == "ok cy reviewer"
+      expect log_in_from(origin.address(n), "{n}") == "error bad_token"
+    }
+
+    expect log_in_from(origin.address(30), "1234") == "error try_later"
+    expect log_in_from(origin.address(30), "ann-0123456789abcdef") == "ok ann member"
+
+    wait(2s)
+    expect log_in_from(origin.address(31), "1234") == "ok cy reviewer"
+    expect log_in_from(origin.address(31), "31") == "error bad_token"
+    expect log_in_from(origin.address(32), "32") == "error try_later"
+  })
+}
+
 test "a stranger hears the same, however near their guess and whatever is saved" {
   with_server(() => {
     if each(false, true) { add_covered_risk() }
