@@ -27,5 +27,5 @@ SPEC.md leaves these open. Each says what the server does today.
 - The quotas are 20,000 items, 100,000 links, 10,000 wordings for an item and 1,000 reviews for a link. A change that would go over one gets `error full`.
 - A test's failure is still accepted when memory is too full for new items. If the disk can't be written, it gets `error not_saved` like any change, and has to be sent again.
 - The team's file is read at startup, so revoking a token takes a restart. The server doesn't start if a name there has two roles, or isn't written like an id.
-- After 30 wrong tokens, a public address gets `error try_later`, with one more try every 2 seconds. That doesn't apply to a local or private address, as with a tunnel, or to a token of 16 bytes or more.
+- After 30 wrong tokens, an address gets `error try_later`, with one more try every 2 seconds. All local and private addresses, such as a tunnel's, count as one. A token of 16 bytes or more is always checked, so it has to be random.
 - A client is disconnected if it takes a minute to log in, is silent for an hour while not watching, or reads nothing for a minute while the server waits to send.

@@ -2,6 +2,7 @@
 import net
 import server/auth_throttle
 import server/config
+import server/rate
 import ./refusal { Refusal }
 import ./words { Id }
 
@@ -43,6 +44,13 @@ pub fn read(file: Path) -> Team {
   Team { tokens, users }
 }
 
+// `auth_throttle` only limits a public address, and a tunnel's is local. So all other addresses
+// share this limit, on the same terms.
+const nearby_guesses = rate.Rate { name: "nearby guesses", n: 1, per: 2s, burst: 30 }
+
+// A token this long is always checked, so that a guesser can't lock its owner out.
+const long_token_size = 16
+
 pub fn Team.sign_in(self, socket: net.Conn, token: Str) -> User {
   claim if succeeds {
     any auth_throttle.verify_token_text(_, checked, _) returned outcome {
@@ -52,9 +60,16 @@ pub fn Team.sign_in(self, socket: net.Conn, token: Str) -> User {
 
   claim if succeeds { @tokens.names_with(result.role.number).has(result.name) }
 
+  is_public = Net.peer_key(socket)?.is_public == true
+  shares_limit = not is_public and token.size < long_token_size
+  if shares_limit and rate.remaining(nearby_guesses, "").n < 1 { fail Refusal.try_later }
+
   match auth_throttle.verify_token_text(socket, token, @tokens) {
     :valid(name) => @users.get(name) else panic("every token's name has a role")
-    :invalid => fail Refusal.bad_token
+    :invalid => {
+      if shares_limit { _ = rate.spend(nearby_guesses, "", 1) }
+      fail Refusal.bad_token
+    }
     :try_later => fail Refusal.try_later
   }
 }
