@@ -13,6 +13,7 @@ PORT = int(os.environ["PORT"])
 TOKEN = os.urandom(16).hex()
 LONG_NAME = "n" * 64
 LONG_TOKEN = os.urandom(16).hex()
+VIEWER_TOKEN = os.urandom(16).hex()
 
 # 20,000 items and 100,000 links, in the costliest shape: every risk depends on every test.
 RISKS = [f"R{n}" for n in range(5_000)]
@@ -173,8 +174,33 @@ def check_failure_counts_when_full():
         assert client.read_through(b"  open", b"  passing") == f"  open {test} test_failed"
 
 
+def open_screens_until_refused(token):
+    """Returns the screens that were let in, and what the next one was told."""
+    screens = []
+    while True:
+        screen = socket.create_connection(("127.0.0.1", PORT), timeout=120)
+        screen.sendall(f"login {token}\nwatch\n".encode())
+        reply = screen.makefile("rb").readline()
+        if not reply.startswith(b"ok"):
+            screen.close()
+            return screens, reply
+        screens.append(screen)
+
+
+def check_viewer_cant_block_a_failure():
+    assert Client().ask('add test T "a"').startswith("ok")
+    screens, _ = open_screens_until_refused(VIEWER_TOKEN)
+    assert Client().ask("fail T") == "ok"
+    for screen in screens:
+        screen.close()
+
+
 with open("team", "w") as team:
-    team.write(f"rita 2 {TOKEN}\n{LONG_NAME} 1 {LONG_TOKEN}\n")
+    team.write(f"rita 2 {TOKEN}\n{LONG_NAME} 1 {LONG_TOKEN}\nvic 0 {VIEWER_TOKEN}\n")
+
+# This much memory has room for 16 connections.
+with running_server("crowded", STET_MEMORY="64M"), timed("taking every connection"):
+    check_viewer_cant_block_a_failure()
 
 with running_server("small", STET_MEMORY="64M"), timed("filling the memory"):
     check_failure_counts_when_full()
