@@ -195,12 +195,40 @@ def check_viewer_cant_block_a_failure():
         screen.close()
 
 
+def hang_up(screen, last_line):
+    """Returns once the server has closed its end too."""
+    screen.sendall(last_line)
+    screen.shutdown(socket.SHUT_WR)
+    while screen.recv(4096):
+        pass
+    screen.close()
+
+
+def check_nobody_takes_over_half_of_the_connections(token):
+    # However a connection ends, the next round has to get its place back.
+    for last_line in [b"", b"half a li", b"hello\n", b"x" * 50_000, b""]:
+        screens, refusal = open_screens_until_refused(token)
+        assert len(screens) == 8, f"one name got {len(screens)} of 16 connections"
+        assert refusal == b"error too_many_connections\n", refusal
+        for other in {TOKEN, LONG_TOKEN, VIEWER_TOKEN} - {token}:
+            visitor = socket.create_connection(("127.0.0.1", PORT), timeout=120)
+            visitor.sendall(f"login {other}\n".encode())
+            assert visitor.makefile("rb").readline().startswith(b"ok")
+            hang_up(visitor, b"")
+        for screen in screens:
+            hang_up(screen, last_line)
+
+
 with open("team", "w") as team:
     team.write(f"rita 2 {TOKEN}\n{LONG_NAME} 1 {LONG_TOKEN}\nvic 0 {VIEWER_TOKEN}\n")
 
 # This much memory has room for 16 connections.
 with running_server("crowded", STET_MEMORY="64M"), timed("taking every connection"):
     check_viewer_cant_block_a_failure()
+
+for token in [TOKEN, LONG_TOKEN, VIEWER_TOKEN]:
+    with running_server("crowded", STET_MEMORY="64M"):
+        check_nobody_takes_over_half_of_the_connections(token)
 
 with running_server("small", STET_MEMORY="64M"), timed("filling the memory"):
     check_failure_counts_when_full()
