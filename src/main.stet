@@ -8,6 +8,7 @@ import system
 import tasks
 import server/listener
 import server/saved_state
+import ./seats { Seating, Seats }
 import ./state { database }
 import ./talk
 import ./team { Team }
@@ -28,7 +29,8 @@ fn main() {
   system.private_file_modes()  // so that this machine's other users can't read what it saves
   options = cli.read<Options>("live-trace")
   members = team.read(options.team.path())
-  with saved_state.Store = database.open_in(options.data.path()) {
+  seating = Seating(talk.options.effective_max_connections())
+  with saved_state.Store = database.open_in(options.data.path()), Seats = take seating {
     database.upkeep().run(() => serve(options.listen, members))
   }
 }

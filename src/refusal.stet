@@ -4,8 +4,9 @@ pub type Refusal =
   | bad_request      // An argument is missing, extra or malformed.
   | login_first      // A connection has to begin with `login`.
   | bad_token
-  | try_later  // Too many wrong tokens have come from this address.
-  | forbidden  // The user's role doesn't allow it.
+  | try_later             // Too many wrong tokens have come from this address.
+  | too_many_connections  // This name has half of the connections that the server has room for.
+  | forbidden             // The user's role doesn't allow it.
   | no_such_item
   | no_such_link
   | already_linked

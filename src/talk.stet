@@ -12,6 +12,7 @@ import ./coverage { Survey }
 import ./protocol { Request }
 import ./refusal { Refusal }
 import ./screen { Screen }
+import ./seats { Seats }
 import ./state { State, database }
 import ./team { Team, User }
 import ./words { Id }
@@ -44,6 +45,9 @@ pub fn handle_connection(edit connection: listener.Connection, team: Team) {
   user = team.sign_in(connection.socket, protocol.parse_login(greeting)) catch reason {
     return connection.send("error {reason.name}\n")
   }
+
+  _seat = Seats.reserve(user.name)
+    else return connection.send("error {Refusal.too_many_connections.name}\n")
 
   connection.send("ok {user.name} {user.role.name}\n")
   connection.idle_timeout = 1h
