@@ -601,3 +601,12 @@ test "a wording can't forge a line of a card or of an update" {
       == "* risk R {print} {quoted}\n*   open R no_safeguard\n* coverage 0/1 revision 1"
   })
 }
+
+test "a wording can't hide characters from its reviewer" {
+  with_server(() => {
+    // A soft hyphen, which looks blank, and an invisible "0" that makes 25 into 250.
+    quoted = each(`"\u00ad"`, `"At most 25\udb40\udc30 units"`)
+    expect ask("ann", "add requirement S {quoted}").starts_with("ok")
+    expect ask("rita", each("show S", "history S", "report", "watch")).contains(" {quoted}\n")
+  })
+}
