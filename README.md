@@ -97,6 +97,9 @@ A card's first line is `KIND ID FINGERPRINT WORDING`, and the rest are indented:
 | `covered`, `verified`, `passing` | The last line of a risk, requirement or test that's in order |
 | `open ID > ID > ID REASON` | The last line otherwise: a chain of links, and what's wrong at its end |
 
+In a card or a history, an invisible character or an unusual space is written as a JSON escape, such
+as `\u200b`. A client that decodes the wording should mark those for its reviewer too.
+
 A reason is `no_safeguard`, `no_test`, `link_unreviewed`, `link_suspect`, `test_not_run`,
 `test_failed` or `pass_outdated`.
 

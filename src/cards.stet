@@ -1,12 +1,13 @@
 // A card is all that a screen shows of one item.
 import json
+import unicode
 import ./coverage { Gap, LinkStatus }
 import ./meaning {
   explains, fits_its_item, is_a, is_confirmed, is_covered, is_current_review, is_in_order,
   is_layered, is_passing, is_verified, latest_review, wording_of,
 }
 import ./state { Item, Kind, Review, Run, Signature, State }
-import ./words { Fingerprint, Id }
+import ./words { Fingerprint, Id, Wording }
 
 // The caller has to prove that the item and the gap are the true ones.
 pub fn card(state: State, id: Id, item: Item, gap: Gap?) -> Text {
@@ -41,10 +42,10 @@ pub spec fn says_covered(card: [u8]) -> Bool { card.ends_with("\n  covered\n") }
 
 fn first_line(state: State, id: Id, item: Item) -> Text {
   claim wording_of(state, id, item.fingerprint) is some(wording)
-    and result == "{item.kind.name} {id} {item.fingerprint} {json.quote(wording)}\n"
+    and result == "{item.kind.name} {id} {item.fingerprint} {quote(wording)}\n"
 
   wording = state.version(id, item.fingerprint).wording
-  "{item.kind.name} {id} {item.fingerprint} {json.quote(wording)}\n"
+  "{item.kind.name} {id} {item.fingerprint} {quote(wording)}\n"
 }
 
 fn link_lines(state: State, id: Id) -> Text {
@@ -115,7 +116,32 @@ pub fn history(state: State, id: Id) -> List<Fingerprint> {
 
 pub fn version_line(state: State, id: Id, fingerprint: Fingerprint) -> Text {
   version = state.version(id, fingerprint)
-  "wording {fingerprint} {signed(version.author)} {json.quote(version.wording)}\n"
+  "wording {fingerprint} {signed(version.author)} {quote(version.wording)}\n"
 }
 
 fn signed(signature: Signature) -> Text { "{signature.name} {signature.at}" }
+
+// Returns the wording as a JSON string, with an escape for each character that a reviewer couldn't
+// otherwise see.
+fn quote(wording: Wording) -> Text {
+  claim result == json.quote(wording) or json.unquote(result) == wording
+
+  plain = json.quote(wording)
+  if plain.is_ascii() or plain.chars.all(c => is_visible(c)) { return plain }
+
+  var quoted = ""
+  for c in plain.chars {
+    if is_visible(c) {
+      quoted.push_char(c)
+    } else {
+      for unit in "{c}".to_utf16() { quoted.add("\\u{unit.hex(4)}") }
+    }
+  }
+
+  if json.unquote(quoted) != wording { panic("an escape doesn't change what a string says") }
+  quoted
+}
+
+fn is_visible(c: Char) -> Bool {
+  c is ' '..='~' or (unicode.is_printable(c) and not unicode.is_default_ignorable(c))
+}

@@ -1,6 +1,4 @@
-import unicode
 import ./helpers { ann }
-import ./words { Wording }
 
 // Returns the wording as a card and a history quote it.
 fn as_shown(wording: Wording) -> Text {
