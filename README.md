@@ -126,6 +126,8 @@ They start once a request has been parsed, and stop at the text of a card or a t
 - A test only starts to pass by a pass of its current wording, or by an edit back to the very wording
   of its last run, if that passed. Only `pass` and `fail` change its last run. A failed test stays
   failed until a pass of its current wording is reported, or it's removed.
+- An `add`, `remove`, `link` or `unlink` that's accepted has been done. An item keeps its kind until
+  it's removed, its id is never used again, and a new wording is saved in its author's name.
 - A viewer changes nothing. A review can only come from a reviewer, in their own name.
 
 **Proved of what's shown** (src/coverage.stet, src/cards.stet, src/screen.stet)

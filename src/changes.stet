@@ -1,7 +1,7 @@
 // The changes that a client can ask for. Nothing here waits, so each is made whole or not at all.
 import ./meaning {
-  has_failed, is_a, is_confirmed, is_covered, is_current, is_layered, is_passing, is_valid,
-  last_run, wording_now, wording_of,
+  has_failed, is_a, is_confirmed, is_covered, is_current, is_layered, is_linked, is_passing,
+  is_valid, last_run, wording_now, wording_of,
 }
 import ./refusal { Refusal }
 import ./team { Role, User }
@@ -151,6 +151,39 @@ pub fn apply(edit state: State, user: User, now: Moment, change: Change) -> Fing
           and wording_of(state, test, ran) == wording
         else => false
       }
+    }
+  }
+
+  // What's acknowledged has been done, so no risk or link goes quietly missing from the trace.
+  claim if succeeds {
+    match change {
+      :add(kind, id, wording) => is_a(state, id, kind) and wording_now(state, id) == wording
+      :remove(id, _) => state.items.row(id) is none
+      :link(upper, lower) => is_linked(state, upper, lower)
+      :unlink(upper, lower) => not is_linked(state, upper, lower)
+      else => true
+    }
+  }
+
+  // An item keeps its kind until it's removed, so that's the only way for a risk to leave the
+  // total.
+  claim every id: Id, kind: Kind {
+    if is_a(old state, id, kind) and not is_a(state, id, kind) {
+      change is :remove(removed, _) and removed == id
+    }
+  }
+
+  // A removed item's id never comes to mean something else.
+  claim every id: Id, fingerprint: Fingerprint {
+    if wording_of(old state, id, fingerprint) is not none and (old state).items.row(id) is none {
+      state.items.row(id) is none
+    }
+  }
+
+  // A new wording is saved in its author's own name.
+  claim every key: (Id, Fingerprint) {
+    if (old state).versions.row(key) is none and state.versions.row(key) is some(version) {
+      version.author.name == user.name
     }
   }
 

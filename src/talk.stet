@@ -96,6 +96,11 @@ fn respond(
   edit watching: Screen?,
   request: Request,
 ) {
+  // A change is only answered with what `save` said of it.
+  claim before listener.Connection.send(_, reply) {
+    if request is :change(_) { last save returned outcome and reply == outcome.bytes }
+  }
+
   match request {
     :change(change) => connection.send(save(user, change))
     :show(id) => send_card(edit connection, database.state(), id)
