@@ -451,6 +451,26 @@ test "whatever fails, any change is kept whole or not at all, and its reply tell
   })
 }
 
+// The second has nothing to write, so its reply depends on whether the first is saved.
+test "whatever fails, a confirmation that repeats an unsaved one isn't acknowledged early" {
+  set_time_limit(120s)
+  with_server(() => {
+    add_linked_risk()
+    expect ask("laptop", "login rita-0123456789abcdef") == "ok rita reviewer"
+    request = "confirm R {overdose} S {limit}"
+    replies = simulate(() => tasks.map(["rita", "laptop"], name => ask(name, request)))
+
+    power_loss()
+    start([])
+    reconnect_team()
+    card = ask("vic", "show R")
+    if replies.has("ok") { expect card.contains("link S confirmed") }
+    if replies.all(reply => reply == "error not_saved") {
+      expect card.contains("link S unreviewed")
+    }
+  })
+}
+
 test "a screen is sent everything once, and then just the cards that an edit casts doubt on" {
   with_server(() => {
     add_covered_risk()
