@@ -2,11 +2,14 @@
 
 ## Open questions
 SPEC.md leaves these open. Each says what the server does today.
-- **Does a pass go out of date when the product is rebuilt?** The server knows nothing of builds. A pass is *current* while the test has the wording that was run, and no failure has been reported since.
+- **Does a pass go out of date when the product is rebuilt?** The server knows nothing of builds. A pass is *current* while the test has the wording that was run, and no failure has been reported since. So it also outlasts a change to its requirement, once the link is confirmed again, and a pass that's sent late replaces a newer failure. The alternative is for each run to name its build.
 - **Is one passing test enough for a safeguard that has several?** No. Every link under a risk has to be confirmed, including those to its safeguards, and every linked test has to pass.
-- **Should removing a link need a review?** It doesn't, so a member who unlinks a failing test can make a risk covered by the confirmed, passing tests that are left. A member can also unlink and remove an open risk.
+- **Should removing a link need a review?** It doesn't, so a member who unlinks a failing test can make a risk covered by the confirmed, passing tests that are left. A member can also unlink and remove an open risk. Nothing records who did either. The alternative is to let only reviewers remove a risk or a link that has been reviewed.
 - **May a reviewer confirm wording that they wrote?** They may. Both names are kept.
 - **Can a requirement be refined by other requirements?** No. A link goes from a risk to a requirement, which is then its *safeguard*, or from a requirement to a test.
+- **Should there be a limit on history?** Every wording is kept in memory, even a removed item's, so a member who keeps adding and removing items can fill a GB in 20 seconds. New wordings and links are then refused until the server is given more. The alternatives are a quota for each person, or history on disk.
+- **Should screens be warned when the disk can't be written?** They aren't. Only the client whose `fail` got `error not_saved` knows of it, and its risks still show as covered.
+- **Should a token under 16 bytes be refused?** It's accepted, with a warning at startup. Guessing is only slowed down, so four digits would last a few hours.
 
 ## Rules that must always hold
 1. A confirmation of outdated wording is always refused.

@@ -17,6 +17,9 @@ confirms links.
     echo "rita 2 $(openssl rand -hex 16)" > team
     tmp/main --listen 127.0.0.1:9000 --data data --team team
 
+Give it 2 GB of memory or more, and add to that when its log warns that half is used. With less, once
+memory is full, a large report or update may be cut off by a reset.
+
 Nothing is encrypted, so reach it from other machines through an SSH or TLS tunnel. Connect with any
 client that sends lines, such as `nc 127.0.0.1 9000`. Here, `>` marks what you type:
 
@@ -153,6 +156,7 @@ That's proved of a new store and of every change, but isn't checked of the data 
 **Checked at run time**
 - Each change stamps the items that it touches with a new revision, which is how screens find them.
   One that didn't would be refused.
+- A wording whose invisible characters have been escaped still decodes to the same text.
 
 **Only tested**
 - Parsing requests, which error a refusal gets, and that a valid `add`, `link`, `unlink`, `remove` or
@@ -163,8 +167,10 @@ That's proved of a new store and of every change, but isn't checked of the data 
   an update is never mixed with a later one. `history` is only tested too.
 - That a good token is let in, that guessing is slowed down, and that no token reaches a reply, the
   log or the saved data.
+- That invisible characters are escaped, and that one name can't take every connection.
 - That an acknowledged change survives crashes and disk faults, and that clients who race get
   consistent answers. These are simulated.
 - On the built server: that a test's failure is accepted when memory is full, and the largest trace,
   of 20,000 items of 8,000 bytes and 100,000 links. It takes about 220 MB, and a report takes about
-  half a second.
+  half a second. Each screen works out its own update, so there a change that reaches every risk
+  takes about a quarter of a second for each screen that's watching.
