@@ -31,5 +31,5 @@ SPEC.md leaves these open. Each says what the server does today.
 - A test's failure is still accepted when memory is too full for new items. If the disk can't be written, it gets `error not_saved` like any change, and has to be sent again.
 - The team's file is read at startup, so revoking a token takes a restart. The server doesn't start if a name there has two roles, or isn't written like an id.
 - After 30 wrong tokens, an address gets `error try_later`, with one more try every 2 seconds. All local and private addresses, such as a tunnel's, count as one. A token of 16 bytes or more is always checked, so it has to be random.
-- One name may have half of the connections that the server has room for, which is one for each 4 MB of its memory if it may open enough files. A further login gets `error too_many_connections`.
+- One name may have half of the connections that the server has room for. That half is one for each 4 MB of its memory, if it may open enough files. A further login gets `error too_many_connections`.
 - A client is disconnected if it takes a minute to log in, is silent for an hour while not watching, or reads nothing for a minute while the server waits to send.
