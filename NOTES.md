@@ -2,13 +2,7 @@
 
 ## Open questions
 SPEC.md leaves these open. Each says what the server does today.
-- **Does a pass go out of date when the product is rebuilt?** The server knows nothing of builds. A pass is *current* while the test has the wording that was run, and no failure has been reported since. So it also outlasts a change to its requirement, once the link is confirmed again, and a pass that's sent late replaces a newer failure. The alternative is for each run to name its build.
-- **Is one passing test enough for a safeguard that has several?** No. Every link under a risk has to be confirmed, including those to its safeguards, and every linked test has to pass.
 - **Should removing a link need a review?** It doesn't, so a member who unlinks a failing test can make a risk covered by the confirmed, passing tests that are left. A member can also unlink and remove an open risk. Nothing records who did either. The alternative is to let only reviewers remove a risk or a link that has been reviewed.
-- **May a reviewer confirm wording that they wrote?** They may. Both names are kept.
-- **Can a requirement be refined by other requirements?** No. A link goes from a risk to a requirement, which is then its *safeguard*, or from a requirement to a test.
-- **Should there be a limit on history?** Every wording is kept in memory, even a removed item's, so a member who keeps adding and removing items can fill a GB in 20 seconds. New wordings and links are then refused until the server is given more. The alternatives are a quota for each person, or history on disk.
-- **Should screens be warned when the disk can't be written?** They aren't. Only the client whose `fail` got `error not_saved` knows of it, and its risks still show as covered.
 - **Should a token under 16 bytes be refused?** It's accepted, with a warning at startup. Guessing is only slowed down, so four digits would last a few hours.
 
 ## Rules that must always hold
@@ -21,14 +15,20 @@ SPEC.md leaves these open. Each says what the server does today.
 7. What the server has acknowledged survives a crash.
 
 ## Other rules
-- The run that's reported last is the one that counts. So if a test passes, is reworded, is run again and is then restored, it needs another run. With no run in between, the old pass counts again.
+- Every link under a risk has to be confirmed, including those to its safeguards, and every linked test has to pass.
+- A link goes from a risk to a requirement, which is then its *safeguard*, or from a requirement to a test. Requirements aren't refined by other requirements.
+- A reviewer may confirm wording that they wrote. Both names are kept.
+- A pass is *current* while the test has the wording that was run, and no failure has been reported since. The server knows nothing of builds. So a pass outlasts a change to its requirement, once the link is confirmed again.
+- The run that's reported last is the one that counts, so a pass that's sent late replaces a newer failure. If a test passes, is reworded, is run again and is then restored, it needs another run. With no run in between, the old pass counts again.
 - Unlinking drops the link's reviews, which is how to take back a confirmation that was a mistake.
 - Confirming a link that's already confirmed is accepted, and leaves the first reviewer's name on it.
 - An open item shows one chain, the first in the order of ids.
 - A removed item's id can't be used again, and its history stays.
 - A wording can't be blank. Nor can it hold a control character other than a tab or a line feed, a change of text direction, or U+FFFD.
 - The quotas are 20,000 items, 100,000 links, 10,000 wordings for an item and 1,000 reviews for a link. A change that would go over one gets `error full`.
-- A test's failure is still accepted when memory is too full for new items. If the disk can't be written, it gets `error not_saved` like any change, and has to be sent again.
+- History has no overall limit, and is all kept in memory, even a removed item's. Once that's full, new wordings and links are refused until the server is given more.
+- A test's failure is still accepted when memory is too full for new items.
+- Screens aren't warned when the disk can't be written. A `fail` then gets `error not_saved` like any change, and its risks still show as covered until it's sent again and gets `ok`.
 - The team's file is read at startup, so revoking a token takes a restart. The server doesn't start if a name there has two roles, or isn't written like an id.
 - After 30 wrong tokens, an address gets `error try_later`, with one more try every 2 seconds. All local and private addresses, such as a tunnel's, count as one. A token of 16 bytes or more is always checked, so it has to be random.
 - One name may have half of the connections that the server has room for. That half is one for each 4 MB of its memory, if it may open enough files. A further login gets `error too_many_connections`.

@@ -88,6 +88,9 @@ rest. The server closes the connection after a failed login or a line that isn't
 closes one for another reason, it tries to send `bye` and `busy`, `idle`, `line_too_long` or
 `shutting_down`.
 
+**If you report test runs:** a `fail` only counts once it gets `ok`, so send it again until it does.
+Screens aren't warned when the disk can't be written, and until then its risks may show as covered.
+
 ### Cards
 A card's first line is `KIND ID FINGERPRINT WORDING`, and the rest are indented:
 
