@@ -630,3 +630,48 @@ test "a wording can't hide characters from its reviewer" {
     expect ask("rita", each("show S", "history S", "report", "watch")).contains(" {quoted}\n")
   })
 }
+
+// ## Unlinking and removing
+
+const one = fingerprint_of("one")
+const two = fingerprint_of("two")
+
+// HAZ-1 has the safeguard SRS-1, whose tests are TC-1 and TC-2. All is confirmed and has passed.
+fn add_risk_with_two_tests() {
+  (risk, safeguard) = (fingerprint_of("overdose"), fingerprint_of("limit"))
+  for request in [
+    `add risk HAZ-1 "overdose"`,
+    `add requirement SRS-1 "limit"`,
+    `add test TC-1 "one"`,
+    `add test TC-2 "two"`,
+    "link HAZ-1 SRS-1",
+    "link SRS-1 TC-1",
+    "link SRS-1 TC-2",
+    "confirm HAZ-1 {risk} SRS-1 {safeguard}",
+    "confirm SRS-1 {safeguard} TC-1 {one}",
+    "confirm SRS-1 {safeguard} TC-2 {two}",
+    "pass TC-1 {one}",
+    "pass TC-2 {two}",
+  ] {
+    expect ask("rita", request).starts_with("ok")
+  }
+}
+
+test "a member can't cover a risk by unlinking its failed test" {
+  with_server(() => {
+    add_risk_with_two_tests()
+    expect ask("ann", "fail TC-2") == "ok"
+    expect ask("ann", "unlink SRS-1 TC-2") == "error forbidden"
+    expect ask("vic", "show HAZ-1").ends_with("  open HAZ-1 > SRS-1 > TC-2 test_failed\nok")
+    expect ask("vic", "report").ends_with("\ncoverage 0/1 revision 13\nok")
+  })
+}
+
+test "a member can't take an open risk out of the count" {
+  with_server(() => {
+    add_covered_risk()
+    expect ask("ann", `add risk Q "Underdose"`) == "ok {underdose}"
+    expect ask("ann", "remove Q {underdose}") == "error forbidden"
+    expect ask("vic", "report").ends_with("\ncoverage 1/2 revision 9\nok")
+  })
+}
