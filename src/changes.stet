@@ -1,7 +1,7 @@
 // The changes that a client can ask for. Nothing here waits, so each is made whole or not at all.
 import ./meaning {
   has_failed, is_a, is_confirmed, is_covered, is_current, is_layered, is_linked, is_passing,
-  is_valid, last_run, wording_now, wording_of,
+  is_valid, last_run, leads_to_failure, was_reviewed, wording_now, wording_of,
 }
 import ./refusal { Refusal }
 import ./team { Role, User }
@@ -171,6 +171,51 @@ pub fn apply(edit state: State, user: User, now: Moment, change: Change) -> Fing
     if is_a(old state, id, kind) and not is_a(state, id, kind) {
       change is :remove(removed, _) and removed == id
     }
+  }
+
+  // Whatever a member does, a failed test stays under its risk, and stays failed unless this is
+  // its pass.
+  claim every risk: Id, safeguard: Id, test: Id {
+    if user.role is not :reviewer
+        and is_linked(old state, risk, safeguard)
+        and is_linked(old state, safeguard, test)
+        and has_failed(old state, test) {
+      is_linked(state, risk, safeguard)
+        and is_linked(state, safeguard, test)
+        and (has_failed(state, test) or (change is :record_run(id, :passed(_)) and id == test))
+    }
+  }
+
+  // Nor is any review dropped.
+  claim every ends: (Id, Id) {
+    if user.role is not :reviewer and (old state).links.row(ends) is some(earlier) {
+      every review in earlier.reviews {
+        state.links.row(ends) is some(link) and link.reviews.has(review)
+      }
+    }
+  }
+
+  // Nor does any risk leave the total.
+  claim every id: Id {
+    if user.role is not :reviewer and is_a(old state, id, :risk) { is_a(state, id, :risk) }
+  }
+
+  // Only a reviewer may unlink a link that has a review or leads to a failed test. Members may
+  // unlink the rest.
+  claim if user.role is not :viewer and change is :unlink(upper, lower) {
+    if not is_linked(old state, upper, lower) {
+      fails Refusal.no_such_link
+    } else if user.role is :member
+        and (was_reviewed(old state, upper, lower) or leads_to_failure(old state, lower)) {
+      fails Refusal.forbidden
+    } else {
+      succeeds
+    }
+  }
+
+  // Only a reviewer may remove a risk. Members may remove the rest.
+  claim if user.role is not :viewer and change is :remove(id, _) {
+    (fails Refusal.forbidden) == (user.role is :member and is_a(old state, id, :risk))
   }
 
   // A removed item's id never comes to mean something else.

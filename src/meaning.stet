@@ -60,6 +60,11 @@ pub spec fn has_failed(state: State, test: Id) -> Bool {
   state.items.row(test) is some(item) and item.last_run is some(run) and run.outcome is :failed
 }
 
+// The item is a test whose last run failed, or is linked to one.
+pub spec fn leads_to_failure(state: State, id: Id) -> Bool {
+  has_failed(state, id) or any test: Id { is_linked(state, id, test) and has_failed(state, test) }
+}
+
 pub spec fn is_passing(state: State, test: Id) -> Bool {
   state.items.row(test) is some(item)
     and item.last_run is some(run)

@@ -52,8 +52,23 @@ type ModelRun { passed_as: Words?, reporter: Person }
 
 fn Model.says(self, name: Name, words: Words) -> Bool { @wordings.get(name) == words }
 
+fn Model.has_failed(self, name: Name) -> Bool {
+  @runs.get(name) is some(run) and run.passed_as is none
+}
+
+fn Model.is_for_reviewers(self, step: Step) -> Bool {
+  match step {
+    :confirm(_, _, _) => true
+    :unlink(pair) => @latest_review(pair) is not none
+      or @has_failed(pair.lower)
+      or @below(pair.lower).any(next => @has_failed(next.lower))
+    :remove(name, _) => name.kind() == "risk"
+    else => false
+  }
+}
+
 fn Model.allows(self, person: Person, step: Step) -> Bool {
-  if person is :vic or (person is :ann and step is :confirm(_, _, _)) { return false }
+  if person is :vic or (person is :ann and @is_for_reviewers(step)) { return false }
   match step {
     :add(name) => not @used.has(name)
     :reword(name, seen, _) => @says(name, seen)
