@@ -2,7 +2,6 @@
 
 ## Open questions
 SPEC.md leaves these open. Each says what the server does today.
-- **Should removing a link need a review?** It doesn't, so a member who unlinks a failing test can make a risk covered by the confirmed, passing tests that are left. A member can also unlink and remove an open risk. Nothing records who did either. The alternative is to let only reviewers remove a risk or a link that has been reviewed.
 - **Should a token under 16 bytes be refused?** It's accepted, with a warning at startup. Guessing is only slowed down, so four digits would last a few hours.
 
 ## Rules that must always hold
@@ -13,6 +12,7 @@ SPEC.md leaves these open. Each says what the server does today.
 5. Only reviewers confirm, only members and reviewers change anything, and strangers see nothing.
 6. Every screen catches up with every change, and never shows a half-made one.
 7. What the server has acknowledged survives a crash.
+8. No member's unlink or removal takes a failed test from under a risk, drops a review, or takes a risk out of the count.
 
 ## Other rules
 - Every link under a risk has to be confirmed, including those to its safeguards, and every linked test has to pass.
@@ -20,7 +20,7 @@ SPEC.md leaves these open. Each says what the server does today.
 - A reviewer may confirm wording that they wrote. Both names are kept.
 - A pass is *current* while the test has the wording that was run, and no failure has been reported since. The server knows nothing of builds. So a pass outlasts a change to its requirement, once the link is confirmed again.
 - The run that's reported last is the one that counts, so a pass that's sent late replaces a newer failure. If a test passes, is reworded, is run again and is then restored, it needs another run. With no run in between, the old pass counts again.
-- Unlinking drops the link's reviews, which is how to take back a confirmation that was a mistake.
+- A reviewer's unlink drops the link's reviews, which is how to take back a confirmation that was a mistake.
 - Confirming a link that's already confirmed is accepted, and leaves the first reviewer's name on it.
 - An open item shows one chain, the first in the order of ids.
 - A removed item's id can't be used again, and its history stays.

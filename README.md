@@ -11,7 +11,7 @@ confirmed, and each of those tests last passed with the wording that it has now.
 ## Running it
 The team's file has a line for each person: a name, a role and a token. Role 0 is a viewer, who only
 reads. Role 1 is a member, who also edits and reports test runs. Role 2 is a reviewer, who also
-confirms links.
+confirms links, and may unlink or remove what a member can't.
 
     stet build
     echo "rita 2 $(openssl rand -hex 16)" > team
@@ -81,6 +81,11 @@ A request is one line of UTF-8. Its reply is any number of lines, and ends with 
 - A **WORDING** is a JSON string, whose value is at most 8,000 bytes.
 - **SEEN** is the fingerprint of the wording that you're acting on: the first 16 hex digits of its
   SHA-256 hash. If the item says something else by now, you get `error outdated`.
+
+Only a reviewer may remove a risk, or unlink a link that has a review (confirmed or suspect) or that
+leads to a failed test. A link does that if its lower end is a test whose last run failed, or a
+requirement that's linked to one. A member gets `error forbidden`, which comes after `no_such_item`
+and `no_such_link`, and before `outdated` and `still_linked`.
 
 After any error nothing has changed, except that after `maybe_saved` you have to look.
 `not_saved` means that the disk failed or the server is out of room, and src/refusal.stet lists the

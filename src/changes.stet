@@ -18,12 +18,33 @@ pub type Change =
   | confirm(upper: Id, upper_seen: Fingerprint, lower: Id, lower_seen: Fingerprint)
   | record_run(id: Id, outcome: Outcome)
 
-fn is_allowed(role: Role, change: Change) -> Bool {
+fn is_allowed(state: State, role: Role, change: Change) -> Bool {
   match role {
     :viewer => false
-    :member => change is not :confirm(_, _, _, _)
+    :member => not needs_reviewer(state, change)
     :reviewer => true
   }
+}
+
+// A link or an item that isn't there needs no reviewer, so a member is told that it's missing.
+fn needs_reviewer(state: State, change: Change) -> Bool {
+  match change {
+    :confirm(_, _, _, _) => true
+    :unlink(upper, lower) => state.links.get((upper, lower)) is some(link)
+      and (not link.reviews.is_empty() or has_failure_at_or_below(state, lower))
+    :remove(id, _) => state.items.get(id)?.kind == :risk
+    :add(_, _, _) | :reword(_, _, _) | :link(_, _) | :record_run(_, _) => false
+  }
+}
+
+fn has_failure_at_or_below(state: State, id: Id) -> Bool {
+  claim result == leads_to_failure(state, id)
+
+  last_run_failed(state, id) or state.below(id).any(test => last_run_failed(state, test))
+}
+
+fn last_run_failed(state: State, id: Id) -> Bool {
+  state.items.get(id)?.last_run?.outcome is some(:failed)
 }
 
 // Returns the item's fingerprint, if the change gave it a wording.
@@ -236,7 +257,7 @@ pub fn apply(edit state: State, user: User, now: Moment, change: Change) -> Fing
   claim state.is_draft_of(old state)
   claim if is_layered(old state) { is_layered(state) }
 
-  if not is_allowed(user.role, change) { fail Refusal.forbidden }
+  if not is_allowed(state, user.role, change) { fail Refusal.forbidden }
   by = Signature { name: user.name, at: now }
   match change {
     :add(kind, id, wording) => return state.add(kind, id, wording, by)

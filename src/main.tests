@@ -297,8 +297,8 @@ test "each wording is listed once, oldest first, even after the item is removed"
     expect ask("ann", `add risk R "Overdose"`) == "ok {overdose}"
     expect ask("bo", "edit R {overdose} \"Underdose\"") == "ok {underdose}"
     expect ask("rita", "edit R {underdose} \"Overdose\"") == "ok {overdose}"
-    expect ask("bo", "remove R {underdose}") == "error outdated"
-    expect ask("bo", "remove R {overdose}") == "ok"
+    expect ask("rita", "remove R {underdose}") == "error outdated"
+    expect ask("rita", "remove R {overdose}") == "ok"
     expect ask("vic", "show R") == "error no_such_item"
     expect ask("ann", `add test R "Overdose"`) == "error id_taken"
 
@@ -494,7 +494,7 @@ test "a screen is sent everything once, and then just the cards that an edit cas
 
     expect ask("bo", "edit T {limit} \"Bolus\"") == "ok {bolus}"
     expect receive("vic").ends_with("\n* coverage 1/2 revision 11")
-    expect ask("bo", "remove Q {underdose}") == "ok"
+    expect ask("rita", "remove Q {underdose}") == "ok"
     expect receive("vic") == "* removed Q\n* coverage 1/1 revision 12"
   })
 }
@@ -673,5 +673,38 @@ test "a member can't take an open risk out of the count" {
     expect ask("ann", `add risk Q "Underdose"`) == "ok {underdose}"
     expect ask("ann", "remove Q {underdose}") == "error forbidden"
     expect ask("vic", "report").ends_with("\ncoverage 1/2 revision 9\nok")
+  })
+}
+
+test "a member hears that something is missing before they're forbidden, and the rest after" {
+  with_server(() => {
+    add_covered_risk()
+    for (request, to_member, to_reviewer) in [
+      ("remove Q {overdose}", "no_such_item", "no_such_item"),
+      ("unlink R T", "no_such_link", "no_such_link"),
+      ("unlink Q S", "no_such_link", "no_such_link"),
+      ("remove R {limit}", "forbidden", "outdated"),
+      ("remove R {overdose}", "forbidden", "still_linked"),
+      ("remove S {bolus}", "outdated", "outdated"),
+      ("remove S {limit}", "still_linked", "still_linked"),
+    ] {
+      expect ask("vic", request) == "error forbidden"
+      expect ask("ann", request) == "error {to_member}"
+      expect ask("rita", request) == "error {to_reviewer}"
+    }
+  })
+}
+
+test "a member's unlink that races with a confirmation never drops the review" {
+  with_server(() => {
+    add_linked_risk()
+    replies = simulate(
+      only: [],
+      () => tasks.all(
+        () => ask("ann", "unlink R S"),
+        () => ask("rita", "confirm R {overdose} S {limit}"),
+      ),
+    )
+    expect replies == ("ok", "error no_such_link") or replies == ("error forbidden", "ok")
   })
 }
