@@ -708,3 +708,20 @@ test "a member's unlink that races with a confirmation never drops the review" {
     expect replies == ("ok", "error no_such_link") or replies == ("error forbidden", "ok")
   })
 }
+
+fn history(id: Str) -> Text { without_times(ask("vic", "history {id}")) }
+
+test "a history says who unlinked an item and who removed it" {
+  with_server(() => {
+    add_linked_risk()
+    expect ask("bo", "unlink R S") == "ok"
+    expect ask("rita", "remove R {overdose}") == "ok"
+    expect history("S") == "wording {limit} ann TIME \"Limit\"\nunlinked R S bo TIME\nok"
+    expect history("R") == """
+      wording {overdose} ann TIME "Overdose"
+      unlinked R S bo TIME
+      removed R rita TIME
+      ok
+      """
+  })
+}
