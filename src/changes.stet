@@ -1,11 +1,11 @@
 // The changes that a client can ask for. Nothing here waits, so each is made whole or not at all.
 import ./meaning {
-  has_failed, is_a, is_confirmed, is_covered, is_current, is_layered, is_linked, is_passing,
-  is_valid, last_run, leads_to_failure, was_reviewed, wording_now, wording_of,
+  adds_to_history, has_failed, is_a, is_confirmed, is_covered, is_current, is_layered, is_linked,
+  is_passing, is_valid, last_run, leads_to_failure, was_reviewed, wording_now, wording_of,
 }
 import ./refusal { Refusal }
 import ./team { Role, User }
-import ./state { Kind, Outcome, Signature, State }
+import ./state { Deletion, Kind, Outcome, Signature, State }
 import ./words { Fingerprint, Id, Wording, fingerprint_of }
 
 // `seen` is the fingerprint of the wording that the client was looking at.
@@ -237,6 +237,35 @@ pub fn apply(edit state: State, user: User, now: Moment, change: Change) -> Fing
   // Only a reviewer may remove a risk. Members may remove the rest.
   claim if user.role is not :viewer and change is :remove(id, _) {
     (fails Refusal.forbidden) == (user.role is :member and is_a(old state, id, :risk))
+  }
+
+  // Whatever the change is, a link or an item only goes with a record of who took it out, and when.
+  spec signature = Signature { name: user.name, at: now }
+  claim every upper: Id, lower: Id {
+    if is_layered(old state)
+        and is_linked(old state, upper, lower)
+        and not is_linked(state, upper, lower) {
+      deletion = Deletion { what: :link(upper, lower), by: signature }
+      adds_to_history(old state, state, upper, deletion)
+        and adds_to_history(old state, state, lower, deletion)
+    }
+  }
+
+  claim every id: Id {
+    if (old state).items.row(id) is not none and state.items.row(id) is none {
+      adds_to_history(old state, state, id, Deletion { what: :item(id), by: signature })
+    }
+  }
+
+  // Nothing else is put on record, and nothing that's there is changed or lost.
+  claim every id: Id, number: Int {
+    if state.deletions.row((id, number)) != (old state).deletions.row((id, number)) {
+      succeeds and (old state).deletions.row((id, number)) is none and match change {
+        :unlink(upper, lower) => id == upper or id == lower
+        :remove(removed, _) => id == removed
+        else => false
+      }
+    }
   }
 
   // A removed item's id never comes to mean something else.

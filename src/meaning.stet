@@ -1,7 +1,7 @@
 // What SPEC.md's words mean, for the claims. These read the saved rows directly, and share no
 // function with the code that they judge.
 import ./coverage { Gap }
-import ./state { Kind, Review, Run, State }
+import ./state { Deletion, Kind, Review, Run, State }
 import ./words { Fingerprint, Id, Wording, fingerprint_of }
 
 pub spec fn is_current(state: State, id: Id, seen: Fingerprint) -> Bool {
@@ -178,6 +178,18 @@ pub proof fn only_exact_wording_counts(state: State, upper: Id, lower: Id) {
       wording_of(state, upper, review.upper) == wording_now(state, upper)
         and wording_of(state, lower, review.lower) == wording_now(state, lower)
     })
+}
+
+// ## Deletions
+
+// The item has just one more deletion on record, which is this one, numbered after the others.
+pub spec fn adds_to_history(before: State, after: State, id: Id, deletion: Deletion) -> Bool {
+  count = before.deletions.count_under(id)
+  before.deletions.row((id, count)) is none
+    and after.deletions.row((id, count)) == deletion
+    and every number: Int {
+      number == count or after.deletions.row((id, number)) == before.deletions.row((id, number))
+    }
 }
 
 // ## Revisions

@@ -53,6 +53,13 @@ table can_link(upper: Kind, lower: Kind) -> Bool {
   _            | _            => false
 }
 
+// What an `unlink` or a `remove` took out of the trace.
+pub type Deleted = link(upper: Id, lower: Id) | item(id: Id)
+
+// A deletion is stored under the id of the item, or of each end of the link, and the number of
+// that item's earlier ones. Its time wouldn't keep them in order, since a clock can be set back.
+pub data Deletion { what: Deleted, by: Signature }
+
 // The revision in which an item, or one of the links below it, last changed. It outlasts the item.
 pub data Stamp { revision: Int }
 
@@ -68,6 +75,7 @@ pub type State {
   pub readonly items: store.Table<Id, Item> = store.Table(),
   pub readonly versions: store.Table<(Id, Fingerprint), Version> = store.Table(),
   pub readonly links: store.Table<(Id, Id), Link, store.InMemory, LinkIndexes> = store.Table(),
+  pub readonly deletions: store.Table<(Id, Int), Deletion> = store.Table(),
 }
 
 pub State is store.Tables
@@ -84,6 +92,10 @@ pub State is saved_state.Stored {
     kept_versions_are_fixed =
       tx.keeps_rule("a fingerprint names the same wording forever", versions_are_fixed)
     proved require kept_versions_are_fixed
+
+    deletions_are_fixed = after.deletions.all_old_rows(before.deletions, _ => false)
+    kept_deletions_are_fixed = tx.keeps_rule("a deletion is on record forever", deletions_are_fixed)
+    proved require kept_deletions_are_fixed
 
     links_fit = after.links.all_changes(before.links, ((upper, lower), old_link, _) => {
       old_link is not none
@@ -321,7 +333,8 @@ pub fn State.confirm(
 
 pub fn State.stamp_changes(edit self, before: State) {
   claim identical(@items, old @items) and identical(@links, old @links)
-  claim identical(@versions, old @versions) and @is_draft_of(old self)
+  claim identical(@versions, old @versions) and identical(@deletions, old @deletions)
+  claim @is_draft_of(old self)
 
   var changed = List<Id>()
   _ = @items.all_changes(before.items, (id, _, _) => {

@@ -24,6 +24,15 @@ test "a wording can't be changed or removed once it's saved" {
   })
 }
 
+test "a deletion can't be changed or removed once it's on record" {
+  var state = State.new()
+  state.deletions.insert(("R", 0), Deletion { what: :item("R"), by: ann })
+  expect not is_allowed(state, after => after.deletions.remove(("R", 0)))
+  expect not is_allowed(state, after => {
+    _ = after.deletions.update(("R", 0), deletion => { deletion.by = rita })
+  })
+}
+
 test "a different wording with the same fingerprint is refused" {
   var state = State.new()
   first = state.add(:risk, "R", "Overdose", ann)
