@@ -13,6 +13,7 @@ SPEC.md leaves these open. Each says what the server does today.
 6. Every screen catches up with every change, and never shows a half-made one.
 7. What the server has acknowledged survives a crash.
 8. No member's unlink or removal takes a failed test from under a risk, drops a review, or takes a risk out of the count.
+9. Every acknowledged unlink and removal is in the history for good, in the name of whoever made it, even after a crash. A refused one never is.
 
 ## Other rules
 - Every link under a risk has to be confirmed, including those to its safeguards, and every linked test has to pass.
@@ -27,7 +28,7 @@ SPEC.md leaves these open. Each says what the server does today.
 - A wording can't be blank. Nor can it hold a control character other than a tab or a line feed, a change of text direction, or U+FFFD.
 - The quotas are 20,000 items, 100,000 links, 10,000 wordings for an item and 1,000 reviews for a link. A change that would go over one gets `error full`.
 - History has no overall limit, and is all kept in memory, even a removed item's. Once that's full, new wordings and links are refused until the server is given more.
-- A test's failure is still accepted when memory is too full for new items.
+- A test's failure, an unlink and a removal are still accepted when memory is too full for new items. They share a reserve, which is enough with 2 GB.
 - Screens aren't warned when the disk can't be written. A `fail` then gets `error not_saved` like any change, and its risks still show as covered until it's sent again and gets `ok`.
 - The team's file is read at startup, so revoking a token takes a restart. The server doesn't start if a name there has two roles, or isn't written like an id.
 - After 30 wrong tokens, an address gets `error try_later`, with one more try every 2 seconds. All local and private addresses, such as a tunnel's, count as one. A token of 16 bytes or more is always checked, so it has to be random.

@@ -72,7 +72,7 @@ A request is one line of UTF-8. Its reply is any number of lines, and ends with 
 | `confirm UPPER SEEN LOWER SEEN` | Confirms a link |
 | `pass ID SEEN`, `fail ID` | Reports a test's run |
 | `show ID` | Sends an item's card |
-| `history ID` | Sends each wording that it has had, oldest first, as `wording FINGERPRINT NAME TIME WORDING` |
+| `history ID` | Sends each wording that it has had, oldest first, and then its unlinks and its removal |
 | `report` | Sends every card, and then `coverage COVERED/RISKS revision N` |
 | `watch` | Starts live updates on this connection |
 | `ping` | Replies `ok`, so a quiet screen can tell that it's still connected |
@@ -113,6 +113,18 @@ as `\u200b`. A client that decodes the wording should mark those for its reviewe
 
 A reason is `no_safeguard`, `no_test`, `link_unreviewed`, `link_suspect`, `test_not_run`,
 `test_failed` or `pass_outdated`.
+
+### Histories
+| Line | Meaning |
+|-|-|
+| `wording FINGERPRINT NAME TIME WORDING` | A wording that the item has had, and who first wrote it |
+| `unlinked UPPER LOWER NAME TIME` | An unlink, which is in the history of both ends |
+| `removed ID NAME TIME` | The item's removal |
+
+The wordings come first, and the other lines follow in the order in which they happened. They stay
+after the link is made again or the item is removed, and have no quota. Data from a server that
+didn't keep them still opens, with none for what was done then. That server can't open it again
+afterwards, so copy the folder first if you may go back.
 
 ### Live updates
 After `watch`, lines that begin with `* ` arrive between replies, and you can go on making requests.

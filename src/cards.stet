@@ -6,7 +6,7 @@ import ./meaning {
   explains, fits_its_item, is_a, is_confirmed, is_covered, is_current_review, is_in_order,
   is_layered, is_passing, is_verified, latest_review, wording_of,
 }
-import ./state { Item, Kind, Review, Run, Signature, State }
+import ./state { Deletion, Item, Kind, Review, Run, Signature, State }
 import ./words { Fingerprint, Id, Wording }
 
 // The caller has to prove that the item and the gap are the true ones.
@@ -117,6 +117,13 @@ pub fn history(state: State, id: Id) -> List<Fingerprint> {
 pub fn version_line(state: State, id: Id, fingerprint: Fingerprint) -> Text {
   version = state.version(id, fingerprint)
   "wording {fingerprint} {signed(version.author)} {quote(version.wording)}\n"
+}
+
+pub fn deletion_line(deletion: Deletion) -> Text {
+  match deletion.what {
+    :link(upper, lower) => "unlinked {upper} {lower} {signed(deletion.by)}\n"
+    :item(id) => "removed {id} {signed(deletion.by)}\n"
+  }
 }
 
 fn signed(signature: Signature) -> Text { "{signature.name} {signature.at}" }

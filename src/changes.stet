@@ -291,9 +291,9 @@ pub fn apply(edit state: State, user: User, now: Moment, change: Change) -> Fing
   match change {
     :add(kind, id, wording) => return state.add(kind, id, wording, by)
     :reword(id, seen, wording) => return state.reword(id, seen, wording, by)
-    :remove(id, seen) => state.remove(id, seen)
+    :remove(id, seen) => state.remove(id, seen, by)
     :link(upper, lower) => state.link(upper, lower)
-    :unlink(upper, lower) => state.unlink(upper, lower)
+    :unlink(upper, lower) => state.unlink(upper, lower, by)
     :confirm(upper, upper_seen, lower, lower_seen) =>
       state.confirm(upper, upper_seen, lower, lower_seen, by)
     :record_run(id, outcome) => state.record_run(id, outcome, by)

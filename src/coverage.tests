@@ -40,7 +40,7 @@ test "an older review is restored too, but two reviews don't add up to a third" 
 test "a link that's removed and made again needs a new review" {
   var state = chain()
   confirm(edit state, "R", "S")
-  state.unlink("R", "S")
+  state.unlink("R", "S", rita)
   state.link("R", "S")
   expect link_status(state, "R", "S") is :unreviewed
 }
@@ -54,8 +54,8 @@ test "confirming a confirmed link leaves the first reviewer's name on it" {
 
 test "a risk is open until the last piece is in place, and says which is missing" {
   var state = chain()
-  state.unlink("R", "S")
-  state.unlink("S", "T")
+  state.unlink("R", "S", rita)
+  state.unlink("S", "T", rita)
   expect why_open(state, "R") == "R no_safeguard"
   state.link("R", "S")
   expect why_open(state, "R") == "R S link_unreviewed"

@@ -305,6 +305,7 @@ test "each wording is listed once, oldest first, even after the item is removed"
     expect without_times(ask("vic", "history R")) == """
       wording {overdose} ann TIME "Overdose"
       wording {underdose} bo TIME "Underdose"
+      removed R rita TIME
       ok
       """
   })

@@ -182,7 +182,7 @@ pub proof fn only_exact_wording_counts(state: State, upper: Id, lower: Id) {
 
 // ## Deletions
 
-// The item has just one more deletion on record, which is this one, numbered after the others.
+// The item has just one more deletion on record, which is this one, under the count of its others.
 pub spec fn adds_to_history(before: State, after: State, id: Id, deletion: Deletion) -> Bool {
   count = before.deletions.count_under(id)
   before.deletions.row((id, count)) is none

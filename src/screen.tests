@@ -45,6 +45,7 @@ type Model {
   links: List<Pair> = [],
   reviews: List<ModelReview> = [],
   runs: Map<Name, ModelRun> = Map(),
+  record: List<Text> = [],  // every `unlinked` and `removed` line, in the order that they happened
 }
 
 type ModelReview { pair: Pair, upper: Words, lower: Words, reviewer: Person }
@@ -90,11 +91,15 @@ fn Model.apply(edit self, person: Person, step: Step) {
       @wordings[name] = :a
     }
     :reword(name, _, to) => @wordings[name] = to
-    :remove(name, _) => _ = @wordings.swap_remove(name)
+    :remove(name, _) => {
+      _ = @wordings.swap_remove(name)
+      @record.push("removed {name} {person} {time}\n")
+    }
     :link(pair) => @links.push(pair)
     :unlink(pair) => {
       @links.retain(other => other != pair)
       @reviews.retain(review => review.pair != pair)
+      @record.push("unlinked {pair.upper} {pair.lower} {person} {time}\n")
     }
     :confirm(pair, upper, lower) => {
       review = ModelReview { pair, upper, lower, reviewer: person }
@@ -247,6 +252,11 @@ fn Trial.take_step(edit self, person: Person, step: Step, slow_catches_up: Bool)
   is_allowed = @model.allows(person, step)
   expect run(edit @state, person, step) == is_allowed
   if is_allowed { @model.apply(person, step) }
+
+  for name in Name.all {
+    lines = @state.deletions.all().under(name.name).map(row => cards.deletion_line(row.value()))
+    expect lines == @model.record.filter(line => line.words().has(name.name))
+  }
 
   var fresh = Mirror {}
   fresh.catch_up(@state)

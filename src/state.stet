@@ -232,12 +232,13 @@ pub fn State.reword(
   fingerprint
 }
 
-pub fn State.remove(edit self, id: Id, seen: Fingerprint) {
+pub fn State.remove(edit self, id: Id, seen: Fingerprint, by: Signature) {
   claim if is_layered(old self) { is_layered(self) }
 
   _ = @item_as_seen(id, seen)
   if @is_linked(id) { fail Refusal.still_linked }
   @items.remove(id)
+  @record_deletion(id, Deletion { what: :item(id), by })
 }
 
 pub fn State.record_run(edit self, id: Id, outcome: Outcome, reporter: Signature) {
@@ -260,6 +261,10 @@ fn State.keep_version(edit self, id: Id, wording: Wording, author: Signature) ->
   if count >= max_versions_per_item { fail Refusal.full }
   @versions.insert((id, fingerprint), Version { wording, number: count + 1, author })
   fingerprint
+}
+
+fn State.record_deletion(edit self, id: Id, deletion: Deletion) {
+  @deletions.insert((id, @deletions.count_under(id)), deletion)
 }
 
 // ## Links
@@ -295,9 +300,12 @@ pub fn State.link(edit self, upper: Id, lower: Id) {
   @links.insert((upper, lower), Link {})
 }
 
-pub fn State.unlink(edit self, upper: Id, lower: Id) {
+pub fn State.unlink(edit self, upper: Id, lower: Id, by: Signature) {
   if not @links.has((upper, lower)) { fail Refusal.no_such_link }
   @links.remove((upper, lower))
+  deletion = Deletion { what: :link(upper, lower), by }
+  @record_deletion(upper, deletion)
+  @record_deletion(lower, deletion)
 }
 
 pub fn State.confirm(

@@ -64,7 +64,7 @@ test "a link's ends have to exist for as long as it does" {
   expect not is_allowed(state, after => after.links.put(("S", "U"), Link {}))
 
   id = each("R", "S", "T")
-  expect state.remove(id, fingerprint_of(id)) fails Refusal.still_linked
+  expect state.remove(id, fingerprint_of(id), rita) fails Refusal.still_linked
   expect not is_allowed(state, after => after.items.remove(id))
 }
 
@@ -72,7 +72,7 @@ test "an id that begins with another doesn't share its links" {
   var state = chain()
   _ = state.add(:requirement, "S1", "S1", ann)
   state.link("S1", "T")
-  state.unlink("S", "T")
+  state.unlink("S", "T", rita)
   expect state.below("S").is_empty()
 }
 
@@ -127,7 +127,7 @@ test "a link holds a thousand reviews" {
 test "a change that the screens wouldn't hear of can't be saved" {
   before = chain()
   var after = copy before
-  if each(false, true) { reword(edit after, "S", "new") } else { after.unlink("S", "T") }
+  if each(false, true) { reword(edit after, "S", "new") } else { after.unlink("S", "T", rita) }
   expect not after.stamps_every_change(before)
 
   after.stamp_changes(before)

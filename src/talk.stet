@@ -145,6 +145,11 @@ fn send_history(edit connection: listener.Connection, state: State, id: Id) {
     add_to_batch(edit connection, edit batch, cards.version_line(state, id, version))
   }
 
+  // There's no limit on these, so they aren't collected first.
+  for row in state.deletions.all().under(id) {
+    add_to_batch(edit connection, edit batch, cards.deletion_line(row.value()))
+  }
+
   connection.send("{batch}ok\n")
 }
 

@@ -57,6 +57,12 @@ class Client:
     def next_coverage(self):
         return self.read_through(b"coverage", b"* coverage").split()[-3]
 
+    def deletions(self, name):
+        """Returns the item's `unlinked` and `removed` lines, without their times."""
+        self.send(f"history {name}")
+        lines = iter(lambda: self.read_through(b"unlinked", b"removed", b"ok", b"error"), "ok")
+        return [line.rpartition(" ")[0] for line in lines]
+
 
 @contextlib.contextmanager
 def running_server(data, **settings):
@@ -150,6 +156,14 @@ def check_busy_screens():
         assert writer.read_through(b"wording").split()[1] == fingerprint(wording(str(n)))
 
 
+def fill_memory(client, names):
+    """The server frees a little memory now and then, so call this before each try."""
+    for text in [wording("a"), "a"]:
+        while (reply := client.ask(f'add risk {next(names)} "{text}"')).startswith("ok"):
+            pass
+        assert reply == "error not_saved", reply
+
+
 def check_failure_counts_when_full():
     """A full store lets any row grow by a little, so these runs have the longest name there is."""
     client = Client(LONG_TOKEN, f"ok {LONG_NAME} member")
@@ -159,11 +173,7 @@ def check_failure_counts_when_full():
     names = iter(SPARES)
     passes = []
     for test in tests:
-        # The server frees a little memory now and then, so fill it up each time.
-        for text in [wording("a"), "a"]:
-            while (reply := client.ask(f'add risk {next(names)} "{text}"')).startswith("ok"):
-                pass
-            assert reply == "error not_saved", reply
+        fill_memory(client, names)
         passes.append(client.ask(f"pass {test} {fingerprint('a')}"))
         assert client.ask(f"fail {test}") == "ok"
 
@@ -172,6 +182,25 @@ def check_failure_counts_when_full():
     for test in tests:
         client.send(f"show {test}")
         assert client.read_through(b"  open", b"  passing") == f"  open {test} test_failed"
+
+
+def check_deletions_are_recorded_when_full():
+    """Each adds to a history, which mustn't keep anyone from taking things out of a full store."""
+    client = Client(LONG_TOKEN, f"ok {LONG_NAME} member")
+    tests = [test.ljust(64, "-") for test in TESTS[:100]]
+    assert client.ask('add requirement S "a"').startswith("ok")
+    for test in tests:
+        assert client.ask(f'add test {test} "a"').startswith("ok")
+        assert client.ask(f"link S {test}") == "ok"
+    names = iter(SPARES)
+    for test in tests:
+        for request in [f"unlink S {test}", f"remove {test} {fingerprint('a')}"]:
+            fill_memory(client, names)
+            assert client.ask(request) == "ok", request
+        assert client.deletions(test) == [
+            f"unlinked S {test} {LONG_NAME}",
+            f"removed {test} {LONG_NAME}",
+        ]
 
 
 def open_screens_until_refused(token):
@@ -232,6 +261,9 @@ for token in [TOKEN, LONG_TOKEN, VIEWER_TOKEN]:
 
 with running_server("small", STET_MEMORY="64M"), timed("filling the memory"):
     check_failure_counts_when_full()
+
+with running_server("tidied", STET_MEMORY="64M"), timed("unlinking with the memory full"):
+    check_deletions_are_recorded_when_full()
 
 with running_server("busy"), timed("10,000 edits with 50 screens"):
     check_busy_screens()
