@@ -3,7 +3,8 @@ import fake_net
 import tasks
 import server/listener
 import server/scenarios {
-  checkpoint, close, power_loss, send_sigterm, set_disk_fault, start, wait, write_bytes,
+  checkpoint, close, kill, move_clock, power_loss, send_sigterm, set_disk_fault, start, wait,
+  write_bytes,
 }
 import ./words { Wording, fingerprint_of }
 
@@ -15,6 +16,7 @@ const team_file = """
   vic 0 vic-0123456789abcdef
   ann 1 ann-0123456789abcdef
   bo 1 bo-0123456789abcdef
+  max 1 max-0123456789abcdef
   rita 2 rita-0123456789abcdef
   """
 
@@ -724,5 +726,130 @@ test "a history says who unlinked an item and who removed it" {
       removed R rita TIME
       ok
       """
+  })
+}
+
+test "a release can be explained from its histories, even after a crash" {
+  with_server(() => {
+    (air, cap, limited) = (fingerprint_of("air"), fingerprint_of("cap"), fingerprint_of("limit"))
+    expect ask("max", "login max-0123456789abcdef") == "ok max member"
+    add_risk_with_two_tests()
+    safeguard_wording = "wording {limited} rita TIME \"limit\""
+    test_wording = "wording 3fc4ccfe745870e2 rita TIME \"two\""
+    by_rita = "unlinked SRS-1 TC-2 rita TIME"
+    by_max = "unlinked SRS-1 TC-2 max TIME"
+
+    // A refusal leaves no line.
+    expect ask("max", "fail TC-2") == "ok"
+    expect ask("max", "unlink SRS-1 TC-2") == "error forbidden"
+    expect history("TC-2") == "{test_wording}\nok"
+
+    // A reviewer's unlink is in the history of its two ends, and no other.
+    expect ask("rita", "unlink SRS-1 TC-2") == "ok"
+    expect ask("vic", "show HAZ-1").ends_with("\n  covered\nok")
+    expect history("SRS-1") == "{safeguard_wording}\n{by_rita}\nok"
+    expect history("TC-2") == "{test_wording}\n{by_rita}\nok"
+    expect history("HAZ-1") == "wording {fingerprint_of("overdose")} rita TIME \"overdose\"\nok"
+
+    // A failed test holds even an unreviewed link, until it passes.
+    expect ask("max", "link SRS-1 TC-2") == "ok"
+    expect ask("vic", "show SRS-1").contains("\n  link TC-2 unreviewed\n")
+    expect ask("max", "unlink SRS-1 TC-2") == "error forbidden"
+    expect ask("max", "pass TC-2 3fc4ccfe745870e2") == "ok"
+    expect ask("max", "unlink SRS-1 TC-2") == "ok"
+    expect ask("max", "remove TC-2 3fc4ccfe745870e2") == "ok"
+    expect history("TC-2") == "{test_wording}\n{by_rita}\n{by_max}\nremoved TC-2 max TIME\nok"
+
+    // A suspect link still has its review. A later wording comes before the earlier unlinks.
+    expect ask("max", "edit SRS-1 {limited} \"cap\"") == "ok {cap}"
+    expect ask("max", "unlink HAZ-1 SRS-1") == "error forbidden"
+    expect ask("max", "unlink SRS-1 TC-1") == "error forbidden"
+    expect ask("max", "edit SRS-1 {cap} \"limit\"") == "ok {limited}"
+    expect ask("vic", "show HAZ-1").ends_with("\n  covered\nok")
+    expect history("SRS-1")
+      == "{safeguard_wording}\nwording {cap} max TIME \"cap\"\n{by_rita}\n{by_max}\nok"
+
+    // A failed test also holds the links above its requirement.
+    expect ask("max", `add risk HAZ-2 "air"`) == "ok {air}"
+    expect ask("max", "link HAZ-2 SRS-1") == "ok"
+    expect ask("max", "fail TC-1") == "ok"
+    expect ask("max", "unlink HAZ-2 SRS-1") == "error forbidden"
+    expect ask("max", "pass TC-1 7692c3ad3540bb80") == "ok"
+    expect ask("max", "unlink HAZ-2 SRS-1") == "ok"
+    expect ask("max", "unlink HAZ-2 SRS-1") == "error no_such_link"
+    expect ask("max", "remove HAZ-2 9fe430e5274621be") == "error forbidden"
+    expect ask("max", "remove HAZ-2 0000000000000000") == "error forbidden"
+    expect ask("rita", "remove HAZ-2 0000000000000000") == "error outdated"
+    expect ask("rita", "remove HAZ-2 9fe430e5274621be") == "ok"
+    expect history("HAZ-2") == """
+      wording {air} max TIME "air"
+      unlinked HAZ-2 SRS-1 max TIME
+      removed HAZ-2 rita TIME
+      ok
+      """
+
+    ids = ["HAZ-1", "HAZ-2", "SRS-1", "TC-1", "TC-2"]
+    before = ids.map(id => ask("vic", "history {id}"))
+    kill()
+    start([])
+    reconnect_team()
+    expect ids.map(id => ask("vic", "history {id}")) == before
+    expect ask("vic", "report").contains("\ncoverage 1/1 ")
+  })
+}
+
+test "unlinks stay in order, each with its own time, even if the clock is set back" {
+  with_server(() => {
+    add_linked_risk()
+    for _ in 1..=12 {
+      move_clock(-24h)
+      expect ask("bo", "unlink R S\nlink R S") == "ok\nok"
+    }
+
+    lines = ask("vic", "history R").lines()
+    expect lines.size == 14
+    for n in 1..=12 {
+      expect lines[n].starts_with("unlinked R S bo 2027-02-{29 - n}T")
+    }
+  })
+}
+
+test "when several people unlink the same link at once, the one who gets ok is on record" {
+  with_server(() => {
+    add_linked_risk()
+    names = ["ann", "bo", "rita"]
+    replies = simulate(only: [], () => tasks.map(names, name => ask(name, "unlink R S")))
+    expect replies.sorted() == ["error no_such_link", "error no_such_link", "ok"]
+
+    winner = names[replies.find("ok") else panic("nobody won")]
+    for id in ["R", "S"] {
+      expect history(id).lines()[1..] == ["unlinked R S {winner} TIME", "ok"]
+    }
+  })
+}
+
+test "whatever fails, an unlink or a removal is on record just when it was done" {
+  set_time_limit(120s)
+  (request, line, ids) = each(
+    ("unlink R S", "unlinked R S bo TIME", "R S"),
+    ("remove T {bolus}", "removed T bo TIME", "T"),
+  )
+
+  with_server(() => {
+    add_linked_risk()
+    expect ask("ann", `add test T "Bolus"`) == "ok {bolus}"
+    before = ask("vic", "report")
+    reply = simulate(() => ask("bo", request))
+
+    power_loss()
+    start([])
+    reconnect_team()
+    was_done = ask("vic", "report") != before
+    if reply == "ok" { expect was_done }
+    if reply == "error not_saved" { expect not was_done }
+    for id in ["R", "S", "T"] {
+      is_on_record = was_done and ids.contains(id)
+      expect history(id).lines()[1..].join("\n") == if is_on_record { "{line}\nok" } else { "ok" }
+    }
   })
 }
