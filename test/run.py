@@ -5,6 +5,7 @@ import contextlib
 import hashlib
 import json
 import os
+import shutil
 import socket
 import subprocess
 import time
@@ -60,7 +61,8 @@ class Client:
     def deletions(self, name):
         """Returns the item's `unlinked` and `removed` lines, without their times."""
         self.send(f"history {name}")
-        lines = iter(lambda: self.read_through(b"unlinked", b"removed", b"ok", b"error"), "ok")
+        assert self.read_through(b"wording", b"error").startswith("wording")
+        lines = iter(lambda: self.read_through(b"unlinked", b"removed", b"ok"), "ok")
         return [line.rpartition(" ")[0] for line in lines]
 
 
@@ -124,6 +126,40 @@ def check_one_edit_opens_every_risk(client):
     with timed("a restore that covers them again"):
         client.ask(f'edit T999 {fingerprint("new")} {json.dumps(wording("T999"))}')
         assert screen.next_coverage() == "5000/5000"
+
+
+def check_member_unlinks_over_every_test(reviewer):
+    """The failure, if there is one, is in the last of the 5,000 tests below the link."""
+    member = Client(LONG_TOKEN, f"ok {LONG_NAME} member")
+    assert reviewer.ask("unlink R0 S0") == "ok"
+    assert member.ask("link R0 S0") == "ok"
+    assert member.ask("fail T999") == "ok"
+    assert member.ask("unlink R0 S0") == "error forbidden"
+    assert member.ask(f'pass T999 {SEEN["T999"]}') == "ok"
+    with timed("a member's unlink above 5,000 tests"):
+        assert member.ask("unlink R0 S0") == "ok"
+
+
+def check_unlinks_have_no_quota():
+    """Each of 100 tests is unlinked from one requirement 200 times."""
+    tests = TESTS[:100]
+    send_all(['add requirement S "a"'] + [f'add test {test} "a"' for test in tests])
+    send_all([f"{verb} S {test}" for verb in ["link", "unlink"] * 200 for test in tests])
+    assert sorted(Client().deletions("S")) == sorted([f"unlinked S {t} rita" for t in tests] * 200)
+
+
+def check_older_data():
+    """The server that kept no deletions saved this: R > S > T covered, U unlinked and removed."""
+    shutil.copytree(os.path.join(os.path.dirname(__file__), "data-before-deletions"), "older")
+    with running_server("older"):
+        client = Client()
+        client.send("report")
+        assert client.read_through(b"coverage") == "coverage 1/1 revision 12"
+        client.read_through(b"ok")
+        assert client.deletions("S") == client.deletions("U") == []
+        assert client.ask("unlink S T") == "ok"
+    with running_server("older"):
+        assert Client().deletions("S") == ["unlinked S T rita"]
 
 
 def check_busy_screens():
@@ -268,6 +304,11 @@ with running_server("tidied", STET_MEMORY="64M"), timed("unlinking with the memo
 with running_server("busy"), timed("10,000 edits with 50 screens"):
     check_busy_screens()
 
+with running_server("relinked"), timed("20,000 unlinks in one history"):
+    check_unlinks_have_no_quota()
+
+check_older_data()
+
 with running_server("largest"):
     with timed("225,000 changes"):
         build_trace()
@@ -283,6 +324,7 @@ with running_server("largest") as server:
         assert client.next_coverage() == "5000/5000"
         client.read_through(b"ok")
     check_one_edit_opens_every_risk(client)
+    check_member_unlinks_over_every_test(client)
 
     server.terminate()
     assert server.wait(10) == 0, "the server didn't stop cleanly"
