@@ -3,6 +3,7 @@
 ## Open questions
 SPEC.md leaves these open. Each says what the server does today.
 - **Should a token under 16 bytes be refused?** It's accepted, with a warning at startup. Guessing is only slowed down, so four digits would last a few hours.
+- **Which should give way on a full server with under 2 GB, an unlink or a `fail`?** Neither is favored. Recording unlinks uses the reserve that failures need, so after thousands of them, either may get `error not_saved`. With 1 GB that took the longest ids and names. The alternative is to refuse unlinks and removals as soon as memory is full.
 
 ## Rules that must always hold
 1. A confirmation of outdated wording is always refused.

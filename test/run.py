@@ -88,11 +88,11 @@ def timed(what):
     print(f"{time.monotonic() - began:6.2f} s  {what}", flush=True)
 
 
-def send_all(requests):
+def send_all(requests, *login):
     """Shares the requests among 100 clients, and expects each to be accepted."""
 
     def send_share(share):
-        client = Client()
+        client = Client(*login)
         client.send("\n".join(share))
         for request in share:
             reply = client.read_through(b"ok", b"error")
@@ -284,47 +284,52 @@ def check_nobody_takes_over_half_of_the_connections(token):
             hang_up(screen, last_line)
 
 
-with open("team", "w") as team:
-    team.write(f"rita 2 {TOKEN}\n{LONG_NAME} 1 {LONG_TOKEN}\nvic 0 {VIEWER_TOKEN}\n")
+def write_team():
+    with open("team", "w") as team:
+        team.write(f"rita 2 {TOKEN}\n{LONG_NAME} 1 {LONG_TOKEN}\nvic 0 {VIEWER_TOKEN}\n")
 
-# This much memory has room for 16 connections.
-with running_server("crowded", STET_MEMORY="64M"), timed("taking every connection"):
-    check_viewer_cant_block_a_failure()
 
-for token in [TOKEN, LONG_TOKEN, VIEWER_TOKEN]:
-    with running_server("crowded", STET_MEMORY="64M"):
-        check_nobody_takes_over_half_of_the_connections(token)
+if __name__ == "__main__":
+    write_team()
 
-with running_server("small", STET_MEMORY="64M"), timed("filling the memory"):
-    check_failure_counts_when_full()
+    # This much memory has room for 16 connections.
+    with running_server("crowded", STET_MEMORY="64M"), timed("taking every connection"):
+        check_viewer_cant_block_a_failure()
 
-with running_server("tidied", STET_MEMORY="64M"), timed("unlinking with the memory full"):
-    check_deletions_are_recorded_when_full()
+    for token in [TOKEN, LONG_TOKEN, VIEWER_TOKEN]:
+        with running_server("crowded", STET_MEMORY="64M"):
+            check_nobody_takes_over_half_of_the_connections(token)
 
-with running_server("busy"), timed("10,000 edits with 50 screens"):
-    check_busy_screens()
+    with running_server("small", STET_MEMORY="64M"), timed("filling the memory"):
+        check_failure_counts_when_full()
 
-with running_server("relinked"), timed("20,000 unlinks in one history"):
-    check_unlinks_have_no_quota()
+    with running_server("tidied", STET_MEMORY="64M"), timed("unlinking with the memory full"):
+        check_deletions_are_recorded_when_full()
 
-check_older_data()
+    with running_server("busy"), timed("10,000 edits with 50 screens"):
+        check_busy_screens()
 
-with running_server("largest"):
-    with timed("225,000 changes"):
-        build_trace()
+    with running_server("relinked"), timed("20,000 unlinks in one history"):
+        check_unlinks_have_no_quota()
 
-# That server was killed, so this one has only what it saved.
-with running_server("largest") as server:
-    client = Client()
-    check_quotas(client)
-    with timed("one risk's card"):
-        assert client.ask("show R0") == "ok"
-    with timed("a report"):
-        client.send("report")
-        assert client.next_coverage() == "5000/5000"
-        client.read_through(b"ok")
-    check_one_edit_opens_every_risk(client)
-    check_member_unlinks_over_every_test(client)
+    check_older_data()
 
-    server.terminate()
-    assert server.wait(10) == 0, "the server didn't stop cleanly"
+    with running_server("largest"):
+        with timed("225,000 changes"):
+            build_trace()
+
+    # That server was killed, so this one has only what it saved.
+    with running_server("largest") as server:
+        client = Client()
+        check_quotas(client)
+        with timed("one risk's card"):
+            assert client.ask("show R0") == "ok"
+        with timed("a report"):
+            client.send("report")
+            assert client.next_coverage() == "5000/5000"
+            client.read_through(b"ok")
+        check_one_edit_opens_every_risk(client)
+        check_member_unlinks_over_every_test(client)
+
+        server.terminate()
+        assert server.wait(10) == 0, "the server didn't stop cleanly"
