@@ -1,5 +1,7 @@
 // These tests run the real main on a simulated network, disk and clock.
+import codec
 import fake_net
+import sha256
 import tasks
 import server/listener
 import server/scenarios {
@@ -212,6 +214,18 @@ test "wherever a guesser is, only 30 wrong guesses at a short token are checked 
     expect log_in_from(origin.address(31), "1234") == "ok cy reviewer"
     expect log_in_from(origin.address(31), "31") == "error bad_token"
     expect log_in_from(origin.address(32), "32") == "error try_later"
+  })
+}
+
+// How the team's file lists a token by its hash.
+fn hashed(token: Str) -> Text { "sha256:{codec.hex(sha256.sha256(token))}" }
+
+test "a token of 15 bytes is refused, even if it's listed, and one of 16 is let in" {
+  file = "ann 1 ann-0123456789a\nbob 2 {hashed("bob-0123456789a")}\ncy 2 cy-0123456789abc\n"
+  scenarios.run(main, settings: flags.map(flag => flag[..]), files: [("team", file)], () => {
+    expect ask("ann", "login ann-0123456789a") == "error bad_token"
+    expect ask("bob", "login bob-0123456789a") == "error bad_token"
+    expect ask("cy", "login cy-0123456789abc") == "ok cy reviewer"
   })
 }
 
