@@ -229,6 +229,33 @@ test "a token of 15 bytes is refused, even if it's listed, and one of 16 is let 
   })
 }
 
+test "only its size in bytes decides whether a listed token is let in, wherever it comes from" {
+  origin = each(Origin.all)
+  is_hashed = each(false, true)
+  tokens = List.filled_by(20, n => "x".repeat(n + 1)) + ["é".repeat(7) + "x", "é".repeat(8)]
+  file = tokens.map(token => "cy 2 {if is_hashed { hashed(token) } else { token }}\n").join("")
+  scenarios.run(main, settings: flags.map(flag => flag[..]), files: [("team", file)], () => {
+    // By the last round, more wrong tokens have been sent than the library allows one address.
+    for round in 0..3 {
+      for token in tokens {
+        reply = if token.bytes.size < 16 { "error bad_token" } else { "ok cy reviewer" }
+        expect log_in_from(origin.address(round), token) == reply
+        expect log_in_from(origin.address(round), "{token}?") == "error bad_token"
+      }
+    }
+  })
+}
+
+test "padding doesn't make a short token long enough" {
+  padding = each(" ", "\t", "\r", "\u{0}", "\u{a0}", "=").repeat(16)
+  file = "cy 2 1234\n"
+  scenarios.run(main, settings: flags.map(flag => flag[..]), files: [("team", file)], () => {
+    for token in ["1234{padding}", "{padding}1234", hashed("1234")] {
+      expect log_in_from("127.0.0.1", token) == "error bad_token"
+    }
+  })
+}
+
 test "a stranger hears the same, however near their guess and whatever is saved" {
   with_server(() => {
     if each(false, true) { add_covered_risk() }

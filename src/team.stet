@@ -60,6 +60,9 @@ pub fn Team.sign_in(self, socket: net.Conn, token: Str) -> User {
 
   claim if succeeds { @tokens.names_with(result.role.number).has(result.name) }
 
+  // A token that's short enough to guess lets nobody in, whatever the team's file lists.
+  claim if token.size < 16 { fails Refusal.bad_token }
+
   is_public = Net.peer_key(socket)?.is_public == true
   shares_limit = not is_public and token.size < long_token_size
   if shares_limit and rate.remaining(nearby_guesses, "").n < 1 { fail Refusal.try_later }
