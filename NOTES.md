@@ -2,7 +2,6 @@
 
 ## Open questions
 SPEC.md leaves these open. Each says what the server does today.
-- **Should a token under 16 bytes be refused?** It's accepted, with a warning at startup. Guessing is only slowed down, so four digits would last a few hours.
 - **Which should give way on a full server with under 2 GB, an unlink or a `fail`?** Neither is favored. Recording unlinks uses the reserve that failures need, so after thousands of them, either may get `error not_saved`. With 1 GB that took the longest ids and names. The alternative is to refuse unlinks and removals as soon as memory is full.
 
 ## Rules that must always hold
@@ -15,6 +14,7 @@ SPEC.md leaves these open. Each says what the server does today.
 7. What the server has acknowledged survives a crash.
 8. No member's unlink or removal takes a failed test from under a risk, drops a review, or takes a risk out of the count.
 9. Every acknowledged unlink and removal is in the history for good, in the name of whoever made it, even after a crash. A refused one never is.
+10. Nobody signs in with a token under 16 bytes.
 
 ## Other rules
 - Every link under a risk has to be confirmed, including those to its safeguards, and every linked test has to pass.
@@ -32,6 +32,6 @@ SPEC.md leaves these open. Each says what the server does today.
 - A test's failure, an unlink and a removal are still accepted when memory is too full for new items. They share a reserve, which is enough with 2 GB.
 - Screens aren't warned when the disk can't be written. A `fail` then gets `error not_saved` like any change, and its risks still show as covered until it's sent again and gets `ok`.
 - The team's file is read at startup, so revoking a token takes a restart. The server doesn't start if a name there has two roles, or isn't written like an id.
-- After 30 wrong tokens, an address gets `error try_later`, with one more try every 2 seconds. All local and private addresses, such as a tunnel's, count as one. A token of 16 bytes or more is always checked, so it has to be random.
+- Guesses aren't limited, so a token has to be random. A short one in the team's file gets a warning at startup. If it's the very end of the file, with no line break after it, the file is taken to be cut off and the server doesn't start.
 - One name may have half of the connections that the server has room for. That half is one for each 4 MB of its memory, if it may open enough files. A further login gets `error too_many_connections`.
 - A client is disconnected if it takes a minute to log in, is silent for an hour while not watching, or reads nothing for a minute while the server waits to send.

@@ -11,7 +11,8 @@ confirmed, and each of those tests last passed with the wording that it has now.
 ## Running it
 The team's file has a line for each person: a name, a role and a token. Role 0 is a viewer, who only
 reads. Role 1 is a member, who also edits and reports test runs. Role 2 is a reviewer, who also
-confirms links, and may unlink or remove what a member can't.
+confirms links, and may unlink or remove what a member can't. A token has to be random, and at least
+16 bytes long. A shorter one gets `error bad_token`, even if the file lists it.
 
     stet build
     echo "rita 2 $(openssl rand -hex 16)" > team
@@ -185,8 +186,7 @@ That's proved of a new store and of every change, but isn't checked of the data 
   line. Whole cards and totals are compared with a plain model, on random steps in every role.
 - That the cards which are drawn reach the client, that a watcher is woken by each change, and that
   an update is never mixed with a later one. `history` is only tested too.
-- That a good token is let in, that guessing is slowed down, and that no token reaches a reply, the
-  log or the saved data.
+- That a good token is let in, and that no token reaches a reply, the log or the saved data.
 - That invisible characters are escaped, and that one name can't take every connection.
 - That an acknowledged change survives crashes and disk faults, and that clients who race get
   consistent answers. These are simulated.

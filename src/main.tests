@@ -157,64 +157,18 @@ fn log_in_from(address: Str, token: Str) -> Text {
   connection.read_line(100).utf8_lossy()
 }
 
-test "someone who keeps guessing tokens is slowed down, and locks nobody else out" {
-  with_server(() => {
-    guesser = fake_net.nth_address(1)
-    for n in 0..30 { expect log_in_from(guesser, "guess{n}") == "error bad_token" }
-
-    expect log_in_from(guesser, "guess") == "error try_later"
-    expect log_in_from(guesser, "ann-0123456789abcdef") == "ok ann member"
-    expect log_in_from(fake_net.nth_address(3), "guess") == "error bad_token"
-
-    wait(2s)
-    expect log_in_from(guesser, "guess") == "error bad_token"
-  })
-}
-
-test "guessing tokens through a tunnel is slowed down too" {
-  with_server(() => {
-    for n in 0..30 {
-      expect log_in_from("127.0.0.1", "guess{n}") == "error bad_token"
-    }
-
-    expect log_in_from("127.0.0.1", "guess") == "error try_later"
-    expect log_in_from("127.0.0.1", "ann-0123456789abcdef") == "ok ann member"
-  })
-}
-
-// A guesser who is nearby can easily change address, so those do for every try.
 type Origin = public_v4 | public_v6 | loopback | private_v4 | private_v6 | link_local | unknown
 
-fn Origin.address(self, attempt: Int) -> Text {
+fn Origin.address(self) -> Text {
   match self {
     :public_v4 => fake_net.nth_address(1)
-    :public_v6 => "2a00:1:1:{attempt}::1"
-    :loopback => "127.0.{attempt}.1"
-    :private_v4 => "10.0.{attempt}.1"
-    :private_v6 => "fd00:{attempt}::1"
-    :link_local => "169.254.{attempt}.1"
+    :public_v6 => "2a00:1:1::1"
+    :loopback => "127.0.0.1"
+    :private_v4 => "10.0.0.1"
+    :private_v6 => "fd00::1"
+    :link_local => "169.254.0.1"
     :unknown => ""
   }
-}
-
-test "wherever a guesser is, only 30 wrong guesses at a short token are checked at a time" {
-  origin = each(Origin.all)
-  file = "{team_file}\ncy 2 1234\n"
-  scenarios.run(main, settings: flags.map(flag => flag[..]), files: [("team", file)], () => {
-    for n in 0..30 {
-      // Signing in neither uses up a try nor wins one back.
-      expect log_in_from(origin.address(n), "1234") == "ok cy reviewer"
-      expect log_in_from(origin.address(n), "{n}") == "error bad_token"
-    }
-
-    expect log_in_from(origin.address(30), "1234") == "error try_later"
-    expect log_in_from(origin.address(30), "ann-0123456789abcdef") == "ok ann member"
-
-    wait(2s)
-    expect log_in_from(origin.address(31), "1234") == "ok cy reviewer"
-    expect log_in_from(origin.address(31), "31") == "error bad_token"
-    expect log_in_from(origin.address(32), "32") == "error try_later"
-  })
 }
 
 // How the team's file lists a token by its hash.
@@ -235,12 +189,12 @@ test "only its size in bytes decides whether a listed token is let in, wherever 
   tokens = List.filled_by(20, n => "x".repeat(n + 1)) + ["é".repeat(7) + "x", "é".repeat(8)]
   file = tokens.map(token => "cy 2 {if is_hashed { hashed(token) } else { token }}\n").join("")
   scenarios.run(main, settings: flags.map(flag => flag[..]), files: [("team", file)], () => {
-    // By the last round, more wrong tokens have been sent than the library allows one address.
-    for round in 0..3 {
+    // However many wrong tokens an address has sent, the replies are the same.
+    for _ in 0..5 {
       for token in tokens {
         reply = if token.bytes.size < 16 { "error bad_token" } else { "ok cy reviewer" }
-        expect log_in_from(origin.address(round), token) == reply
-        expect log_in_from(origin.address(round), "{token}?") == "error bad_token"
+        expect log_in_from(origin.address(), token) == reply
+        expect log_in_from(origin.address(), "{token}?") == "error bad_token"
       }
     }
   })

@@ -1,10 +1,10 @@
 // Why a request was refused. The client gets "error" and the case's name, and nothing has changed.
 pub type Refusal =
-  | unknown_command  // There's no such command.
-  | bad_request      // An argument is missing, extra or malformed.
-  | login_first      // A connection has to begin with `login`.
-  | bad_token
-  | try_later             // Too many wrong tokens have come from this address.
+  | unknown_command       // There's no such command.
+  | bad_request           // An argument is missing, extra or malformed.
+  | login_first           // A connection has to begin with `login`.
+  | bad_token             // The token isn't in the team's file, or is under 16 bytes.
+  | try_later             // The token couldn't be checked.
   | too_many_connections  // This name has half of the connections that the server has room for.
   | forbidden             // The user's role doesn't allow it.
   | no_such_item

@@ -2,7 +2,6 @@
 import net
 import server/auth_throttle
 import server/config
-import server/rate
 import ./refusal { Refusal }
 import ./words { Id }
 
@@ -44,12 +43,7 @@ pub fn read(file: Path) -> Team {
   Team { tokens, users }
 }
 
-// `auth_throttle` only limits a public address, and a tunnel's is local. So all other addresses
-// share this limit, on the same terms.
-const nearby_guesses = rate.Rate { name: "nearby guesses", n: 1, per: 2s, burst: 30 }
-
-// A token this long is always checked, so that a guesser can't lock its owner out.
-const long_token_size = 16
+const min_token_size = 16
 
 pub fn Team.sign_in(self, socket: net.Conn, token: Str) -> User {
   claim if succeeds {
@@ -63,16 +57,12 @@ pub fn Team.sign_in(self, socket: net.Conn, token: Str) -> User {
   // A token that's short enough to guess lets nobody in, whatever the team's file lists.
   claim if token.size < 16 { fails Refusal.bad_token }
 
-  is_public = Net.peer_key(socket)?.is_public == true
-  shares_limit = not is_public and token.size < long_token_size
-  if shares_limit and rate.remaining(nearby_guesses, "").n < 1 { fail Refusal.try_later }
+  // This comes first, since `auth_throttle` may answer a short token with `:try_later`.
+  if token.size < min_token_size { fail Refusal.bad_token }
 
   match auth_throttle.verify_token_text(socket, token, @tokens) {
     :valid(name) => @users.get(name) else panic("every token's name has a role")
-    :invalid => {
-      if shares_limit { _ = rate.spend(nearby_guesses, "", 1) }
-      fail Refusal.bad_token
-    }
+    :invalid => fail Refusal.bad_token
     :try_later => fail Refusal.try_later
   }
 }
