@@ -19,7 +19,8 @@ confirms links, and may unlink or remove what a member can't. A token has to be 
     tmp/main --listen 127.0.0.1:9000 --data data --team team
 
 Give it 2 GB of memory or more, and add to that when its log warns that half is used. With less, once
-memory is full, a large report or update may be cut off by a reset.
+memory is full, a large report or update may be cut off by a reset, and thousands of unlinks can use
+up the room that's kept for a `fail`.
 
 Nothing is encrypted, so reach it from other machines through an SSH or TLS tunnel. Connect with any
 client that sends lines, such as `nc 127.0.0.1 9000`. Here, `>` marks what you type:
@@ -153,6 +154,12 @@ They start once a request has been parsed, and stop at the text of a card or a t
 - An `add`, `remove`, `link` or `unlink` that's accepted has been done. An item keeps its kind until
   it's removed, its id is never used again, and a new wording is saved in its author's name.
 - A viewer changes nothing. A review can only come from a reviewer, in their own name.
+- Nothing that a member does takes a failed test from under a risk, drops a review, or takes a risk
+  out of the count. A member can still report that the test has passed.
+- A member is forbidden just the unlinks and removals that are kept for reviewers. Any other unlink
+  of a link that exists is accepted.
+- A link or an item only goes with one new record of who took it out, under the item or under each
+  end of the link. Nothing else is recorded, so no refusal is, and no record is changed or lost.
 
 **Proved of what's shown** (src/coverage.stet, src/cards.stet, src/screen.stet)
 - A card ends with `covered` exactly when it's a risk's and the definition at the top holds, and so
@@ -167,7 +174,7 @@ They start once a request has been parsed, and stop at the text of a card or a t
 
 **Proved of a connection** (src/talk.stet, src/team.stet)
 - It reaches no saved data until it has signed in. It then has the name that its token was found
-  under, and a role that the team's file gives that name.
+  under, and a role that the team's file gives that name. A token under 16 bytes is refused.
 - Each change that it makes is the request that was last parsed, made as that user. The reply is only
   `ok` if the store said that the change was saved.
 
@@ -180,17 +187,21 @@ That's proved of a new store and of every change, but isn't checked of the data 
 - A wording whose invisible characters have been escaped still decodes to the same text.
 
 **Only tested**
-- Parsing requests, which error a refusal gets, and that a valid `add`, `link`, `unlink`, `remove` or
-  edit to new wording is accepted.
+- Parsing requests, which error most refusals get, and that a valid `add`, `link`, `remove` or edit
+  to new wording is accepted.
 - Which chain a card shows if there are several, its `run` line, and that a wording can't forge a
   line. Whole cards and totals are compared with a plain model, on random steps in every role.
 - That the cards which are drawn reach the client, that a watcher is woken by each change, and that
-  an update is never mixed with a later one. `history` is only tested too.
+  an update is never mixed with a later one.
+- That `history` sends what was recorded, in order and with the right times.
 - That a good token is let in, and that no token reaches a reply, the log or the saved data.
 - That invisible characters are escaped, and that one name can't take every connection.
 - That an acknowledged change survives crashes and disk faults, and that clients who race get
   consistent answers. These are simulated.
-- On the built server: that a test's failure is accepted when memory is full, and the largest trace,
-  of 20,000 items of 8,000 bytes and 100,000 links. It takes about 220 MB, and a report takes about
-  half a second. Each screen works out its own update, so there a change that reaches every risk
-  takes about a quarter of a second for each screen that's watching.
+- On the built server: that older data opens, and that a test's failure, an unlink and a removal are
+  accepted when memory is full. slow/reserve.py, which is run by hand, tries the most unlinks there
+  can be then.
+- Also on the built server: the largest trace, of 20,000 items of 8,000 bytes and 100,000 links. It
+  takes about 220 MB, and a report takes about half a second. Each screen works out its own update,
+  so there a change that reaches every risk takes about a quarter of a second for each screen that's
+  watching.
