@@ -2,7 +2,7 @@
 
 ## Open questions
 SPEC.md and the tickets leave these open. Each says what the server does today.
-- **Which should give way on a full server with under 2 GB, an unlink or a `fail`?** Neither is favored. Recording unlinks uses the reserve that failures need, so after thousands of them, either may get `error not_saved`. With 1 GB that took the longest ids and names. The alternative is to refuse unlinks and removals as soon as memory is full.
+- **Which should give way on a full server with under 2 GB, an unlink or a `fail`?** Today the `fail` can. Recording unlinks uses the reserve that failures need, so after thousands of them a `fail` may get `error not_saved`, and in the end an unlink may too. With 1 GB, 100,000 unlinks under the longest ids and names were enough to refuse a `fail`. The alternative is to refuse unlinks and removals as soon as memory is full.
 - **Should a member be able to cover a risk by unlinking what was never reviewed?** They can, if it leads to no failed test: a new safeguard, say, or a test that hasn't been run. The unlink is in the history. A `pass` that clears the way for one isn't, since only a test's last run is kept.
 
 ## Rules that must always hold
