@@ -1,9 +1,7 @@
 # Notes
 
 ## Open questions
-SPEC.md and the tickets leave these open. Each says what the server does today.
-- **Which should give way on a full server with under 2 GB, an unlink or a `fail`?** Today the `fail` can. Recording unlinks uses the reserve that failures need, so after thousands of them a `fail` may get `error not_saved`, and in the end an unlink may too. With 1 GB, 100,000 unlinks under the longest ids and names were enough to refuse a `fail`. The alternative is to refuse unlinks and removals as soon as memory is full.
-- **Should a member be able to cover a risk by unlinking what was never reviewed?** They can, if it leads to no failed test: a new safeguard, say, or a test that hasn't been run. The unlink is in the history. A `pass` that clears the way for one isn't, since only a test's last run is kept.
+There are none.
 
 ## Rules that must always hold
 1. A confirmation of outdated wording is always refused.
@@ -16,13 +14,21 @@ SPEC.md and the tickets leave these open. Each says what the server does today.
 8. No member's unlink or removal takes a failed test from under a risk, drops a review, or takes a risk out of the count.
 9. Every acknowledged unlink and removal is in the history for good, in the name of whoever made it, even after a crash. A refused one never is.
 10. Nobody signs in with a token under 16 bytes.
+11. Once a build is named, no risk shows as covered on a pass from any other build, and no switch of build clears a failure.
+12. A release is only ever signed by a reviewer, at the revision that they named, with every risk covered.
+13. A signed release reads the same for good, byte for byte, whatever happens to the trace afterwards, even after a crash.
 
 ## Other rules
 - Every link under a risk has to be confirmed, including those to its safeguards, and every linked test has to pass.
 - A link goes from a risk to a requirement, which is then its *safeguard*, or from a requirement to a test. Requirements aren't refined by other requirements.
 - A reviewer may confirm wording that they wrote. Both names are kept.
-- A pass is *current* while the test has the wording that was run, and no failure has been reported since. The server knows nothing of builds. So a pass outlasts a change to its requirement, once the link is confirmed again.
+- A pass is *current* while the test has the wording that was run, its build is the one under test, and no other run has been reported since. So on one build, a pass outlasts a change to its requirement, once the link is confirmed again.
+- A pass has to name the current build, or none while there is none. One that named none stops counting once a build is named, and there's no way back to having no build.
+- An earlier build may be named again, and its passes count again wherever they're still a test's last run. A failure counts on every build, and builds don't affect reviews.
+- Only the last switch of build is kept, apart from the one that each release shows.
+- A release needs a build, at least one risk, and no open risk. Other open items show in it as open. It changes no revision and locks nothing, and releases have no quota.
 - The run that's reported last is the one that counts, so a pass that's sent late replaces a newer failure. If a test passes, is reworded, is run again and is then restored, it needs another run. With no run in between, the old pass counts again.
+- A member may unlink what was never reviewed and leads to no failed test, even if that covers a risk.
 - A reviewer's unlink drops the link's reviews, which is how to take back a confirmation that was a mistake.
 - Confirming a link that's already confirmed is accepted, and leaves the first reviewer's name on it.
 - An open item shows one chain, the first in the order of ids.
@@ -30,7 +36,7 @@ SPEC.md and the tickets leave these open. Each says what the server does today.
 - A wording can't be blank. Nor can it hold a control character other than a tab or a line feed, a change of text direction, or U+FFFD.
 - The quotas are 20,000 items, 100,000 links, 10,000 wordings for an item and 1,000 reviews for a link. A change that would go over one gets `error full`.
 - History has no overall limit, and is all kept in memory, even a removed item's. Once that's full, new wordings and links are refused until the server is given more.
-- A test's failure, an unlink and a removal are still accepted when memory is too full for new items. They share a reserve, which is enough with 2 GB.
+- Once memory is too full for new items, an unlink, a removal or a release gets `error not_saved`, unless another error applies. That keeps the reserve for a test's failure, which is still accepted.
 - Screens aren't warned when the disk can't be written. A `fail` then gets `error not_saved` like any change, and its risks still show as covered until it's sent again and gets `ok`.
 - The team's file is read at startup, so revoking a token takes a restart. The server doesn't start if a name there has two roles, or isn't written like an id.
 - Guesses aren't limited, so a token has to be random. A short one in the team's file gets a warning at startup. If it's the very end of the file, with no line break after it, the file is taken to be cut off and the server doesn't start.
