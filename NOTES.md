@@ -36,7 +36,7 @@ There are none.
 - A wording can't be blank. Nor can it hold a control character other than a tab or a line feed, a change of text direction, or U+FFFD.
 - The quotas are 20,000 items, 100,000 links, 10,000 wordings for an item and 1,000 reviews for a link. A change that would go over one gets `error full`.
 - History has no overall limit, and is all kept in memory, even a removed item's. Once that's full, new wordings and links are refused until the server is given more.
-- Once memory is too full for new items, an unlink, a removal or a release gets `error not_saved`, unless another error applies. That keeps the reserve for a test's failure, which is still accepted.
+- Once memory is too full for new items, an unlink, a removal or a release gets `error not_saved`, unless another error applies. That begins 1 MB before items are refused. It keeps the reserve for a test's failure, which is still accepted.
 - Screens aren't warned when the disk can't be written. A `fail` then gets `error not_saved` like any change, and its risks still show as covered until it's sent again and gets `ok`.
 - The team's file is read at startup, so revoking a token takes a restart. The server doesn't start if a name there has two roles, or isn't written like an id.
 - Guesses aren't limited, so a token has to be random. A short one in the team's file gets a warning at startup. If it's the very end of the file, with no line break after it, the file is taken to be cut off and the server doesn't start.

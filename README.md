@@ -19,8 +19,8 @@ confirms links, and may unlink or remove what a member can't. A token has to be 
     tmp/main --listen 127.0.0.1:9000 --data data --team team
 
 Give it 2 GB of memory or more, and add to that when its log warns that half is used. With less, once
-memory is full, a large report or update may be cut off by a reset, and thousands of unlinks can use
-up the room that's kept for a `fail`.
+memory is full, a large report or update may be cut off by a reset. A full server keeps what's left
+for `fail`, so an unlink or a removal gets `error not_saved`, as a new item does.
 
 Nothing is encrypted, so reach it from other machines through an SSH or TLS tunnel. Connect with any
 client that sends lines, such as `nc 127.0.0.1 9000`. Here, `>` marks what you type:
@@ -198,9 +198,9 @@ That's proved of a new store and of every change, but isn't checked of the data 
 - That invisible characters are escaped, and that one name can't take every connection.
 - That an acknowledged change survives crashes and disk faults, and that clients who race get
   consistent answers. These are simulated.
-- On the built server: that older data opens, and that a test's failure, an unlink and a removal are
-  accepted when memory is full. slow/reserve.py, which is run by hand, tries the most unlinks there
-  can be then.
+- On the built server: that older data opens, and that when memory is full a test's failure is
+  accepted, while an unlink or a removal isn't. slow/reserve.py, which is run by hand, tries the most
+  unlinks there can be then.
 - Also on the built server: the largest trace, of 20,000 items of 8,000 bytes and 100,000 links. It
   takes about 220 MB, and a report takes about half a second. Each screen works out its own update,
   so there a change that reaches every risk takes about a quarter of a second for each screen that's

@@ -1,8 +1,8 @@
 #!/usr/bin/env python3
 """Checks that recording deletions can't use up the room that a full server keeps for failures.
 
-With the 2 GB that README.md advises, it fills the memory, deletes every link that there may be under
-the longest ids and name, and then reports failures. It takes about a minute and 4 GB of disk:
+With 1 GB, it fills the memory, tries to delete every link that there may be under the longest ids
+and name, and then reports failures. It takes under a minute, and 2 GB of disk:
 
     stet build && PROGRAM=$PWD/tmp/main PORT=9000 slow/reserve.py
 """
@@ -35,7 +35,7 @@ def reword_until_refused(name):
 with tempfile.TemporaryDirectory() as folder:
     os.chdir(folder)
     write_team()
-    with running_server("data", STET_MEMORY="2G"):
+    with running_server("data", STET_MEMORY="1G"):
         send_all([f'add requirement {safeguard} "a"' for safeguard in SAFEGUARDS])
         send_all([f'add test {test} "a"' for test in TESTS + PASSED])
         send_all([f"pass {test} {SEEN}" for test in PASSED])
@@ -44,8 +44,8 @@ with tempfile.TemporaryDirectory() as folder:
             list(pool.map(reword_until_refused, [f"F{n}" for n in range(50)]))
         fill_memory(Client(), iter(SPARES))
 
-        send_all([f"unlink {link}" for link in LINKS], *MEMBER)
-        send_all([f"remove {name} {SEEN}" for name in SAFEGUARDS + TESTS], *MEMBER)
+        send_all([f"unlink {link}" for link in LINKS], *MEMBER, expected="error not_saved")
+        send_all([f"remove {test} {SEEN}" for test in PASSED], *MEMBER, expected="error not_saved")
         send_all([f"fail {test}" for test in PASSED], *MEMBER)
 
 print("ok")

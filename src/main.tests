@@ -1,6 +1,7 @@
 // These tests run the real main on a simulated network, disk and clock.
 import codec
 import fake_net
+import runtime
 import sha256
 import tasks
 import server/listener
@@ -846,5 +847,32 @@ test "whatever fails, an unlink or a removal is on record just when it was done"
       is_on_record = was_done and ids.contains(id)
       expect history(id).lines()[1..].join("\n") == if is_on_record { "{line}\nok" } else { "ok" }
     }
+  })
+}
+
+// ## When memory is full
+
+test "with the memory full, an unlink or a removal changes nothing, and a failure still counts" {
+  with_server(() => {
+    add_covered_risk()
+    expect ask("ann", `add test U "Bolus"`) == "ok {bolus}"
+    reads = "report\nhistory R\nhistory S\nhistory U"
+    before = ask("vic", reads)
+
+    runtime.simulate_memory_shortage(true)
+    for request in [`add risk Q "a"`, "unlink R S", "remove U {bolus}"] {
+      expect ask("rita", request) == "error not_saved"
+    }
+
+    expect ask("ann", "unlink R S") == "error forbidden"
+    expect ask("rita", "unlink R T") == "error no_such_link"
+    expect ask("rita", "remove T {bolus}") == "error still_linked"
+    expect ask("vic", reads) == before
+
+    expect ask("ann", "fail T") == "ok"
+    expect ask("vic", "show R").ends_with("\n  open R > S > T test_failed\nok")
+
+    runtime.simulate_memory_shortage(false)
+    expect ask("rita", "unlink R S\nremove U {bolus}") == "ok\nok"
   })
 }

@@ -2,6 +2,7 @@
 // what's on disk.
 import error
 import net
+import serving
 import tasks
 import server/listener
 import server/rules
@@ -166,13 +167,23 @@ fn save(user: User, change: Change) -> Text {
   // "ok" means that the store has the change on disk.
   claim if succeeds and result.starts_with("ok") { saved_state.Database.change returned _ }
 
+  // The store would let these use its reserve, since they remove a row. But each adds to a history.
+  lacks_room = change is :unlink(_, _) | :remove(_, _) and is_memory_full()
+
   saved = database.change(rules.no_caller(), (state, tx) => {
     claim before changes.apply(_, by, _, made) { by == user and made == change }
     claim if succeeds { changes.apply returned _ }
 
     // If a failure were turned away, its risks would go on showing as covered.
     if change is :record_run(_, :failed) { tx.allow_when_full() }
-    changes.apply(edit state, user, tx.now, change)
+    fingerprint = changes.apply(edit state, user, tx.now, change)
+
+    // This comes last, as the store's own test does, so that any other refusal is heard first.
+    if lacks_room {
+      fail error.new(507, "the memory that's left is kept for failures")
+    }
+
+    fingerprint
   }) catch error.Error(failure) {
     Log.line("can't save a change: {failure}")
     return if failure.had_no_effect() { "error not_saved\n" } else { "error maybe_saved\n" }
@@ -180,6 +191,15 @@ fn save(user: User, change: Change) -> Text {
 
   if saved is some(fingerprint) { "ok {fingerprint}\n" } else { "ok\n" }
 }
+
+// The store refuses new items once this much of the memory limit is in use.
+const full_percent = 75
+
+// What's in use goes up and down by a few hundred KB with the connections and the changes under
+// way. This megabyte keeps an unlink from slipping through just after an item was refused.
+const margin_pages = 256
+
+fn is_memory_full() -> Bool { serving.lasts_past(full_percent, margin_pages) }
 
 // The listener calls this whenever a connection ends, unless handle_connection returned normally.
 pub fn send_goodbye(socket: net.Conn, reason: listener.EndReason) {

@@ -88,15 +88,15 @@ def timed(what):
     print(f"{time.monotonic() - began:6.2f} s  {what}", flush=True)
 
 
-def send_all(requests, *login):
-    """Shares the requests among 100 clients, and expects each to be accepted."""
+def send_all(requests, *login, expected="ok"):
+    """Shares the requests among 100 clients, and checks how each reply begins."""
 
     def send_share(share):
         client = Client(*login)
         client.send("\n".join(share))
         for request in share:
             reply = client.read_through(b"ok", b"error")
-            assert reply.startswith("ok"), (request[:80], reply)
+            assert reply.startswith(expected), (request[:80], reply)
 
     with concurrent.futures.ThreadPoolExecutor(100) as pool:
         list(pool.map(send_share, [requests[n::100] for n in range(100)]))
@@ -220,23 +220,22 @@ def check_failure_counts_when_full():
         assert client.read_through(b"  open", b"  passing") == f"  open {test} test_failed"
 
 
-def check_deletions_are_recorded_when_full():
-    """Each adds to a history, which mustn't keep anyone from taking things out of a full store."""
+def check_deletions_are_refused_when_full():
+    """Each adds to a history, which mustn't use up the room that's kept for failures."""
     client = Client(LONG_TOKEN, f"ok {LONG_NAME} member")
     tests = [test.ljust(64, "-") for test in TESTS[:100]]
     assert client.ask('add requirement S "a"').startswith("ok")
     for test in tests:
         assert client.ask(f'add test {test} "a"').startswith("ok")
         assert client.ask(f"link S {test}") == "ok"
+    assert client.ask('add test spare "a"').startswith("ok")
     names = iter(SPARES)
     for test in tests:
-        for request in [f"unlink S {test}", f"remove {test} {fingerprint('a')}"]:
+        for request in [f"unlink S {test}", f"remove spare {fingerprint('a')}"]:
             fill_memory(client, names)
-            assert client.ask(request) == "ok", request
-        assert client.deletions(test) == [
-            f"unlinked S {test} {LONG_NAME}",
-            f"removed {test} {LONG_NAME}",
-        ]
+            assert client.ask(request) == "error not_saved", request
+        assert client.deletions(test) == client.deletions("spare") == []
+        assert client.ask(f"fail {test}") == "ok"
 
 
 def open_screens_until_refused(token):
@@ -304,7 +303,7 @@ if __name__ == "__main__":
         check_failure_counts_when_full()
 
     with running_server("tidied", STET_MEMORY="64M"), timed("unlinking with the memory full"):
-        check_deletions_are_recorded_when_full()
+        check_deletions_are_refused_when_full()
 
     with running_server("busy"), timed("10,000 edits with 50 screens"):
         check_busy_screens()
