@@ -6,13 +6,14 @@ it suspect and opens every risk that depends on them, and each screen that's wat
     risk ──▶ requirement (a safeguard) ──▶ test
 
 A risk is **covered** when it has a safeguard, each safeguard has a test, all of those links are
-confirmed, and each of those tests last passed with the wording that it has now.
+confirmed, and each of those tests last passed with the wording that it has now, on the build that's
+under test.
 
 ## Running it
 The team's file has a line for each person: a name, a role and a token. Role 0 is a viewer, who only
-reads. Role 1 is a member, who also edits and reports test runs. Role 2 is a reviewer, who also
-confirms links, and may unlink or remove what a member can't. A token has to be random, and at least
-16 bytes long. A shorter one gets `error bad_token`, even if the file lists it.
+reads. Role 1 is a member, who also edits, names builds and reports test runs. Role 2 is a reviewer,
+who also confirms links, and may unlink or remove what a member can't. A token has to be random, and
+at least 16 bytes long. A shorter one gets `error bad_token`, even if the file lists it.
 
     stet build
     echo "rita 2 $(openssl rand -hex 16)" > team
@@ -72,14 +73,15 @@ A request is one line of UTF-8. Its reply is any number of lines, and ends with 
 | `remove ID SEEN` | Removes an item that has no links |
 | `link UPPER LOWER`, `unlink UPPER LOWER` | Links a risk to a requirement or that to a test, or undoes it |
 | `confirm UPPER SEEN LOWER SEEN` | Confirms a link |
-| `pass ID SEEN`, `fail ID` | Reports a test's run |
+| `build BUILD` | Names the build that's under test |
+| `pass ID SEEN BUILD`, `fail ID` | Reports a test's run. A pass leaves out BUILD until one is named |
 | `show ID` | Sends an item's card |
 | `history ID` | Sends each wording that it has had, oldest first, and then its unlinks and its removal |
 | `report` | Sends every card, and then `coverage COVERED/RISKS revision N` |
 | `watch` | Starts live updates on this connection |
 | `ping` | Replies `ok`, so a quiet screen can tell that it's still connected |
 
-- An **ID** is up to 64 ASCII letters, digits, `-`, `_` and `.`.
+- An **ID** is up to 64 ASCII letters, digits, `-`, `_` and `.`. A **BUILD** is written like one.
 - A **WORDING** is a JSON string, whose value is at most 8,000 bytes.
 - **SEEN** is the fingerprint of the wording that you're acting on: the first 16 hex digits of its
   SHA-256 hash. If the item says something else by now, you get `error outdated`.
@@ -98,6 +100,15 @@ closes one for another reason, it tries to send `bye` and `busy`, `idle`, `line_
 **If you report test runs:** a `fail` only counts once it gets `ok`, so send it again until it does.
 Screens aren't warned when the disk can't be written, and until then its risks may show as covered.
 
+### Builds
+A pass gets `error wrong_build`, after any other error, unless it names the current build, or names
+none while there is none. It only counts while its build is the current one, so naming an earlier
+build again undoes a slip. A failure counts on every build.
+
+Once there's a build, each report and update has `build BUILD NAME TIME` just before its `coverage`
+line, saying who last switched to it. A switch is one revision, and its update has every card. Naming
+the current build changes nothing.
+
 ### Cards
 A card's first line is `KIND ID FINGERPRINT WORDING`, and the rest are indented:
 
@@ -106,7 +117,7 @@ A card's first line is `KIND ID FINGERPRINT WORDING`, and the rest are indented:
 | `link LOWER unreviewed` | Nobody has confirmed this link |
 | `link LOWER confirmed SEEN SEEN NAME TIME` | The review of the wording that both ends have now |
 | `link LOWER suspect SEEN SEEN NAME TIME` | The latest review. `history` has the wording that it saw |
-| `run passed SEEN NAME TIME`, `run failed NAME TIME` | A test's last run |
+| `run passed SEEN NAME TIME BUILD`, `run failed NAME TIME` | A test's last run. BUILD is left out if the pass named none |
 | `covered`, `verified`, `passing` | The last line of a risk, requirement or test that's in order |
 | `open ID > ID > ID REASON` | The last line otherwise: a chain of links, and what's wrong at its end |
 
@@ -114,7 +125,7 @@ In a card or a history, an invisible character or an unusual space is written as
 as `\u200b`. A client that decodes the wording should mark those for its reviewer too.
 
 A reason is `no_safeguard`, `no_test`, `link_unreviewed`, `link_suspect`, `test_not_run`,
-`test_failed` or `pass_outdated`.
+`test_failed`, `pass_outdated` or, if the wording is right but the build isn't, `pass_other_build`.
 
 ### Histories
 | Line | Meaning |

@@ -6,7 +6,7 @@ import ./meaning {
   explains, fits_its_item, is_a, is_confirmed, is_covered, is_current_review, is_in_order,
   is_layered, is_passing, is_verified, latest_review, wording_of,
 }
-import ./state { Deletion, Item, Kind, Review, Run, Signature, State }
+import ./state { Build, Deletion, Item, Kind, Review, Run, Signature, State }
 import ./words { Fingerprint, Id, Wording }
 
 // The caller has to prove that the item and the gap are the true ones.
@@ -79,7 +79,10 @@ spec fn spelled(review: Review) -> [u8] {
 fn run_line(last_run: Run?) -> Text {
   run = last_run else return ""
   match run.outcome {
-    :passed(fingerprint) => "  run passed {fingerprint} {signed(run.reporter)}\n"
+    :passed(fingerprint) => match run.build {
+      some(build) => "  run passed {fingerprint} {signed(run.reporter)} {build}\n"
+      none => "  run passed {fingerprint} {signed(run.reporter)}\n"
+    }
     :failed => "  run failed {signed(run.reporter)}\n"
   }
 }
@@ -106,6 +109,11 @@ fn describe_link(status: LinkStatus) -> Text {
 
 fn describe_review(review: Review) -> Text {
   "{review.upper} {review.lower} {signed(review.reviewer)}"
+}
+
+pub fn build_line(current: Build?) -> Text {
+  build = current else return ""
+  "build {build.name} {signed(build.by)}\n"
 }
 
 // Returns the fingerprint of each wording that the item has had, oldest first.

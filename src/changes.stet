@@ -1,11 +1,12 @@
 // The changes that a client can ask for. Nothing here waits, so each is made whole or not at all.
 import ./meaning {
-  adds_to_history, has_failed, is_a, is_confirmed, is_covered, is_current, is_layered, is_linked,
-  is_passing, is_valid, last_run, leads_to_failure, was_reviewed, wording_now, wording_of,
+  adds_to_history, current_build, has_failed, is_a, is_confirmed, is_covered, is_current,
+  is_layered, is_linked, is_passing, is_valid, last_run, leads_to_failure, was_reviewed,
+  wording_now, wording_of,
 }
 import ./refusal { Refusal }
 import ./team { Role, User }
-import ./state { Deletion, Kind, Outcome, Signature, State }
+import ./state { Build, Deletion, Kind, Outcome, Signature, State }
 import ./words { Fingerprint, Id, Wording, fingerprint_of }
 
 // `seen` is the fingerprint of the wording that the client was looking at.
@@ -16,7 +17,8 @@ pub type Change =
   | link(upper: Id, lower: Id)
   | unlink(upper: Id, lower: Id)
   | confirm(upper: Id, upper_seen: Fingerprint, lower: Id, lower_seen: Fingerprint)
-  | record_run(id: Id, outcome: Outcome)
+  | record_run(id: Id, outcome: Outcome, build: Id?)
+  | switch_build(name: Id)
 
 fn is_allowed(state: State, role: Role, change: Change) -> Bool {
   match role {
@@ -33,7 +35,8 @@ fn needs_reviewer(state: State, change: Change) -> Bool {
     :unlink(upper, lower) => state.links.get((upper, lower)) is some(link)
       and (not link.reviews.is_empty() or has_failure_at_or_below(state, lower))
     :remove(id, _) => state.items.get(id)?.kind == :risk
-    :add(_, _, _) | :reword(_, _, _) | :link(_, _) | :record_run(_, _) => false
+    :add(_, _, _) | :reword(_, _, _) | :link(_, _) | :record_run(_, _, _) | :switch_build(_) =>
+      false
   }
 }
 
@@ -92,13 +95,15 @@ pub fn apply(edit state: State, user: User, now: Moment, change: Change) -> Fing
     succeeds
   }
 
-  // So are a test's failure, and a pass of its current wording.
+  // So are a test's failure, and a pass of its current wording on the current build.
   claim if user.role is not :viewer
-      and change is :record_run(id, outcome)
+      and change is :record_run(id, outcome, build)
       and is_a(old state, id, :test) {
     match outcome {
       :failed => succeeds
-      :passed(seen) => if is_current(old state, id, seen) { succeeds and is_passing(state, id) }
+      :passed(seen) => if is_current(old state, id, seen) and build == current_build(old state) {
+        succeeds and is_passing(state, id)
+      }
     }
   }
 
@@ -134,42 +139,50 @@ pub fn apply(edit state: State, user: User, now: Moment, change: Change) -> Fing
   }
 
   // A failure that's accepted counts at once.
-  claim if succeeds and change is :record_run(id, :failed) { has_failed(state, id) }
+  claim if succeeds and change is :record_run(id, :failed, _) { has_failed(state, id) }
 
   // A failed test doesn't pass until someone reports a pass of the wording that it has then.
   claim every test: Id {
     if has_failed(old state, test)
         and not has_failed(state, test)
         and state.items.row(test) is not none {
-      change is :record_run(id, :passed(seen)) and id == test and is_current(state, test, seen)
+      change is :record_run(id, :passed(seen), _) and id == test and is_current(state, test, seen)
     }
   }
 
   // A pass of outdated wording is refused.
-  claim if change is :record_run(id, :passed(seen)) and not is_current(old state, id, seen) {
+  claim if change is :record_run(id, :passed(seen), _) and not is_current(old state, id, seen) {
     fails and identical(state, old state)
+  }
+
+  // So is a pass on any build but the current one.
+  claim if change is :record_run(_, :passed(_), build) and build != current_build(old state) {
+    fails
   }
 
   // Only a report changes a test's last run, which is then just what was reported, and by whom.
   claim every test: Id {
     if state.items.row(test) is not none and last_run(state, test) != last_run(old state, test) {
-      change is :record_run(id, outcome)
+      change is :record_run(id, outcome, build)
         and id == test
         and last_run(state, test) is some(run)
         and run.outcome == outcome
+        and run.build == build
         and run.reporter.name == user.name
     }
   }
 
-  // A test never starts to pass on wording that nobody ran. Either this is a pass of its wording,
-  // or it's an edit back to the very wording of its last pass.
+  // A test never starts to pass on wording or a build that nobody ran. Either this is a pass of
+  // both, or it's a return to the very wording or build of its last pass.
   claim every test: Id {
     if is_passing(state, test) and not is_passing(old state, test) {
       match change {
-        :record_run(id, :passed(seen)) => id == test and is_current(old state, test, seen)
+        :record_run(id, :passed(seen), build) =>
+          id == test and is_current(old state, test, seen) and build == current_build(state)
         :reword(id, _, wording) => id == test
           and last_run(old state, test)?.outcome is some(:passed(ran))
           and wording_of(state, test, ran) == wording
+        :switch_build(name) => last_run(old state, test)?.build == name
         else => false
       }
     }
@@ -203,7 +216,7 @@ pub fn apply(edit state: State, user: User, now: Moment, change: Change) -> Fing
         and has_failed(old state, test) {
       is_linked(state, risk, safeguard)
         and is_linked(state, safeguard, test)
-        and (has_failed(state, test) or (change is :record_run(id, :passed(_)) and id == test))
+        and (has_failed(state, test) or (change is :record_run(id, :passed(_), _) and id == test))
     }
   }
 
@@ -268,6 +281,23 @@ pub fn apply(edit state: State, user: User, now: Moment, change: Change) -> Fing
     }
   }
 
+  // Only a switch changes the build, in its maker's name. Naming the current one changes nothing.
+  claim if user.role is not :viewer and change is :switch_build(name) {
+    succeeds
+      and if current_build(old state) == name {
+        identical(state, old state)
+      } else {
+        state.build == Build { name, by: signature }
+      }
+  } else {
+    state.build == (old state).build
+  }
+
+  // No switch of build clears a failure.
+  claim every test: Id {
+    if change is :switch_build(_) and has_failed(old state, test) { has_failed(state, test) }
+  }
+
   // A removed item's id never comes to mean something else.
   claim every id: Id, fingerprint: Fingerprint {
     if wording_of(old state, id, fingerprint) is not none and (old state).items.row(id) is none {
@@ -296,7 +326,8 @@ pub fn apply(edit state: State, user: User, now: Moment, change: Change) -> Fing
     :unlink(upper, lower) => state.unlink(upper, lower, by)
     :confirm(upper, upper_seen, lower, lower_seen) =>
       state.confirm(upper, upper_seen, lower, lower_seen, by)
-    :record_run(id, outcome) => state.record_run(id, outcome, by)
+    :record_run(id, outcome, build) => state.record_run(id, outcome, build, by)
+    :switch_build(name) => state.switch_build(name, by)
   }
 
   none

@@ -1,8 +1,9 @@
 // Works out which links are confirmed and which risks are covered. No verdict is saved, so none can
 // be left over from before an edit.
 import ./meaning {
-  explains, fits_its_item, has_failed, is_a, is_confirmed, is_covered, is_current_review,
-  is_layered, latest_review, is_linked, is_passing, is_verified, was_reviewed,
+  current_build, explains, fits_its_item, has_failed, is_a, is_confirmed, is_covered,
+  is_current_review, is_layered, last_run, latest_review, is_linked, is_passing, is_verified,
+  was_reviewed,
 }
 import ./state { Item, Kind, Review, State }
 import ./words { Id }
@@ -31,7 +32,8 @@ pub type Reason =
   | link_suspect
   | test_not_run
   | test_failed
-  | pass_outdated  // The test passed, but not with the wording that it has now.
+  | pass_outdated     // The test passed, but not with the wording that it has now.
+  | pass_other_build  // It passed with that wording, but not on the current build.
 
 // Why an item is open. The chain leads from the item down its links, and the reason is about the
 // chain's last item, or its last link.
@@ -76,6 +78,15 @@ pub fn Survey.gap(edit self, id: Id) -> Gap? {
       not (is_linked(@state, id, safeguard)
         and is_linked(@state, safeguard, test)
         and has_failed(@state, test))
+    }
+  }
+
+  // Nor is it covered on a pass from another build.
+  claim if @state.items.row(id)?.kind == :risk and result is none {
+    every safeguard: Id, test: Id {
+      if is_linked(@state, id, safeguard) and is_linked(@state, safeguard, test) {
+        last_run(@state, test) is some(run) and run.build == current_build(@state)
+      }
     }
   }
 
@@ -142,7 +153,9 @@ fn test_gap(state: State, id: Id) -> Gap? {
   reason: Reason = match item.last_run?.outcome {
     none => :test_not_run
     some(:failed) => :test_failed
-    some(:passed(seen)) => if seen == item.fingerprint { return none } else { :pass_outdated }
+    some(:passed(seen)) if seen != item.fingerprint => :pass_outdated
+    some(:passed(_)) if item.last_run?.build != state.build?.name => :pass_other_build
+    some(:passed(_)) => return none
   }
 
   Gap { chain: [id], reason }

@@ -65,7 +65,7 @@ test "a risk is open until the last piece is in place, and says which is missing
   expect why_open(state, "R") == "R S T link_unreviewed"
   confirm(edit state, "S", "T")
   expect why_open(state, "R") == "R S T test_not_run"
-  state.record_run("T", :failed, ann)
+  state.record_run("T", :failed, none, ann)
   expect why_open(state, "R") == "R S T test_failed"
   pass(edit state, "T")
   expect why_open(state, "R") == "it isn't"
@@ -96,7 +96,7 @@ test "a reworded test has to be run again, as well as reviewed" {
 test "going back to a wording that once passed doesn't hide a later failure" {
   var state = covered_chain()
   reword(edit state, "T", "new")
-  state.record_run("T", :failed, ann)
+  state.record_run("T", :failed, none, ann)
   reword(edit state, "T", "T")
   expect why_open(state, "R") == "R S T test_failed"
 }

@@ -36,5 +36,5 @@ pub fn confirm(edit state: State, upper: Id, lower: Id) {
 }
 
 pub fn pass(edit state: State, id: Id) {
-  state.record_run(id, :passed(state.item(id).fingerprint), ann)
+  state.record_run(id, :passed(state.item(id).fingerprint), state.build?.name, ann)
 }

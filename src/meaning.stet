@@ -65,11 +65,14 @@ pub spec fn leads_to_failure(state: State, id: Id) -> Bool {
   has_failed(state, id) or any test: Id { is_linked(state, id, test) and has_failed(state, test) }
 }
 
+pub spec fn current_build(state: State) -> Id? { state.build?.name }
+
 pub spec fn is_passing(state: State, test: Id) -> Bool {
   state.items.row(test) is some(item)
     and item.last_run is some(run)
     and run.outcome is :passed(seen)
     and seen == item.fingerprint
+    and run.build == current_build(state)
 }
 
 pub spec fn is_verified(state: State, requirement: Id) -> Bool {
@@ -112,7 +115,7 @@ pub spec fn fits_its_item(state: State, gap: Gap) -> Bool {
     :no_safeguard => is_a(state, last, :risk)
     :no_test => is_a(state, last, :requirement)
     :link_unreviewed | :link_suspect => is_a(state, last, :requirement) or is_a(state, last, :test)
-    :test_not_run | :test_failed | :pass_outdated => is_a(state, last, :test)
+    :test_not_run | :test_failed | :pass_outdated | :pass_other_build => is_a(state, last, :test)
   }
 }
 
@@ -139,6 +142,10 @@ spec fn is_reason_true(state: State, gap: Gap) -> Bool {
       and item.last_run is some(run)
       and run.outcome is :passed(seen)
       and seen != item.fingerprint
+    :pass_other_build => last_run(state, last) is some(run)
+      and run.outcome is :passed(seen)
+      and is_current(state, last, seen)
+      and run.build != current_build(state)
   }
 }
 
@@ -201,15 +208,17 @@ pub spec fn has_same_rows(earlier: State, later: State, id: Id) -> Bool {
 }
 
 // Nothing that the item's card is made from differs: its own row, those of the items up to two
-// levels below it, and their links.
+// levels below it, their links, and the build. An id that has no item has no card.
 pub spec fn is_untouched(earlier: State, later: State, id: Id) -> Bool {
-  has_same_rows(earlier, later, id) and every lower: Id {
-    if is_linked(later, id, lower) {
-      has_same_rows(earlier, later, lower) and every lowest: Id {
-        if is_linked(later, lower, lowest) { has_same_rows(earlier, later, lowest) }
+  (current_build(earlier) == current_build(later) or later.items.row(id) is none)
+    and has_same_rows(earlier, later, id)
+    and every lower: Id {
+      if is_linked(later, id, lower) {
+        has_same_rows(earlier, later, lower) and every lowest: Id {
+          if is_linked(later, lower, lowest) { has_same_rows(earlier, later, lowest) }
+        }
       }
     }
-  }
 }
 
 pub proof fn untouched_keeps_its_verdict(earlier: State, later: State, id: Id) {
@@ -225,13 +234,16 @@ pub spec fn is_stamped_after(state: State, id: Id, revision: Int) -> Bool {
   state.stamps.row(id) is some(stamp) and stamp.revision > revision
 }
 
-// All that differs between the two has a stamp from in between. `State.rules` proves this of each
-// change that its guard lets through, and the lemma below extends that to any number of them.
+// Each row that differs between the two has a stamp from in between, and another build has a later
+// revision. `State.rules` proves this of each change that its guard lets through, and the lemma
+// below extends that to any number of them.
 pub spec fn leads_to(earlier: State, later: State) -> Bool {
-  earlier.revision <= later.revision and every id: Id {
-    (has_same_rows(earlier, later, id) and earlier.stamps.row(id) == later.stamps.row(id))
-      or (earlier.revision < later.revision and is_stamped_after(later, id, earlier.revision))
-  }
+  earlier.revision <= later.revision
+    and (earlier.build == later.build or earlier.revision < later.revision)
+    and every id: Id {
+      (has_same_rows(earlier, later, id) and earlier.stamps.row(id) == later.stamps.row(id))
+        or (earlier.revision < later.revision and is_stamped_after(later, id, earlier.revision))
+    }
 }
 
 pub proof fn changes_add_up(first: State, second: State, third: State) {

@@ -11,8 +11,8 @@ pub const max_line_size = 6 * words.max_wording_size + 256
 pub type Request = change(Change) | show(Id) | history(Id) | report | watch | ping
 
 const commands: List<Text> = [
-  "add", "edit", "remove", "link", "unlink", "confirm", "pass", "fail", "show", "history", "report",
-  "watch", "ping",
+  "add", "edit", "remove", "link", "unlink", "confirm", "pass", "fail", "build", "show", "history",
+  "report", "watch", "ping",
 ]
 
 pub const max_login_size = 1_024
@@ -59,8 +59,12 @@ fn parse_without_wording(arguments: [Str]) -> Request? {
         try Fingerprint.of(lower_seen),
       )
     )
-    ["pass", id, seen] => :change(:record_run(try Id.of(id), :passed(try Fingerprint.of(seen))))
-    ["fail", id] => :change(:record_run(try Id.of(id), :failed))
+    ["pass", id, seen] =>
+      :change(:record_run(try Id.of(id), :passed(try Fingerprint.of(seen)), none))
+    ["pass", id, seen, build] =>
+      :change(:record_run(try Id.of(id), :passed(try Fingerprint.of(seen)), try Id.of(build)))
+    ["fail", id] => :change(:record_run(try Id.of(id), :failed, none))
+    ["build", name] => :change(:switch_build(try Id.of(name)))
     ["report"] => :report
     ["watch"] => :watch
     ["ping"] => :ping

@@ -26,3 +26,10 @@ test "a command with the wrong arguments is told apart from a line that isn't a 
   expect parse(line) fails Refusal.bad_request
   expect parse(each("", "SHOW R", "GET / HTTP/1.1")) fails Refusal.unknown_command
 }
+
+test "a build is written like an id, and a failure names none" {
+  seen = "0123456789abcdef"
+  line =
+    each("build", "build B 1", "build B>1", "pass T {seen} B>1", "pass T {seen} B 1", "fail T B")
+  expect parse(line) fails Refusal.bad_request
+}

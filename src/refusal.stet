@@ -14,5 +14,6 @@ pub type Refusal =
   | wrong_kind         // The command doesn't apply to that kind of item.
   | id_taken           // An item has that id, or had it before it was removed.
   | outdated           // The fingerprint isn't that of the item's wording now.
+  | wrong_build        // A pass doesn't name the build that's under test.
   | fingerprint_clash  // The item has had a different wording with the same fingerprint.
   | full               // It would go over one of the quotas in state.stet.

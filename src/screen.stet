@@ -1,13 +1,18 @@
 // What one client has been shown of the whole trace, and what it needs in order to catch up. A
 // client that falls behind skips to the latest revision, so nothing queues up for it.
-import ./cards { says_covered }
+import ./cards { build_line, says_covered }
 import ./coverage { Survey }
-import ./meaning { is_a, is_covered, is_linked, is_untouched, leads_to }
+import ./meaning { current_build, is_a, is_covered, is_linked, is_untouched, leads_to }
 import ./state { State }
 import ./words { Id }
 
 // `revision` is none until it has been shown anything.
-pub type Screen { revision: Int? = none, risks: Set<Id> = Set(), covered: Set<Id> = Set() }
+pub type Screen {
+  revision: Int? = none,
+  build: Id? = none,
+  risks: Set<Id> = Set(),
+  covered: Set<Id> = Set(),
+}
 
 pub fn Screen.new() -> Screen {
   claim result.is_blank()
@@ -21,7 +26,9 @@ pub spec fn Screen.is_blank(self) -> Bool {
 
 // It has caught up with this State, and its totals count just the right risks.
 pub spec fn Screen.shows(self, state: State) -> Bool {
-  @revision == state.revision and every id: Id { @counts(state, id) }
+  @revision == state.revision
+    and @build == current_build(state)
+    and every id: Id { @counts(state, id) }
 }
 
 spec fn Screen.counts(self, state: State, id: Id) -> Bool {
@@ -40,7 +47,7 @@ pub fn Screen.is_behind(self, state: State) -> Bool {
   @revision != state.revision
 }
 
-// Passes `send` each card that may have changed, in order. Returns the line that ends the report or
+// Passes `send` each card that may have changed, in order. Returns the lines that end the report or
 // update.
 pub fn Screen.catch_up<E>(edit self, state: State, send: fn(Str) fails E) -> Text {
   claim if succeeds and (old self).is_blank() { @shows(state) }
@@ -49,7 +56,9 @@ pub fn Screen.catch_up<E>(edit self, state: State, send: fn(Str) fails E) -> Tex
   }
 
   claim if succeeds {
-    result == "coverage {@covered.size}/{@risks.size} revision {state.revision}\n"
+    result
+      == build_line(state.build)
+        + "coverage {@covered.size}/{@risks.size} revision {state.revision}\n"
   }
 
   // It draws every card at first, and later leaves one out only if nothing behind it has changed.
@@ -81,7 +90,8 @@ pub fn Screen.catch_up<E>(edit self, state: State, send: fn(Str) fails E) -> Tex
   }
 
   @revision = state.revision
-  "coverage {@covered.size}/{@risks.size} revision {state.revision}\n"
+  @build = state.build?.name
+  build_line(state.build) + "coverage {@covered.size}/{@risks.size} revision {state.revision}\n"
 }
 
 spec fn was_drawn(id: Id) -> Bool {
@@ -94,15 +104,23 @@ fn Screen.ids_to_draw(self, state: State) -> List<Id> {
   }
 
   claim every earlier: State, id: Id {
-    if @revision == earlier.revision and leads_to(earlier, state) {
+    if @revision == earlier.revision
+        and @build == current_build(earlier)
+        and leads_to(earlier, state) {
       result.has(id) or is_untouched(earlier, state, id)
     }
   }
 
   shown = @revision else return state.items.all().keys()
 
-  // Doubt spreads up from a test to its requirements, and from those to their risks.
   changed = Set.of(state.changed_since(shown))
+
+  // A switch of build stamps no item, since it may change every verdict.
+  if @build != state.build?.name {
+    return changed.union(Set.of(state.items.all().keys())).keys().sorted()
+  }
+
+  // Doubt spreads up from a test to its requirements, and from those to their risks.
   with_dependents(state, with_dependents(state, changed)).keys().sorted()
 }
 

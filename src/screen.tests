@@ -8,6 +8,7 @@ import ./words { fingerprint_of }
 // With so few names and wordings, random steps often meet, and often restore a wording.
 type Name = risk1 | risk2 | requirement1 | requirement2 | test1 | test2
 type Words = a | b
+type Software = build1 | build2
 
 table Pair | upper: Name   | lower: Name {
   r1s1     | :risk1        | :requirement1
@@ -25,8 +26,9 @@ type Step =
   | link(Pair)
   | unlink(Pair)
   | confirm(Pair, upper_seen: Words, lower_seen: Words)
-  | passes(Name, seen: Words)
+  | passes(Name, seen: Words, on: Software?)
   | breaks(Name)
+  | switch(Software)
 
 table Person | role: Role {
   rita       | :reviewer
@@ -45,11 +47,13 @@ type Model {
   links: List<Pair> = [],
   reviews: List<ModelReview> = [],
   runs: Map<Name, ModelRun> = Map(),
+  build: Software? = none,
+  build_line: Text = "",
   record: List<Text> = [],  // every `unlinked` and `removed` line, in the order that they happened
 }
 
 type ModelReview { pair: Pair, upper: Words, lower: Words, reviewer: Person }
-type ModelRun { passed_as: Words?, reporter: Person }
+type ModelRun { passed_as: Words?, on: Software?, reporter: Person }
 
 fn Model.says(self, name: Name, words: Words) -> Bool { @wordings.get(name) == words }
 
@@ -79,8 +83,9 @@ fn Model.allows(self, person: Person, step: Step) -> Bool {
     :unlink(pair) => @links.has(pair)
     :confirm(pair, upper, lower) =>
       @links.has(pair) and @says(pair.upper, upper) and @says(pair.lower, lower)
-    :passes(name, seen) => name.kind() == "test" and @says(name, seen)
+    :passes(name, seen, on) => name.kind() == "test" and @says(name, seen) and on == @build
     :breaks(name) => name.kind() == "test" and @wordings.has(name)
+    :switch(_) => true
   }
 }
 
@@ -105,8 +110,12 @@ fn Model.apply(edit self, person: Person, step: Step) {
       review = ModelReview { pair, upper, lower, reviewer: person }
       if @current_review(pair) is none { @reviews.push(review) }
     }
-    :passes(name, seen) => @runs[name] = ModelRun { passed_as: seen, reporter: person }
-    :breaks(name) => @runs[name] = ModelRun { passed_as: none, reporter: person }
+    :passes(name, seen, on) => @runs[name] = ModelRun { passed_as: seen, on, reporter: person }
+    :breaks(name) => @runs[name] = ModelRun { passed_as: none, on: none, reporter: person }
+    :switch(build) => if @build != build {
+      @build = build
+      @build_line = "build {build} {person} {time}\n"
+    }
   }
 }
 
@@ -129,7 +138,8 @@ fn Model.why_open(self, name: Name) -> Text? {
   if name.kind() == "test" {
     run = @runs.get(name) else return "{name} test_not_run"
     words = run.passed_as else return "{name} test_failed"
-    return if @says(name, words) { none } else { "{name} pass_outdated" }
+    if not @says(name, words) { return "{name} pass_outdated" }
+    return if run.on == @build { none } else { "{name} pass_other_build" }
   }
 
   if @below(name).is_empty() {
@@ -150,6 +160,10 @@ const time = "1970-01-01T00:00:00.000Z"
 
 fn ModelReview.print(self) -> Text { "{@upper.print()} {@lower.print()} {@reviewer} {time}" }
 
+fn last_word(build: Software?) -> Text {
+  if build is some(name) { " {name}" } else { "" }
+}
+
 // Returns the card that README.md describes.
 fn Model.card(self, name: Name) -> Text {
   var card = "{name.kind()} {name} {@wordings[name].print()} \"{@wordings[name]}\"\n"
@@ -165,7 +179,7 @@ fn Model.card(self, name: Name) -> Text {
 
   if @runs.get(name) is some(run) {
     outcome: Text = if run.passed_as is some(words) { "passed {words.print()}" } else { "failed" }
-    card.add("  run {outcome} {run.reporter} {time}\n")
+    card.add("  run {outcome} {run.reporter} {time}{last_word(run.on)}\n")
   }
 
   if @why_open(name) is some(why) { return "{card}  open {why}\n" }
@@ -189,8 +203,9 @@ fn Step.line(self) -> Text {
     :unlink(pair) => "unlink {pair.upper} {pair.lower}"
     :confirm(pair, upper, lower) =>
       "confirm {pair.upper} {upper.print()} {pair.lower} {lower.print()}"
-    :passes(name, seen) => "pass {name} {seen.print()}"
+    :passes(name, seen, on) => "pass {name} {seen.print()}{last_word(on)}"
     :breaks(name) => "fail {name}"
+    :switch(build) => "build {build}"
   }
 }
 
@@ -230,14 +245,15 @@ fn Mirror.expect_to_show(self, model: Model) {
 
   risks = model.wordings.keys().filter(name => name.kind() == "risk")
   covered = risks.count(risk => model.why_open(risk) is none)
-  expect @totals.starts_with("coverage {covered}/{risks.size} ")
+  expect @totals.starts_with("{model.build_line}coverage {covered}/{risks.size} ")
 }
 
 // Random steps would seldom cover a risk, so a run begins with some or all of these.
 fn steps_to_cover_everything() -> List<Step> {
   Name.all.map(name => Step.add(name))
     + Pair.all.flat_map(pair => [Step.link(pair), Step.confirm(pair, :a, :a)])
-    + [Step.passes(:test1, :a), Step.passes(:test2, :a)]
+    + [Step.passes(:test1, :a, none), Step.passes(:test2, :a, none)]
+    + [Step.switch(:build1), Step.passes(:test1, :a, :build1), Step.passes(:test2, :a, :build1)]
 }
 
 // A prompt screen catches up after every step, and a slow one only when it's told to.
@@ -270,14 +286,15 @@ fn Trial.take_step(edit self, person: Person, step: Step, slow_catches_up: Bool)
   }
 }
 
-type Start = empty | unlinked | covered
+type Start = empty | unlinked | covered | covered_on_a_build
 
 fn Trial.new(start: Start) -> Trial {
   setup = steps_to_cover_everything()
   setup_size = match start {
     :empty => 0
     :unlinked => Name.all.size
-    :covered => setup.size
+    :covered => setup.size - 3
+    :covered_on_a_build => setup.size
   }
 
   var trial = Trial {}
@@ -308,4 +325,11 @@ test "a suspect link names its latest review, and a restored one the review that
     :reword(:risk1, :b, :a),
   ]
   for step in steps { trial.take_step(:ravi, step, slow_catches_up: false) }
+}
+
+test "a screen that falls behind over a switch of build still hears of a removal" {
+  var trial = Trial(:covered_on_a_build)
+  steps: List<Step> = [:unlink(:s1t1), :remove(:test1, :a), :switch(:build2)]
+  for step in steps { trial.take_step(:ravi, step, slow_catches_up: false) }
+  trial.take_step(:ann, :switch(each(Software.all)), slow_catches_up: true)
 }

@@ -18,11 +18,15 @@ pub type Kind = risk | requirement | test
 // Only a test has a run.
 pub data Item { kind: Kind, fingerprint: Fingerprint, last_run: Run? = none }
 
-// A pass only counts for the wording that was run. A failure counts whatever the wording, so that
-// neither an edit nor a restore can hide it.
+// A pass only counts for the wording and the build that were run. A failure counts whatever they
+// are, so that no edit, restore or switch of build can hide it.
 pub type Outcome = passed(Fingerprint) | failed
 
-pub data Run { outcome: Outcome, reporter: Signature }
+// Only a pass names a build, and only once there is one.
+pub data Run { outcome: Outcome, reporter: Signature, build: Id? = none }
+
+// The build that's under test, and who last switched to it.
+pub data Build { name: Id, by: Signature }
 
 // Who did something, and when.
 pub data Signature { name: Id, at: Moment }
@@ -71,6 +75,7 @@ pub StampIndexes is store.Indexes<Id, Stamp> {
 
 pub type State {
   pub readonly revision: Int = 0,  // This counts the changes that made a difference.
+  pub readonly build: Build? = none,
   pub readonly stamps: store.Table<Id, Stamp, store.InMemory, StampIndexes> = store.Table(),
   pub readonly items: store.Table<Id, Item> = store.Table(),
   pub readonly versions: store.Table<(Id, Fingerprint), Version> = store.Table(),
@@ -137,6 +142,15 @@ pub State is saved_state.Stored {
       tx.keeps_rule("a new pass is of wording that the test had, and still has", passes_are_current)
     proved require kept_passes_are_current
 
+    passes_name_the_build = after.items.all_changes(before.items, (_, old_item, new_item) => {
+      run = new_item?.last_run else return true
+      run.outcome is :failed or run == old_item?.last_run or run.build == after.build?.name
+    })
+
+    kept_passes_name_the_build =
+      tx.keeps_rule("a new pass is on the current build", passes_name_the_build)
+    proved require kept_passes_name_the_build
+
     // A proof can't follow how `stamp_changes` collects its ids, so this rule is only checked.
     is_stamped = after.stamps_every_change(before)
     tx.guard_rule("whatever changes is stamped with a new revision", is_stamped)
@@ -165,6 +179,7 @@ fn State.stamps_every_change(self, before: State) -> Bool {
   claim if result and @is_draft_of(before) { leads_to(before, self) }
 
   @revision >= before.revision
+    and (@build == before.build or @revision > before.revision)
     and @items.all_changes(before.items, (id, _, _) => @stamps_anew(before, id))
     and @links.all_changes(before.links, (ends, _, _) => @stamps_anew(before, ends.0))
     and @stamps.all_changes(before.stamps, (id, _, _) => @stamps_anew(before, id))
@@ -241,11 +256,15 @@ pub fn State.remove(edit self, id: Id, seen: Fingerprint, by: Signature) {
   @record_deletion(id, Deletion { what: :item(id), by })
 }
 
-pub fn State.record_run(edit self, id: Id, outcome: Outcome, reporter: Signature) {
+pub fn State.record_run(edit self, id: Id, outcome: Outcome, build: Id?, reporter: Signature) {
   item = @item(id)
   if item.kind is not :test { fail Refusal.wrong_kind }
-  if outcome is :passed(seen) and seen != item.fingerprint { fail Refusal.outdated }
-  @items.put(id, Item { ..item, last_run: Run { outcome, reporter } })
+  if outcome is :passed(seen) {
+    if seen != item.fingerprint { fail Refusal.outdated }
+    if build != @build?.name { fail Refusal.wrong_build }
+  }
+
+  @items.put(id, Item { ..item, last_run: Run { outcome, reporter, build } })
 }
 
 // Saves the wording unless the item has had it before, and returns its fingerprint.
@@ -337,11 +356,18 @@ pub fn State.confirm(
   @links.put((upper, lower), link)
 }
 
+// ## Builds
+
+pub fn State.switch_build(edit self, name: Id, by: Signature) {
+  if @build?.name != name { @build = Build { name, by } }
+}
+
 // ## Revisions
 
 pub fn State.stamp_changes(edit self, before: State) {
   claim identical(@items, old @items) and identical(@links, old @links)
   claim identical(@versions, old @versions) and identical(@deletions, old @deletions)
+  claim @build == old @build
   claim @is_draft_of(old self)
 
   var changed = List<Id>()
@@ -355,7 +381,7 @@ pub fn State.stamp_changes(edit self, before: State) {
     true
   })
 
-  if changed.is_empty() { return }
+  if changed.is_empty() and @build == before.build { return }
 
   @revision += 1
   for id in changed { @stamps.put(id, Stamp { revision: @revision }) }

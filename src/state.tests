@@ -113,6 +113,13 @@ test "no route can carry a pass over to new wording, or save one of outdated wor
   expect not is_allowed(state, after => after.plant_pass("T"))
 }
 
+test "no route can save a pass on another build" {
+  var state = chain()
+  expect is_allowed(state, after => after.plant_pass("T"))
+  state.switch_build("B1", ann)
+  expect not is_allowed(state, after => after.plant_pass("T"))
+}
+
 test "a link holds a thousand reviews" {
   var state = chain()
   for n in 1..=1_000 {
@@ -136,4 +143,14 @@ test "a change that the screens wouldn't hear of can't be saved" {
 
   // Nor can a stamp be dropped, which a screen that's behind may still need.
   expect not is_allowed(after, later => later.stamps.remove("S"))
+}
+
+test "a switch of build that the screens wouldn't hear of can't be saved" {
+  before = chain()
+  var after = copy before
+  after.switch_build("B1", ann)
+  expect not after.stamps_every_change(before)
+
+  after.stamp_changes(before)
+  expect after.stamps_every_change(before) and after.revision == before.revision + 1
 }

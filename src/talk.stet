@@ -175,7 +175,7 @@ fn save(user: User, change: Change) -> Text {
     claim if succeeds { changes.apply returned _ }
 
     // If a failure were turned away, its risks would go on showing as covered.
-    if change is :record_run(_, :failed) { tx.allow_when_full() }
+    if change is :record_run(_, :failed, _) { tx.allow_when_full() }
     fingerprint = changes.apply(edit state, user, tx.now, change)
 
     // This comes last, as the store's own test does, so that any other refusal is heard first.
