@@ -12,8 +12,8 @@ under test.
 ## Running it
 The team's file has a line for each person: a name, a role and a token. Role 0 is a viewer, who only
 reads. Role 1 is a member, who also edits, names builds and reports test runs. Role 2 is a reviewer,
-who also confirms links, and may unlink or remove what a member can't. A token has to be random, and
-at least 16 bytes long. A shorter one gets `error bad_token`, even if the file lists it.
+who also confirms links, signs releases, and may unlink or remove what a member can't. A token has to
+be random, and at least 16 bytes long. A shorter one gets `error bad_token`, even if the file lists it.
 
     stet build
     echo "rita 2 $(openssl rand -hex 16)" > team
@@ -75,13 +75,16 @@ A request is one line of UTF-8. Its reply is any number of lines, and ends with 
 | `confirm UPPER SEEN LOWER SEEN` | Confirms a link |
 | `build BUILD` | Names the build that's under test |
 | `pass ID SEEN BUILD`, `fail ID` | Reports a test's run. A pass leaves out BUILD until one is named |
+| `release RELEASE REVISION` | Signs the trace as it stands at that revision |
+| `releases` | Sends `release RELEASE BUILD REVISION NAME TIME` for each, in the order of signing |
 | `show ID` | Sends an item's card |
 | `history ID` | Sends each wording that it has had, oldest first, and then its unlinks and its removal |
 | `report` | Sends every card, and then `coverage COVERED/RISKS revision N` |
 | `watch` | Starts live updates on this connection |
 | `ping` | Replies `ok`, so a quiet screen can tell that it's still connected |
 
-- An **ID** is up to 64 ASCII letters, digits, `-`, `_` and `.`. A **BUILD** is written like one.
+- An **ID** is up to 64 ASCII letters, digits, `-`, `_` and `.`. A **BUILD** and a **RELEASE** are
+  written like one, and any of the three may share a name.
 - A **WORDING** is a JSON string, whose value is at most 8,000 bytes.
 - **SEEN** is the fingerprint of the wording that you're acting on: the first 16 hex digits of its
   SHA-256 hash. If the item says something else by now, you get `error outdated`.
@@ -108,6 +111,20 @@ build again undoes a slip. A failure counts on every build.
 Once there's a build, each report and update has `build BUILD NAME TIME` just before its `coverage`
 line, saying who last switched to it. A switch is one revision, and its update has every card. Naming
 the current build changes nothing.
+
+### Releases
+REVISION is the number from the `coverage` line that the reviewer saw. The first of these that applies
+refuses a release:
+
+| Error | Meaning |
+|-|-|
+| `forbidden` | The sender isn't a reviewer |
+| `id_taken` | A release has that name |
+| `outdated` | REVISION isn't the current revision |
+| `no_build` | No build has been named |
+| `not_covered` | A risk is open, or there are no risks |
+
+Signing changes no card, history or revision, and locks nothing. A release can't be changed or removed.
 
 ### Cards
 A card's first line is `KIND ID FINGERPRINT WORDING`, and the rest are indented:

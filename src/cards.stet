@@ -134,7 +134,7 @@ pub fn deletion_line(deletion: Deletion) -> Text {
   }
 }
 
-fn signed(signature: Signature) -> Text { "{signature.name} {signature.at}" }
+pub fn signed(signature: Signature) -> Text { "{signature.name} {signature.at}" }
 
 // Returns the wording as a JSON string, with an escape for each character that a reviewer couldn't
 // otherwise see.

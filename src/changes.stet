@@ -1,10 +1,11 @@
 // The changes that a client can ask for. Nothing here waits, so each is made whole or not at all.
 import ./meaning {
-  adds_to_history, current_build, has_failed, is_a, is_confirmed, is_covered, is_current,
-  is_layered, is_linked, is_passing, is_valid, last_run, leads_to_failure, was_reviewed,
-  wording_now, wording_of,
+  adds_to_history, current_build, has_failed, has_same_trace, is_a, is_confirmed, is_covered,
+  is_current, is_fully_covered, is_layered, is_linked, is_passing, is_valid, last_run,
+  leads_to_failure, was_reviewed, wording_now, wording_of,
 }
 import ./refusal { Refusal }
+import ./releases
 import ./team { Role, User }
 import ./state { Build, Deletion, Kind, Outcome, Signature, State }
 import ./words { Fingerprint, Id, Wording, fingerprint_of }
@@ -19,6 +20,7 @@ pub type Change =
   | confirm(upper: Id, upper_seen: Fingerprint, lower: Id, lower_seen: Fingerprint)
   | record_run(id: Id, outcome: Outcome, build: Id?)
   | switch_build(name: Id)
+  | release(name: Id, revision: Int)
 
 fn is_allowed(state: State, role: Role, change: Change) -> Bool {
   match role {
@@ -31,7 +33,7 @@ fn is_allowed(state: State, role: Role, change: Change) -> Bool {
 // A link or an item that isn't there needs no reviewer, so a member is told that it's missing.
 fn needs_reviewer(state: State, change: Change) -> Bool {
   match change {
-    :confirm(_, _, _, _) => true
+    :confirm(_, _, _, _) | :release(_, _) => true
     :unlink(upper, lower) => state.links.get((upper, lower)) is some(link)
       and (not link.reviews.is_empty() or has_failure_at_or_below(state, lower))
     :remove(id, _) => state.items.get(id)?.kind == :risk
@@ -298,6 +300,41 @@ pub fn apply(edit state: State, user: User, now: Moment, change: Change) -> Fing
     if change is :switch_build(_) and has_failed(old state, test) { has_failed(state, test) }
   }
 
+  // Whatever the change is, a release is never changed or lost. A new one is signed by a reviewer,
+  // in their own name, at the revision that they named, with every risk covered.
+  claim every name: Id {
+    if state.releases.row(name) != (old state).releases.row(name) {
+      (old state).releases.row(name) is none
+        and user.role is :reviewer
+        and change == :release(name, state.revision)
+        and is_fully_covered(old state)
+        and state.releases.row(name) is some(release)
+        and release.signer == signature
+        and release.revision == state.revision
+        and release.build == state.build
+    }
+  }
+
+  // A release gets the first error that applies, and is signed if none does.
+  claim if change is :release(name, revision) {
+    if user.role is not :reviewer {
+      fails Refusal.forbidden
+    } else if (old state).releases.row(name) is not none {
+      fails Refusal.id_taken
+    } else if revision != (old state).revision {
+      fails Refusal.outdated
+    } else if current_build(old state) is none {
+      fails Refusal.no_build
+    } else if not is_fully_covered(old state) {
+      fails Refusal.not_covered
+    } else {
+      succeeds and state.releases.row(name) is not none
+    }
+  }
+
+  // Signing leaves the trace as it was.
+  claim if change is :release(_, _) { has_same_trace(old state, state) }
+
   // A removed item's id never comes to mean something else.
   claim every id: Id, fingerprint: Fingerprint {
     if wording_of(old state, id, fingerprint) is not none and (old state).items.row(id) is none {
@@ -328,6 +365,7 @@ pub fn apply(edit state: State, user: User, now: Moment, change: Change) -> Fing
       state.confirm(upper, upper_seen, lower, lower_seen, by)
     :record_run(id, outcome, build) => state.record_run(id, outcome, build, by)
     :switch_build(name) => state.switch_build(name, by)
+    :release(name, revision) => releases.sign(edit state, name, revision, by)
   }
 
   none

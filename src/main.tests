@@ -922,6 +922,68 @@ test "a pass that races with a switch of build never counts on the new one" {
   })
 }
 
+// ## Releases
+
+// R is covered on the build B1, at revision 10.
+fn get_ready_to_release() {
+  add_covered_risk()
+  expect ask("ann", "build B1\npass T {bolus} B1") == "ok\nok"
+}
+
+test "a release gets the first error that applies" {
+  with_server(() => {
+    for name in ["vic", "ann"] { expect ask(name, "release V1 1") == "error forbidden" }
+    expect ask("rita", "release V1 1") == "error outdated"
+    expect ask("rita", "release V1 0") == "error no_build"
+
+    // First there are no risks, and then one of two is open.
+    expect ask("rita", "build B1\nrelease V1 1") == "ok\nerror not_covered"
+    add_linked_risk()
+    expect ask("ann", "add test T \"Bolus\"\nlink S T\npass T {bolus} B1") == "ok {bolus}\nok\nok"
+    expect ask("rita", "confirm R {overdose} S {limit}\nconfirm S {limit} T {bolus}") == "ok\nok"
+    expect ask("rita", "release V1 9") == "ok"
+    expect ask("ann", `add risk Z "Underdose"`) == "ok {underdose}"
+    expect ask("rita", "release V2 10") == "error not_covered"
+
+    expect ask("ann", "release V1 9") == "error forbidden"
+    expect ask("rita", "release V1 9") == "error id_taken"
+    expect without_times(ask("vic", "releases")) == "release V1 B1 9 rita TIME\nok"
+  })
+}
+
+test "releases are listed in the order of signing, and signing changes nothing else" {
+  with_server(() => {
+    get_ready_to_release()
+    reads = "report\nhistory R\nhistory S\nhistory T"
+    before = ask("bo", reads)
+    _ = ask("vic", "watch")
+
+    names: List<Text> = ["T", "R", "B1"] + List.filled_by(10, n => "{9 - n}")
+    for name in names { expect ask("rita", "release {name} 10") == "ok" }
+    expect without_times(ask("bo", "releases"))
+      == names.map(name => "release {name} B1 10 rita TIME\n").join("") + "ok"
+    expect receive("vic") == "" and ask("bo", reads) == before
+  })
+}
+
+test "a release that races with a failure or a switch is of the trace before it, or is refused" {
+  with_server(() => {
+    get_ready_to_release()
+    expect ask("laptop", "login rita-0123456789abcdef") == "ok rita reviewer"
+    change = each("fail T", "build B2")
+    requests = [("ann", change), ("rita", "release V1 10"), ("laptop", "release V1 10")]
+    replies = simulate(only: [], () => tasks.map(requests, ((name, line)) => ask(name, line)))
+
+    list = without_times(ask("vic", "releases"))
+    if replies.sorted() == ["error outdated", "error outdated", "ok"] {
+      expect list == "ok"
+    } else {
+      expect replies.sorted() == ["error id_taken", "ok", "ok"]
+      expect list == "release V1 B1 10 rita TIME\nok"
+    }
+  })
+}
+
 // ## When memory is full
 
 test "with the memory full, an unlink or a removal changes nothing, and a failure still counts" {

@@ -91,6 +91,13 @@ pub spec fn is_covered(state: State, risk: Id) -> Bool {
   }
 }
 
+// There's a risk, and none is open.
+pub spec fn is_fully_covered(state: State) -> Bool {
+  (any risk: Id { is_a(state, risk, :risk) }) and every risk: Id {
+    if is_a(state, risk, :risk) { is_covered(state, risk) }
+  }
+}
+
 // A risk that's covered, a requirement that's verified or a test that's passing.
 pub spec fn is_in_order(state: State, id: Id) -> Bool {
   (is_a(state, id, :risk) and is_covered(state, id))
@@ -197,6 +204,19 @@ pub spec fn adds_to_history(before: State, after: State, id: Id, deletion: Delet
     and every number: Int {
       number == count or after.deletions.row((id, number)) == before.deletions.row((id, number))
     }
+}
+
+// ## Releases
+
+// Nothing differs but the releases.
+pub spec fn has_same_trace(earlier: State, later: State) -> Bool {
+  later.revision == earlier.revision
+    and later.build == earlier.build
+    and identical(later.stamps, earlier.stamps)
+    and identical(later.items, earlier.items)
+    and identical(later.versions, earlier.versions)
+    and identical(later.links, earlier.links)
+    and identical(later.deletions, earlier.deletions)
 }
 
 // ## Revisions

@@ -8,11 +8,11 @@ import ./words { Fingerprint, Id, Wording }
 // JSON can spend six bytes on each byte of a wording.
 pub const max_line_size = 6 * words.max_wording_size + 256
 
-pub type Request = change(Change) | show(Id) | history(Id) | report | watch | ping
+pub type Request = change(Change) | show(Id) | history(Id) | report | releases | watch | ping
 
 const commands: List<Text> = [
-  "add", "edit", "remove", "link", "unlink", "confirm", "pass", "fail", "build", "show", "history",
-  "report", "watch", "ping",
+  "add", "edit", "remove", "link", "unlink", "confirm", "pass", "fail", "build", "release", "show",
+  "history", "report", "releases", "watch", "ping",
 ]
 
 pub const max_login_size = 1_024
@@ -65,7 +65,10 @@ fn parse_without_wording(arguments: [Str]) -> Request? {
       :change(:record_run(try Id.of(id), :passed(try Fingerprint.of(seen)), try Id.of(build)))
     ["fail", id] => :change(:record_run(try Id.of(id), :failed, none))
     ["build", name] => :change(:switch_build(try Id.of(name)))
+    ["release", name, revision] =>
+      :change(:release(try Id.of(name), try Int.of(try revision.to_u64())))
     ["report"] => :report
+    ["releases"] => :releases
     ["watch"] => :watch
     ["ping"] => :ping
     ["show", id] => :show(try Id.of(id))

@@ -33,3 +33,9 @@ test "a build is written like an id, and a failure names none" {
     each("build", "build B 1", "build B>1", "pass T {seen} B>1", "pass T {seen} B 1", "fail T B")
   expect parse(line) fails Refusal.bad_request
 }
+
+test "a release names a revision in digits" {
+  expect parse("release 1.0 15") == :change(:release("1.0", 15))
+  arguments = each("R", "R -1", "R +1", "R 1.0", "R x", "R 1 2", "R>1 1", "R {"9".repeat(19)}")
+  expect parse("release {arguments}") fails Refusal.bad_request
+}

@@ -12,8 +12,10 @@ pub type Refusal =
   | already_linked
   | still_linked       // An item can't be removed while it has links.
   | wrong_kind         // The command doesn't apply to that kind of item.
-  | id_taken           // An item has that id, or had it before it was removed.
-  | outdated           // The fingerprint isn't that of the item's wording now.
+  | id_taken           // An item has or had that id, or a release has that name.
+  | outdated           // The fingerprint or the revision isn't the current one.
   | wrong_build        // A pass doesn't name the build that's under test.
+  | no_build           // A release needs a build, and none has been named.
+  | not_covered        // A release needs at least one risk, and no open one.
   | fingerprint_clash  // The item has had a different wording with the same fingerprint.
   | full               // It would go over one of the quotas in state.stet.

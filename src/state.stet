@@ -2,8 +2,8 @@
 import server/saved_state
 import server/store
 import ./meaning {
-  is_confirmed, is_current, is_layered, is_stamped_after, is_valid, leads_to, wording_now,
-  wording_of,
+  is_confirmed, is_current, is_fully_covered, is_layered, is_stamped_after, is_valid, leads_to,
+  wording_now, wording_of,
 }
 import ./refusal { Refusal }
 import ./words { Fingerprint, Id, Wording, fingerprint_of }
@@ -64,6 +64,16 @@ pub type Deleted = link(upper: Id, lower: Id) | item(id: Id)
 // that item's earlier ones. Its time wouldn't keep them in order, since a clock can be set back.
 pub data Deletion { what: Deleted, by: Signature }
 
+// A reviewer's word for the trace as it stood at one revision, when all of its risks were covered.
+// They're numbered from 1, in the order of signing.
+pub data Release { number: Int, build: Build, revision: Int, risks: Int, signer: Signature }
+
+pub data ReleaseIndexes { number: store.Index<Int> }
+
+pub ReleaseIndexes is store.Indexes<Id, Release> {
+  fn add_keys(edit self, _name: Id, release: Release) { @number.add(release.number) }
+}
+
 // The revision in which an item, or one of the links below it, last changed. It outlasts the item.
 pub data Stamp { revision: Int }
 
@@ -81,6 +91,7 @@ pub type State {
   pub readonly versions: store.Table<(Id, Fingerprint), Version> = store.Table(),
   pub readonly links: store.Table<(Id, Id), Link, store.InMemory, LinkIndexes> = store.Table(),
   pub readonly deletions: store.Table<(Id, Int), Deletion> = store.Table(),
+  pub readonly releases: store.Table<Id, Release, store.InMemory, ReleaseIndexes> = store.Table(),
 }
 
 pub State is store.Tables
@@ -101,6 +112,10 @@ pub State is saved_state.Stored {
     deletions_are_fixed = after.deletions.all_old_rows(before.deletions, _ => false)
     kept_deletions_are_fixed = tx.keeps_rule("a deletion is on record forever", deletions_are_fixed)
     proved require kept_deletions_are_fixed
+
+    releases_are_fixed = after.releases.all_old_rows(before.releases, _ => false)
+    kept_releases_are_fixed = tx.keeps_rule("a release is on record forever", releases_are_fixed)
+    proved require kept_releases_are_fixed
 
     links_fit = after.links.all_changes(before.links, ((upper, lower), old_link, _) => {
       old_link is not none
@@ -362,12 +377,20 @@ pub fn State.switch_build(edit self, name: Id, by: Signature) {
   if @build?.name != name { @build = Build { name, by } }
 }
 
+// ## Releases
+
+pub fn State.add_release(edit self, name: Id, release: Release) {
+  proved require is_fully_covered(self), release.revision == @revision, release.build == @build
+
+  @releases.insert(name, release)
+}
+
 // ## Revisions
 
 pub fn State.stamp_changes(edit self, before: State) {
   claim identical(@items, old @items) and identical(@links, old @links)
   claim identical(@versions, old @versions) and identical(@deletions, old @deletions)
-  claim @build == old @build
+  claim @build == old @build and identical(@releases, old @releases)
   claim @is_draft_of(old self)
 
   var changed = List<Id>()

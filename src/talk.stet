@@ -12,6 +12,7 @@ import ./changes { Change }
 import ./coverage { Survey }
 import ./protocol { Request }
 import ./refusal { Refusal }
+import ./releases { release_line }
 import ./screen { Screen }
 import ./seats { Seats }
 import ./state { State, database }
@@ -107,6 +108,7 @@ fn respond(
     :show(id) => send_card(edit connection, database.state(), id)
     :history(id) => send_history(edit connection, database.state(), id)
     :report => send_report(edit connection, database.state())
+    :releases => send_releases(edit connection, database.state())
     :watch => {
       if watching is none { watching = Screen.new() }
 
@@ -149,6 +151,15 @@ fn send_history(edit connection: listener.Connection, state: State, id: Id) {
   // There's no limit on these, so they aren't collected first.
   for row in state.deletions.all().under(id) {
     add_to_batch(edit connection, edit batch, cards.deletion_line(row.value()))
+  }
+
+  connection.send("{batch}ok\n")
+}
+
+fn send_releases(edit connection: listener.Connection, state: State) {
+  var batch = ""
+  for row in state.releases.all_by(it => it.number) {
+    add_to_batch(edit connection, edit batch, release_line(row.key(), row.value()))
   }
 
   connection.send("{batch}ok\n")

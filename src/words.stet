@@ -7,7 +7,7 @@ const max_id_size = 64
 pub const max_wording_size = 8_000
 const fingerprint_size = 16
 
-// The team's own name for an item, such as HAZ-12, or for a build.
+// The team's own name for an item, such as HAZ-12, or for a build or a release.
 pub type Id = Text where is_id(it)
 
 // What an item says. Two wordings are the same only if their bytes are.
