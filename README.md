@@ -80,6 +80,7 @@ A request is one line of UTF-8. Its reply is any number of lines, and ends with 
 | `show ID` | Sends an item's card |
 | `history ID` | Sends each wording that it has had, oldest first, and then its unlinks and its removal |
 | `report` | Sends every card, and then `coverage COVERED/RISKS revision N` |
+| `report RELEASE` | Sends that release's line, and then what `report` would have sent as it was signed |
 | `watch` | Starts live updates on this connection |
 | `ping` | Replies `ok`, so a quiet screen can tell that it's still connected |
 
@@ -124,7 +125,9 @@ refuses a release:
 | `no_build` | No build has been named |
 | `not_covered` | A risk is open, or there are no risks |
 
-Signing changes no card, history or revision, and locks nothing. A release can't be changed or removed.
+Signing changes no card, history or revision, and locks nothing. A release can't be changed or
+removed, and an open item that's under no risk shows in it as open. An unknown name gets
+`error no_such_release`.
 
 ### Cards
 A card's first line is `KIND ID FINGERPRINT WORDING`, and the rest are indented:

@@ -26,13 +26,22 @@ pub fn card(state: State, id: Id, item: Item, gap: Gap?) -> Text {
 
   // No line is left out, and there are no others.
   claim result
-    == first_line(state, id, item)
+    == first_line(state, id, item.kind, item.fingerprint)
       + link_lines(state, id)
       + run_line(item.last_run)
       + verdict_line(item.kind, gap)
 
-  var text = first_line(state, id, item)
-  text.add(link_lines(state, id))
+  first_line(state, id, item.kind, item.fingerprint) + body(state, id, item, gap)
+}
+
+// Returns all of the card but its first line.
+pub fn body(state: State, id: Id, item: Item, gap: Gap?) -> Text {
+  proved require state.items.row(id) == item, (gap is none) == is_in_order(state, id)
+  proved require if gap is some(found) {
+    explains(state, id, found) and if is_layered(state) { fits_its_item(state, found) }
+  }
+
+  var text = link_lines(state, id)
   text.add(run_line(item.last_run))
   text.add(verdict_line(item.kind, gap))
   text
@@ -40,12 +49,12 @@ pub fn card(state: State, id: Id, item: Item, gap: Gap?) -> Text {
 
 pub spec fn says_covered(card: [u8]) -> Bool { card.ends_with("\n  covered\n") }
 
-fn first_line(state: State, id: Id, item: Item) -> Text {
-  claim wording_of(state, id, item.fingerprint) is some(wording)
-    and result == "{item.kind.name} {id} {item.fingerprint} {quote(wording)}\n"
+pub fn first_line(state: State, id: Id, kind: Kind, fingerprint: Fingerprint) -> Text {
+  claim wording_of(state, id, fingerprint) is some(wording)
+    and result == "{kind.name} {id} {fingerprint} {quote(wording)}\n"
 
-  wording = state.version(id, item.fingerprint).wording
-  "{item.kind.name} {id} {item.fingerprint} {quote(wording)}\n"
+  wording = state.version(id, fingerprint).wording
+  "{kind.name} {id} {fingerprint} {quote(wording)}\n"
 }
 
 fn link_lines(state: State, id: Id) -> Text {
@@ -114,6 +123,10 @@ fn describe_review(review: Review) -> Text {
 pub fn build_line(current: Build?) -> Text {
   build = current else return ""
   "build {build.name} {signed(build.by)}\n"
+}
+
+pub fn coverage_line(covered: Int, risks: Int, revision: Int) -> Text {
+  "coverage {covered}/{risks} revision {revision}\n"
 }
 
 // Returns the fingerprint of each wording that the item has had, oldest first.

@@ -4,7 +4,7 @@ import ./helpers { ann }
 fn as_shown(wording: Wording) -> Text {
   var state = State.new()
   fingerprint = state.add(:risk, "R", wording, ann)
-  line = first_line(state, "R", state.item("R"))
+  line = first_line(state, "R", :risk, fingerprint)
   quoted = line[line.find_or_end('"')..]
   expect version_line(state, "R", fingerprint).ends_with(quoted)
   quoted.trim_suffix("\n")

@@ -8,7 +8,15 @@ import ./words { Fingerprint, Id, Wording }
 // JSON can spend six bytes on each byte of a wording.
 pub const max_line_size = 6 * words.max_wording_size + 256
 
-pub type Request = change(Change) | show(Id) | history(Id) | report | releases | watch | ping
+pub type Request =
+  | change(Change)
+  | show(Id)
+  | history(Id)
+  | report
+  | report_release(Id)
+  | releases
+  | watch
+  | ping
 
 const commands: List<Text> = [
   "add", "edit", "remove", "link", "unlink", "confirm", "pass", "fail", "build", "release", "show",
@@ -68,6 +76,7 @@ fn parse_without_wording(arguments: [Str]) -> Request? {
     ["release", name, revision] =>
       :change(:release(try Id.of(name), try Int.of(try revision.to_u64())))
     ["report"] => :report
+    ["report", name] => :report_release(try Id.of(name))
     ["releases"] => :releases
     ["watch"] => :watch
     ["ping"] => :ping

@@ -9,6 +9,7 @@ pub type Refusal =
   | forbidden             // The user's role doesn't allow it.
   | no_such_item
   | no_such_link
+  | no_such_release
   | already_linked
   | still_linked       // An item can't be removed while it has links.
   | wrong_kind         // The command doesn't apply to that kind of item.

@@ -1,9 +1,9 @@
 // Signs a release, and writes it out.
-import ./cards { signed }
+import ./cards { build_line, signed }
 import ./coverage { Survey }
 import ./meaning { current_build, is_a, is_covered, is_fully_covered }
 import ./refusal { Refusal }
-import ./state { Release, Signature, State }
+import ./state { Release, Signature, SignedCard, State }
 import ./words { Id }
 
 // `revision` is the one that the reviewer was looking at.
@@ -16,6 +16,7 @@ pub fn sign(edit state: State, name: Id, revision: Int, signer: Signature) {
 
   number = state.releases.size() + 1
   state.add_release(name, Release { number, build, revision, risks: risks.size, signer })
+  keep_cards(edit state, name)
 }
 
 fn are_covered(state: State, risks: [Id]) -> Bool {
@@ -27,6 +28,34 @@ fn are_covered(state: State, risks: [Id]) -> Bool {
   true
 }
 
+// Each card is saved as it's drawn, since collecting them first would take twice the memory.
+fn keep_cards(edit state: State, name: Id) {
+  trace = copy state
+  var survey = Survey(trace)
+  for (id, item) in trace.items.all().to_list() {
+    body = cards.body(trace, id, item, survey.gap(id))
+    state.add_signed_card(name, id, SignedCard {
+      kind: item.kind,
+      fingerprint: item.fingerprint,
+      body,
+    })
+  }
+}
+
 pub fn release_line(name: Id, release: Release) -> Text {
   "release {name} {release.build.name} {release.revision} {signed(release.signer)}\n"
+}
+
+// Passes `send` the release's line, and then its report in pieces.
+pub fn read_back<E>(state: State, name: Id, send: fn(Str) fails E) {
+  release = state.releases.get(name) else fail Refusal.no_such_release
+  send(release_line(name, release))
+  for row in state.signed_cards.all().under(name) {
+    card = row.value()
+    send(cards.first_line(state, row.key().1, card.kind, card.fingerprint) + card.body)
+  }
+
+  send(
+    build_line(release.build) + cards.coverage_line(release.risks, release.risks, release.revision)
+  )
 }

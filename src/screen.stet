@@ -91,7 +91,7 @@ pub fn Screen.catch_up<E>(edit self, state: State, send: fn(Str) fails E) -> Tex
 
   @revision = state.revision
   @build = state.build?.name
-  build_line(state.build) + "coverage {@covered.size}/{@risks.size} revision {state.revision}\n"
+  build_line(state.build) + cards.coverage_line(@covered.size, @risks.size, state.revision)
 }
 
 spec fn was_drawn(id: Id) -> Bool {

@@ -2,6 +2,7 @@
 // shows with what the model says. The model keeps whole wordings, and calls none of the real code.
 import ./changes
 import ./protocol
+import ./releases
 import ./team { Role, User }
 import ./words { fingerprint_of }
 
@@ -9,6 +10,7 @@ import ./words { fingerprint_of }
 type Name = risk1 | risk2 | requirement1 | requirement2 | test1 | test2
 type Words = a | b
 type Software = build1 | build2
+type Label = v1 | v10 | v2
 
 table Pair | upper: Name   | lower: Name {
   r1s1     | :risk1        | :requirement1
@@ -29,6 +31,7 @@ type Step =
   | passes(Name, seen: Words, on: Software?)
   | breaks(Name)
   | switch(Software)
+  | release(Label, is_up_to_date: Bool)
 
 table Person | role: Role {
   rita       | :reviewer
@@ -49,6 +52,7 @@ type Model {
   runs: Map<Name, ModelRun> = Map(),
   build: Software? = none,
   build_line: Text = "",
+  reports: Map<Label, Text> = Map(),  // each release's line and report
   record: List<Text> = [],  // every `unlinked` and `removed` line, in the order that they happened
 }
 
@@ -63,7 +67,7 @@ fn Model.has_failed(self, name: Name) -> Bool {
 
 fn Model.is_for_reviewers(self, step: Step) -> Bool {
   match step {
-    :confirm(_, _, _) => true
+    :confirm(_, _, _) | :release(_, _) => true
     :unlink(pair) => @latest_review(pair) is not none
       or @has_failed(pair.lower)
       or @below(pair.lower).any(next => @has_failed(next.lower))
@@ -86,10 +90,15 @@ fn Model.allows(self, person: Person, step: Step) -> Bool {
     :passes(name, seen, on) => name.kind() == "test" and @says(name, seen) and on == @build
     :breaks(name) => name.kind() == "test" and @wordings.has(name)
     :switch(_) => true
+    :release(label, is_up_to_date) => not @reports.has(label)
+      and is_up_to_date
+      and @build is not none
+      and not @risks().is_empty()
+      and @risks().all(risk => @why_open(risk) is none)
   }
 }
 
-fn Model.apply(edit self, person: Person, step: Step) {
+fn Model.apply(edit self, person: Person, step: Step, revision: Int) {
   match step {
     :add(name) => {
       @used.push(name)
@@ -116,7 +125,19 @@ fn Model.apply(edit self, person: Person, step: Step) {
       @build = build
       @build_line = "build {build} {person} {time}\n"
     }
+    :release(label, _) => {
+      line = "release {label}{last_word(@build)} {revision} {person} {time}\n"
+      body = @wordings.keys().sorted_by(name => name.name).map(name => @card(name)).join("")
+      @reports[label] = "{line}{body}{@totals(revision)}"
+    }
   }
+}
+
+fn Model.risks(self) -> List<Name> { @wordings.keys().filter(name => name.kind() == "risk") }
+
+fn Model.totals(self, revision: Int) -> Text {
+  covered = @risks().count(risk => @why_open(risk) is none)
+  "{@build_line}coverage {covered}/{@risks().size} revision {revision}\n"
 }
 
 fn Model.current_review(self, pair: Pair) -> ModelReview? {
@@ -194,7 +215,7 @@ fn Model.card(self, name: Name) -> Text {
 
 fn Words.print(self) -> Text { fingerprint_of(@name) }
 
-fn Step.line(self) -> Text {
+fn Step.line(self, revision: Int) -> Text {
   match self {
     :add(name) => "add {name.kind()} {name} \"a\""
     :reword(name, seen, to) => "edit {name} {seen.print()} \"{to}\""
@@ -206,12 +227,14 @@ fn Step.line(self) -> Text {
     :passes(name, seen, on) => "pass {name} {seen.print()}{last_word(on)}"
     :breaks(name) => "fail {name}"
     :switch(build) => "build {build}"
+    :release(label, is_up_to_date) =>
+      "release {label} {if is_up_to_date { revision } else { revision + 1 }}"
   }
 }
 
 // Returns whether the step was accepted.
 fn run(edit state: State, person: Person, step: Step) -> Bool {
-  :change(change) = protocol.parse(step.line()) else panic("every step is a change")
+  :change(change) = protocol.parse(step.line(state.revision)) else panic("every step is a change")
   before = copy state
   _ = changes.apply(
     edit state,
@@ -239,13 +262,10 @@ fn Mirror.catch_up(edit self, state: State) {
   }
 }
 
-fn Mirror.expect_to_show(self, model: Model) {
+fn Mirror.expect_to_show(self, model: Model, revision: Int) {
   expect @cards.size == model.wordings.size
   for name, _ in model.wordings { expect @cards[name.name] == model.card(name) }
-
-  risks = model.wordings.keys().filter(name => name.kind() == "risk")
-  covered = risks.count(risk => model.why_open(risk) is none)
-  expect @totals.starts_with("{model.build_line}coverage {covered}/{risks.size} ")
+  expect @totals == model.totals(revision)
 }
 
 // Random steps would seldom cover a risk, so a run begins with some or all of these.
@@ -254,6 +274,7 @@ fn steps_to_cover_everything() -> List<Step> {
     + Pair.all.flat_map(pair => [Step.link(pair), Step.confirm(pair, :a, :a)])
     + [Step.passes(:test1, :a, none), Step.passes(:test2, :a, none)]
     + [Step.switch(:build1), Step.passes(:test1, :a, :build1), Step.passes(:test2, :a, :build1)]
+    + [Step.release(:v10, true)]
 }
 
 // A prompt screen catches up after every step, and a slow one only when it's told to.
@@ -266,8 +287,17 @@ type Trial {
 
 fn Trial.take_step(edit self, person: Person, step: Step, slow_catches_up: Bool) {
   is_allowed = @model.allows(person, step)
+  revision = @state.revision
   expect run(edit @state, person, step) == is_allowed
-  if is_allowed { @model.apply(person, step) }
+  if is_allowed { @model.apply(person, step, revision) }
+
+  expect @state.releases.all_by(it => it.number).keys()
+    == @model.reports.map((label, _) => "{label}")
+  for label, report in @model.reports {
+    var sent = ""
+    releases.read_back(@state, label.name, text => sent.add(text))
+    expect sent == report
+  }
 
   for name in Name.all {
     lines = @state.deletions.all().under(name.name).map(row => cards.deletion_line(row.value()))
@@ -276,7 +306,7 @@ fn Trial.take_step(edit self, person: Person, step: Step, slow_catches_up: Bool)
 
   var fresh = Mirror {}
   fresh.catch_up(@state)
-  fresh.expect_to_show(@model)
+  fresh.expect_to_show(@model, @state.revision)
 
   @prompt.catch_up(@state)
   expect @prompt.cards == fresh.cards and @prompt.totals == fresh.totals
@@ -286,15 +316,15 @@ fn Trial.take_step(edit self, person: Person, step: Step, slow_catches_up: Bool)
   }
 }
 
-type Start = empty | unlinked | covered | covered_on_a_build
+type Start = empty | unlinked | covered | released
 
 fn Trial.new(start: Start) -> Trial {
   setup = steps_to_cover_everything()
   setup_size = match start {
     :empty => 0
     :unlinked => Name.all.size
-    :covered => setup.size - 3
-    :covered_on_a_build => setup.size
+    :covered => setup.size - 4
+    :released => setup.size
   }
 
   var trial = Trial {}
@@ -328,7 +358,7 @@ test "a suspect link names its latest review, and a restored one the review that
 }
 
 test "a screen that falls behind over a switch of build still hears of a removal" {
-  var trial = Trial(:covered_on_a_build)
+  var trial = Trial(:released)
   steps: List<Step> = [:unlink(:s1t1), :remove(:test1, :a), :switch(:build2)]
   for step in steps { trial.take_step(:ravi, step, slow_catches_up: false) }
   trial.take_step(:ann, :switch(each(Software.all)), slow_catches_up: true)

@@ -74,6 +74,11 @@ pub ReleaseIndexes is store.Indexes<Id, Release> {
   fn add_keys(edit self, _name: Id, release: Release) { @number.add(release.number) }
 }
 
+// A card as it read at a release, stored under the release's name and the item's id. `body` is its
+// text after the first line. The wordings can come to more than one change may write, so they're
+// left in `versions`, which never changes them.
+pub data SignedCard { kind: Kind, fingerprint: Fingerprint, body: Text }
+
 // The revision in which an item, or one of the links below it, last changed. It outlasts the item.
 pub data Stamp { revision: Int }
 
@@ -92,6 +97,7 @@ pub type State {
   pub readonly links: store.Table<(Id, Id), Link, store.InMemory, LinkIndexes> = store.Table(),
   pub readonly deletions: store.Table<(Id, Int), Deletion> = store.Table(),
   pub readonly releases: store.Table<Id, Release, store.InMemory, ReleaseIndexes> = store.Table(),
+  pub readonly signed_cards: store.Table<(Id, Id), SignedCard> = store.Table(),
 }
 
 pub State is store.Tables
@@ -116,6 +122,14 @@ pub State is saved_state.Stored {
     releases_are_fixed = after.releases.all_old_rows(before.releases, _ => false)
     kept_releases_are_fixed = tx.keeps_rule("a release is on record forever", releases_are_fixed)
     proved require kept_releases_are_fixed
+
+    cards_are_fixed = after.signed_cards.all_changes(before.signed_cards, ((name, _), _, _) => {
+      after.releases.has(name) and not before.releases.has(name)
+    })
+
+    kept_cards_are_fixed =
+      tx.keeps_rule("a release's cards are only written as it's signed", cards_are_fixed)
+    proved require kept_cards_are_fixed
 
     links_fit = after.links.all_changes(before.links, ((upper, lower), old_link, _) => {
       old_link is not none
@@ -385,12 +399,17 @@ pub fn State.add_release(edit self, name: Id, release: Release) {
   @releases.insert(name, release)
 }
 
+pub fn State.add_signed_card(edit self, name: Id, id: Id, take card: SignedCard) {
+  @signed_cards.insert((name, id), card)
+}
+
 // ## Revisions
 
 pub fn State.stamp_changes(edit self, before: State) {
   claim identical(@items, old @items) and identical(@links, old @links)
   claim identical(@versions, old @versions) and identical(@deletions, old @deletions)
   claim @build == old @build and identical(@releases, old @releases)
+  claim identical(@signed_cards, old @signed_cards)
   claim @is_draft_of(old self)
 
   var changed = List<Id>()

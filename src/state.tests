@@ -1,4 +1,5 @@
-import ./helpers { ann, chain, confirm, covered_chain, reword, rita }
+import ./helpers { ann, chain, confirm, covered_chain, pass, reword, rita }
+import ./releases
 
 // Returns whether `State.rules` allows the edit. The commands never break one, so these tests do.
 fn is_allowed(before: State, make_edit: fn(edit State)) -> Bool {
@@ -31,6 +32,26 @@ test "a deletion can't be changed or removed once it's on record" {
   expect not is_allowed(state, after => {
     _ = after.deletions.update(("R", 0), deletion => { deletion.by = rita })
   })
+}
+
+test "nothing in a release can be changed, added or removed once it's signed" {
+  var state = covered_chain()
+  state.switch_build("B1", ann)
+  pass(edit state, "T")
+  releases.sign(edit state, "V1", state.revision, rita)
+  card = SignedCard { kind: :risk, fingerprint: fingerprint_of("R"), body: "" }
+
+  expect not is_allowed(state, after => after.releases.remove("V1"))
+  expect not is_allowed(state, after => {
+    _ = after.releases.update("V1", release => { release.signer = ann })
+  })
+
+  expect not is_allowed(state, after => after.signed_cards.remove(("V1", "R")))
+  for key in [("V1", "R"), ("V1", "Q"), ("V2", "R")] {
+    expect not is_allowed(state, after => after.signed_cards.put(key, card))
+  }
+
+  expect is_allowed(state, after => releases.sign(edit after, "V2", state.revision, rita))
 }
 
 test "a different wording with the same fingerprint is refused" {

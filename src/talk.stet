@@ -108,6 +108,7 @@ fn respond(
     :show(id) => send_card(edit connection, database.state(), id)
     :history(id) => send_history(edit connection, database.state(), id)
     :report => send_report(edit connection, database.state())
+    :report_release(name) => send_release(edit connection, database.state(), name)
     :releases => send_releases(edit connection, database.state())
     :watch => {
       if watching is none { watching = Screen.new() }
@@ -153,6 +154,12 @@ fn send_history(edit connection: listener.Connection, state: State, id: Id) {
     add_to_batch(edit connection, edit batch, cards.deletion_line(row.value()))
   }
 
+  connection.send("{batch}ok\n")
+}
+
+fn send_release(edit connection: listener.Connection, state: State, name: Id) {
+  var batch = ""
+  releases.read_back(state, name, text => add_to_batch(edit connection, edit batch, text))
   connection.send("{batch}ok\n")
 }
 
