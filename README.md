@@ -21,7 +21,7 @@ be random, and at least 16 bytes long. A shorter one gets `error bad_token`, eve
 
 Give it 2 GB of memory or more, and add to that when its log warns that half is used. With less, once
 memory is full, a large report or update may be cut off by a reset. A full server keeps what's left
-for `fail`, so an unlink or a removal gets `error not_saved`, as a new item does.
+for `fail`, so an unlink, a removal or a release gets `error not_saved`, as a new item does.
 
 Nothing is encrypted, so reach it from other machines through an SSH or TLS tunnel. Connect with any
 client that sends lines, such as `nc 127.0.0.1 9000`. Here, `>` marks what you type:

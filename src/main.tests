@@ -986,21 +986,22 @@ test "a release that races with a failure or a switch is of the trace before it,
 
 // ## When memory is full
 
-test "with the memory full, an unlink or a removal changes nothing, and a failure still counts" {
+test "with the memory full, an unlink, a removal or a release is refused, but not a failure" {
   with_server(() => {
-    add_covered_risk()
+    get_ready_to_release()
     expect ask("ann", `add test U "Bolus"`) == "ok {bolus}"
-    reads = "report\nhistory R\nhistory S\nhistory U"
+    reads = "report\nreleases\nhistory R\nhistory S\nhistory U"
     before = ask("vic", reads)
 
     runtime.simulate_memory_shortage(true)
-    for request in [`add risk Q "a"`, "unlink R S", "remove U {bolus}"] {
+    for request in [`add risk Q "a"`, "unlink R S", "remove U {bolus}", "release V1 11"] {
       expect ask("rita", request) == "error not_saved"
     }
 
     expect ask("ann", "unlink R S") == "error forbidden"
     expect ask("rita", "unlink R T") == "error no_such_link"
     expect ask("rita", "remove T {bolus}") == "error still_linked"
+    expect ask("rita", "release V1 10") == "error outdated"
     expect ask("vic", reads) == before
 
     expect ask("ann", "fail T") == "ok"

@@ -28,7 +28,7 @@ fn are_covered(state: State, risks: [Id]) -> Bool {
   true
 }
 
-// Each card is saved as it's drawn, since collecting them first would take twice the memory.
+// Each card is saved as it's drawn, since together they can come to 30 MB.
 fn keep_cards(edit state: State, name: Id) {
   trace = copy state
   var survey = Survey(trace)

@@ -17,7 +17,7 @@ import ./screen { Screen }
 import ./seats { Seats }
 import ./state { State, database }
 import ./team { Team, User }
-import ./words { Id }
+import ./words { Fingerprint, Id }
 
 const batch_size = 32 << 10
 
@@ -27,7 +27,8 @@ pub const options: listener.Options = listener.Options {
   request_read_timeout: 30s,
   files_per_connection: 0,
   memory_per_connection: 2 << 20,
-  limits: tasks.Limits { cpu: :per_slice(10s), memory: 64 << 20 },
+  // Signing the largest trace takes nearly half of this memory.
+  limits: tasks.Limits { cpu: :per_slice(10s), memory: 128 << 20 },
 }
 
 pub fn handle_connection(edit connection: listener.Connection, team: Team) {
@@ -185,10 +186,24 @@ fn save(user: User, change: Change) -> Text {
   // "ok" means that the store has the change on disk.
   claim if succeeds and result.starts_with("ok") { saved_state.Database.change returned _ }
 
-  // The store would let these use its reserve, since they remove a row. But each adds to a history.
-  lacks_room = change is :unlink(_, _) | :remove(_, _) and is_memory_full()
+  saved = (if change is :release(_, _) {
+    commit_isolated(user, change)
+  } else {
+    commit(user, change)
+  }) catch error.Error(failure) {
+    Log.line("can't save a change: {failure}")
+    return if failure.had_no_effect() { "error not_saved\n" } else { "error maybe_saved\n" }
+  }
 
-  saved = database.change(rules.no_caller(), (state, tx) => {
+  if saved is some(fingerprint) { "ok {fingerprint}\n" } else { "ok\n" }
+}
+
+fn commit(user: User, change: Change) -> Fingerprint? {
+  // None of these may use the reserve that's kept for failures. The store would let the first two,
+  // since they remove a row, but each adds to a history.
+  lacks_room = change is :unlink(_, _) | :remove(_, _) | :release(_, _) and is_memory_full()
+
+  database.change(rules.no_caller(), (state, tx) => {
     claim before changes.apply(_, by, _, made) { by == user and made == change }
     claim if succeeds { changes.apply returned _ }
 
@@ -202,12 +217,16 @@ fn save(user: User, change: Change) -> Text {
     }
 
     fingerprint
-  }) catch error.Error(failure) {
-    Log.line("can't save a change: {failure}")
-    return if failure.had_no_effect() { "error not_saved\n" } else { "error maybe_saved\n" }
-  }
+  })
+}
 
-  if saved is some(fingerprint) { "ok {fingerprint}\n" } else { "ok\n" }
+// A release can take tens of MB, and a server that's nearly full stops a task that asks for so
+// much. In a task of its own, that doesn't end the connection, so the reviewer still gets a reply.
+fn commit_isolated(user: User, change: Change) -> Fingerprint? {
+  tasks.isolated(() => commit(user, change)) catch tasks.StopReport(stop) {
+    // The status 504 says that it may have been saved.
+    fail error.new(if stop.had_side_effect { 504 } else { 507 }, "it was stopped: {stop.reason}")
+  }
 }
 
 // The store refuses new items once this much of the memory limit is in use.

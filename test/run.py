@@ -15,6 +15,8 @@ TOKEN = os.urandom(16).hex()
 LONG_NAME = "n" * 64
 LONG_TOKEN = os.urandom(16).hex()
 VIEWER_TOKEN = os.urandom(16).hex()
+SIGNER_NAME = "s" * 64
+SIGNER = (os.urandom(16).hex(), f"ok {SIGNER_NAME} reviewer")
 
 # 20,000 items and 100,000 links, in the costliest shape: every risk depends on every test.
 RISKS = [f"R{n}" for n in range(5_000)]
@@ -57,6 +59,15 @@ class Client:
 
     def next_coverage(self):
         return self.read_through(b"coverage", b"* coverage").split()[-3]
+
+    def lines_of(self, request):
+        """Returns the lines of the reply that come before its `ok`."""
+        self.send(request)
+        lines = []
+        while (line := self.read_through(b"")) != "ok":
+            assert not line.startswith("error"), (request, line)
+            lines.append(line)
+        return lines
 
     def deletions(self, name):
         """Returns the item's `unlinked` and `removed` lines, without their times."""
@@ -192,12 +203,17 @@ def check_busy_screens():
         assert writer.read_through(b"wording").split()[1] == fingerprint(wording(str(n)))
 
 
-def fill_memory(client, names):
-    """The server frees a little memory now and then, so call this before each try."""
+def fill_memory(client, names, kind="risk"):
+    """The server frees a little memory now and then, so call this before each try.
+
+    Returns how many items it added.
+    """
+    added = 0
     for text in [wording("a"), "a"]:
-        while (reply := client.ask(f'add risk {next(names)} "{text}"')).startswith("ok"):
-            pass
+        while (reply := client.ask(f'add {kind} {next(names)} "{text}"')).startswith("ok"):
+            added += 1
         assert reply == "error not_saved", reply
+    return added
 
 
 def check_failure_counts_when_full():
@@ -236,6 +252,77 @@ def check_deletions_are_refused_when_full():
             assert client.ask(request) == "error not_saved", request
         assert client.deletions(test) == client.deletions("spare") == []
         assert client.ask(f"fail {test}") == "ok"
+
+
+def check_release_is_refused_when_full():
+    client = Client()
+    seen = fingerprint("a")
+    for request in [
+        "build B1", 'add risk R "a"', 'add requirement S "a"', 'add test T "a"', 'add test spare "a"',
+        "link R S", "link S T", f"confirm R {seen} S {seen}", f"confirm S {seen} T {seen}",
+        f"pass T {seen} B1",
+    ]:
+        assert client.ask(request).startswith("ok"), request
+    revision = 10 + fill_memory(client, iter(SPARES), "test")
+    for request in ["unlink R S", f"remove spare {seen}", f"release V1 {revision}"]:
+        assert client.ask(request) == "error not_saved", request
+    assert client.lines_of("report")[-1] == f"coverage 1/1 revision {revision}"
+    assert client.lines_of("releases") == []
+    assert client.ask("fail T") == "ok"
+    assert client.lines_of("show R")[-1] == "  open R > S > T test_failed"
+
+
+def longest(name):
+    return name.ljust(64, "-")
+
+
+def build_longest_report():
+    """Reaches both quotas with the longest ids and names. All that can be open in a release is."""
+    risk, safeguard, test = longest("R"), longest("S"), longest("T")
+    requirements = [longest(f"S{n}") for n in range(6)]
+    tests = [longest(f"T{n}") for n in range(19_991)]
+    links = [(risk, safeguard), (safeguard, test)] + [(s, t) for t in tests for s in requirements]
+    links = links[:100_000]
+    names = [risk, safeguard, test] + requirements + tests
+    seen = {name: fingerprint(wording(name)) for name in names}
+    kinds = {"R": "risk", "S": "requirement", "T": "test"}
+    send_all([f'add {kinds[name[0]]} {name} "{wording(name)}"' for name in names])
+    send_all([f"link {upper} {lower}" for upper, lower in links])
+    send_all([f"confirm {a} {seen[a]} {b} {seen[b]}" for a, b in links], *SIGNER)
+    for build, passed in [(longest("B1"), tests), (longest("B2"), [test])]:
+        assert Client(*SIGNER).ask(f"build {build}") == "ok"
+        send_all([f"pass {name} {seen[name]} {build}" for name in passed], *SIGNER)
+
+
+def check_largest_release():
+    with running_server("released"):
+        build_longest_report()
+        client = Client(*SIGNER)
+        report = client.lines_of("report")
+        revision = report[-1].split()[-1]
+        with timed("signing the largest release"):
+            assert client.ask(f"release {longest('V')} {revision}") == "ok"
+        signed = client.lines_of("releases") + report
+
+    # This much memory holds the trace, but only a few more releases of it.
+    with running_server("released", STET_MEMORY="400M"):
+        client = Client(*SIGNER)
+        names = iter(SPARES)
+        while (reply := client.ask(f"release {next(names)} {revision}")) == "ok":
+            pass
+        assert reply == "error not_saved", reply
+        assert client.ask(f"fail {longest('T')}") == "ok"
+
+    with running_server("released"):
+        screen = Client()
+        screen.send("watch")
+        assert screen.next_coverage() == "0/1"
+        client = Client()
+        with timed("a switch of build"):
+            assert client.ask("build B3") == "ok"
+            assert screen.read_through(b"* build").startswith("* build B3 rita ")
+        with timed("reading the largest release"):
+            assert client.lines_of(f"report {longest('V')}") == signed
 
 
 def open_screens_until_refused(token):
@@ -286,6 +373,7 @@ def check_nobody_takes_over_half_of_the_connections(token):
 def write_team():
     with open("team", "w") as team:
         team.write(f"rita 2 {TOKEN}\n{LONG_NAME} 1 {LONG_TOKEN}\nvic 0 {VIEWER_TOKEN}\n")
+        team.write(f"{SIGNER_NAME} 2 {SIGNER[0]}\n")
 
 
 if __name__ == "__main__":
@@ -305,6 +393,9 @@ if __name__ == "__main__":
     with running_server("tidied", STET_MEMORY="64M"), timed("unlinking with the memory full"):
         check_deletions_are_refused_when_full()
 
+    with running_server("unsigned", STET_MEMORY="64M"), timed("signing with the memory full"):
+        check_release_is_refused_when_full()
+
     with running_server("busy"), timed("10,000 edits with 50 screens"):
         check_busy_screens()
 
@@ -312,6 +403,7 @@ if __name__ == "__main__":
         check_unlinks_have_no_quota()
 
     check_older_data()
+    check_largest_release()
 
     with running_server("largest"):
         with timed("225,000 changes"):
