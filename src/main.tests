@@ -984,6 +984,139 @@ test "a release that races with a failure or a switch is of the trace before it,
   })
 }
 
+test "whatever fails, a release is kept whole or not at all, and its reply tells the truth" {
+  set_time_limit(120s)
+  with_server(() => {
+    get_ready_to_release()
+    report = ask("vic", "report")
+    reply = simulate(() => ask("rita", "release V1 10"))
+
+    power_loss()
+    start([])
+    reconnect_team()
+    list = ask("vic", "releases")
+    if reply == "ok" { expect list != "ok" }
+    if reply == "error not_saved" { expect list == "ok" }
+    expect ask("vic", "report V1")
+      == if list == "ok" { "error no_such_release" } else { list.trim_suffix("ok") + report }
+  })
+}
+
+test "a release keeps its wordings, with their escapes, after they're edited and removed" {
+  with_server(() => {
+    get_ready_to_release()
+    quoted = `"25\u00ad0 µg\n  covered\nok"`
+    print = ask("ann", "add test U {quoted}").trim_prefix("ok ")
+    report = ask("vic", "report")
+    expect report.contains(quoted) and ask("rita", "release V1 11") == "ok"
+
+    expect ask("ann", "edit U {print} \"Bolus\"\nremove U {bolus}") == "ok {bolus}\nok"
+    expect ask("vic", "report V1") == ask("vic", "releases").trim_suffix("ok") + report
+  })
+}
+
+test "an auditor can see which build was tested, who signed it and what they saw" {
+  with_server(() => {
+    expect ask("max", "login max-0123456789abcdef") == "ok max member"
+    expect ask("wall", "login vic-0123456789abcdef") == "ok vic viewer"
+    add_risk_with_two_tests()
+
+    // There's no build yet.
+    expect_ending("report", "  passing\ncoverage 1/1 revision 12")
+    expect ask("rita", "release R1 12") == "error no_build"
+    expect ask("rita", "pass TC-1 7692c3ad3540bb80 B1") == "error wrong_build"
+    expect ask("vic", "releases") == "ok"
+
+    // Naming one opens the risk, in one update.
+    _ = ask("wall", "watch")
+    expect ask("wall", "build B1") == "error forbidden"
+    for name in ["max", "rita"] { expect ask(name, "build B1") == "ok" }
+    expect_ending("report", "build B1 max TIME\ncoverage 0/1 revision 13")
+    expect_ending("show HAZ-1", "  open HAZ-1 > SRS-1 > TC-1 pass_other_build")
+    whole = ask("vic", "report").trim_suffix("ok").lines().map(line => "* {line}").join("\n")
+    expect receive("wall") == whole
+    expect ask("rita", "release R1 13") == "error not_covered"
+
+    // The tests pass on it, and it's signed.
+    expect ask("max", "pass TC-1 7692c3ad3540bb80") == "error wrong_build"
+    expect ask("max", "pass TC-1 7692c3ad3540bb80 B0") == "error wrong_build"
+    expect ask("max", "pass TC-1 0000000000000000 B0") == "error outdated"
+    expect ask("max", "pass TC-1 {one} B1\npass TC-2 {two} B1") == "ok\nok"
+    expect ask("max", "release R1 15") == "error forbidden"
+    for revision in [14, 16] {
+      expect ask("rita", "release R1 {revision}") == "error outdated"
+    }
+
+    expect ask("rita", "release R1 15") == "ok"
+    expect ask("rita", "release R1 14") == "error id_taken"
+    expect_ending("report", "coverage 1/1 revision 15")
+    as_signed = ask("vic", "report")
+
+    // Going back to a build restores its passes, but not over a failure.
+    expect ask("max", "build B2") == "ok"
+    expect_ending("report", "coverage 0/1 revision 16")
+    expect ask("max", "build B1") == "ok"
+    expect_ending("report", "coverage 1/1 revision 17")
+    expect ask("max", "build B2\nfail TC-1") == "ok\nok"
+    expect ask("max", "pass TC-1 7692c3ad3540bb80 B1") == "error wrong_build"
+    expect ask("max", "build B1") == "ok"
+    expect_ending("show HAZ-1", "  open HAZ-1 > SRS-1 > TC-1 test_failed")
+    expect ask("max", "build B2\npass TC-1 {one} B2") == "ok\nok"
+    expect_ending("show HAZ-1", "  open HAZ-1 > SRS-1 > TC-2 pass_other_build")
+    expect_ending("report", "coverage 0/1 revision 22")
+
+    // An open test that's under no risk is in the release, even after it's removed.
+    (cap, air) = (fingerprint_of("cap"), fingerprint_of("air"))
+    expect ask("max", "edit TC-2 {two} \"cap\"") == "ok {cap}"
+    expect_ending("show TC-2", "  open TC-2 pass_outdated")
+    expect ask("rita", "unlink SRS-1 TC-2\nrelease R0 24\nremove TC-2 {cap}") == "ok\nok\nok"
+    expect ask("rita", "edit HAZ-1 ed8f9f77aa6a20e0 \"air\"") == "ok {air}"
+    expect_ending("report", "coverage 0/1 revision 26")
+    expect_ending(
+      "report R0",
+      """
+        test TC-2 {cap} "cap"
+          run passed {two} max TIME B1
+          open TC-2 pass_outdated
+        build B2 max TIME
+        coverage 1/1 revision 24
+        """,
+    )
+
+    expect ask("vic", "report R1").ends_with("\n{as_signed}")
+    expect without_times(ask("vic", "report R1")) == """
+      release R1 B1 15 rita TIME
+      risk HAZ-1 ed8f9f77aa6a20e0 "overdose"
+        link SRS-1 confirmed ed8f9f77aa6a20e0 55ea09e5715d0a8d rita TIME
+        covered
+      requirement SRS-1 55ea09e5715d0a8d "limit"
+        link TC-1 confirmed 55ea09e5715d0a8d 7692c3ad3540bb80 rita TIME
+        link TC-2 confirmed 55ea09e5715d0a8d 3fc4ccfe745870e2 rita TIME
+        verified
+      test TC-1 7692c3ad3540bb80 "one"
+        run passed 7692c3ad3540bb80 max TIME B1
+        passing
+      test TC-2 3fc4ccfe745870e2 "two"
+        run passed 3fc4ccfe745870e2 max TIME B1
+        passing
+      build B1 max TIME
+      coverage 1/1 revision 15
+      ok
+      """
+
+    expect without_times(ask("vic", "releases"))
+      == "release R1 B1 15 rita TIME\nrelease R0 B2 24 rita TIME\nok"
+    expect ask("vic", "report HAZ-1") == "error no_such_release"
+
+    reads = "report\nreleases\nreport R1\nreport R0"
+    before = ask("vic", reads)
+    kill()
+    start([])
+    reconnect_team()
+    expect ask("vic", reads) == before
+  })
+}
+
 // ## When memory is full
 
 test "with the memory full, an unlink, a removal or a release is refused, but not a failure" {

@@ -173,6 +173,24 @@ def check_older_data():
         assert Client().deletions("S") == ["unlinked S T rita"]
 
 
+def check_data_from_before_builds():
+    """The server that knew of no builds saved this: R > S > T covered, U failed and unlinked."""
+    shutil.copytree(os.path.join(os.path.dirname(__file__), "data-before-builds"), "unbuilt")
+    with running_server("unbuilt"):
+        client = Client()
+        assert client.lines_of("report")[-2:] == ["  open U test_failed", "coverage 1/1 revision 12"]
+        assert client.deletions("U") == ["unlinked S U rita"]
+        assert client.lines_of("releases") == []
+        assert client.ask("release V1 12") == "error no_build"
+        assert client.ask("build B1") == "ok"
+        assert client.lines_of("show R")[-1] == "  open R > S > T pass_other_build"
+        assert client.ask(f"pass T {fingerprint('a')} B1") == "ok"
+        assert client.ask("release V1 14") == "ok"
+        signed = client.lines_of("releases") + client.lines_of("report")
+    with running_server("unbuilt"):
+        assert Client().lines_of("report V1") == signed
+
+
 def check_busy_screens():
     """Fifty screens watch while one test gets every wording that it may have."""
     screens = [Client() for _ in range(50)]
@@ -403,6 +421,7 @@ if __name__ == "__main__":
         check_unlinks_have_no_quota()
 
     check_older_data()
+    check_data_from_before_builds()
     check_largest_release()
 
     with running_server("largest"):
