@@ -1,7 +1,7 @@
 // The changes that a client can ask for. Nothing here waits, so each is made whole or not at all.
 import ./meaning {
-  adds_to_history, current_build, has_failed, has_same_trace, is_a, is_confirmed, is_covered,
-  is_current, is_fully_covered, is_layered, is_linked, is_passing, is_valid, last_run,
+  adds_to_history, current_build, has_every_card, has_failed, has_same_trace, is_a, is_confirmed,
+  is_covered, is_current, is_fully_covered, is_layered, is_linked, is_passing, is_valid, last_run,
   leads_to_failure, was_reviewed, wording_now, wording_of,
 }
 import ./refusal { Refusal }
@@ -312,6 +312,14 @@ pub fn apply(edit state: State, user: User, now: Moment, change: Change) -> Fing
         and release.signer == signature
         and release.revision == state.revision
         and release.build == state.build
+        and has_every_card(state, name)
+    }
+  }
+
+  // Nor is a card of a signed release changed, added or lost.
+  claim every name: Id, id: Id {
+    if (old state).releases.row(name) is not none {
+      state.signed_cards.row((name, id)) == (old state).signed_cards.row((name, id))
     }
   }
 

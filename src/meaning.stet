@@ -208,6 +208,25 @@ pub spec fn adds_to_history(before: State, after: State, id: Id, deletion: Delet
 
 // ## Releases
 
+// The release has a card for the item, with the kind and the wording that it has now.
+pub spec fn has_card(state: State, release: Id, id: Id) -> Bool {
+  state.signed_cards.row((release, id)) is some(card)
+    and is_a(state, id, card.kind)
+    and is_current(state, id, card.fingerprint)
+}
+
+pub spec fn has_every_card(state: State, release: Id) -> Bool {
+  every id: Id {
+    if state.items.row(id) is not none { has_card(state, release, id) }
+  }
+}
+
+pub spec fn keeps_other_cards(earlier: State, later: State, release: Id) -> Bool {
+  every key: (Id, Id) {
+    key.0 == release or later.signed_cards.row(key) == earlier.signed_cards.row(key)
+  }
+}
+
 // Nothing differs but the releases.
 pub spec fn has_same_trace(earlier: State, later: State) -> Bool {
   later.revision == earlier.revision

@@ -1,17 +1,44 @@
 // Signs a release, and writes it out.
 import ./cards { build_line, signed }
 import ./coverage { Survey }
-import ./meaning { current_build, is_a, is_covered, is_fully_covered }
+import ./meaning {
+  has_card, has_every_card, has_same_trace, is_a, is_covered, is_fully_covered, keeps_other_cards,
+}
 import ./refusal { Refusal }
 import ./state { Release, Signature, SignedCard, State }
 import ./words { Id }
 
 // `revision` is the one that the reviewer was looking at.
 pub fn sign(edit state: State, name: Id, revision: Int, signer: Signature) {
+  claim if (old state).releases.row(name) is not none {
+    fails Refusal.id_taken
+  } else if revision != (old state).revision {
+    fails Refusal.outdated
+  } else if (old state).build is none {
+    fails Refusal.no_build
+  } else if not is_fully_covered(old state) {
+    fails Refusal.not_covered
+  } else {
+    succeeds
+  }
+
+  claim if succeeds {
+    state.releases.row(name) is some(release)
+      and release.signer == signer
+      and release.revision == revision
+      and release.build == state.build
+      and has_every_card(state, name)
+  } else {
+    identical(state, old state)
+  }
+
+  claim has_same_trace(old state, state) and keeps_other_cards(old state, state, name)
+  claim state.releases.differs_only_at((old state).releases, name) and state.is_draft_of(old state)
+
   if state.releases.has(name) { fail Refusal.id_taken }
   if revision != state.revision { fail Refusal.outdated }
   build = state.build else fail Refusal.no_build
-  risks = state.items.all().keys().filter(id => state.items.get(id)?.kind == :risk)
+  risks = risk_ids(state)
   if risks.is_empty() or not are_covered(state, risks) { fail Refusal.not_covered }
 
   number = state.releases.size() + 1
@@ -19,9 +46,21 @@ pub fn sign(edit state: State, name: Id, revision: Int, signer: Signature) {
   keep_cards(edit state, name)
 }
 
+fn risk_ids(state: State) -> List<Id> {
+  claim every id: Id { result.has(id) == is_a(state, id, :risk) }
+
+  state.items.all().keys().filter(id => state.items.get(id)?.kind == :risk)
+}
+
 fn are_covered(state: State, risks: [Id]) -> Bool {
+  proved require every risk in risks { is_a(state, risk, :risk) }
+  claim result == every risk in risks { is_covered(state, risk) }
+
   var survey = Survey(state)
-  for risk in risks {
+  for at, risk in risks {
+    invariant identical(survey.state, state)
+    invariant every done in risks[..at] { is_covered(state, done) }
+
     if survey.gap(risk) is not none { return false }
   }
 
@@ -30,9 +69,20 @@ fn are_covered(state: State, risks: [Id]) -> Bool {
 
 // Each card is saved as it's drawn, since together they can come to 30 MB.
 fn keep_cards(edit state: State, name: Id) {
+  claim has_every_card(state, name) and keeps_other_cards(old state, state, name)
+  claim has_same_trace(old state, state) and identical(state.releases, (old state).releases)
+  claim state.is_draft_of(old state)
+
   trace = copy state
   var survey = Survey(trace)
-  for (id, item) in trace.items.all().to_list() {
+  ids = trace.items.all().keys()
+  for at, id in ids {
+    invariant identical(survey.state, trace) and keeps_other_cards(trace, state, name)
+    invariant has_same_trace(trace, state) and identical(state.releases, trace.releases)
+    invariant state.is_draft_of(trace)
+    invariant every done in ids[..at] { has_card(state, name, done) }
+
+    item = trace.items.get(id) else panic("this is one of its keys")
     body = cards.body(trace, id, item, survey.gap(id))
     state.add_signed_card(name, id, SignedCard {
       kind: item.kind,

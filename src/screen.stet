@@ -113,12 +113,10 @@ fn Screen.ids_to_draw(self, state: State) -> List<Id> {
 
   shown = @revision else return state.items.all().keys()
 
-  changed = Set.of(state.changed_since(shown))
+  var changed = Set.of(state.changed_since(shown))
 
   // A switch of build stamps no item, since it may change every verdict.
-  if @build != state.build?.name {
-    return changed.union(Set.of(state.items.all().keys())).keys().sorted()
-  }
+  if @build != state.build?.name { changed.extend(state.items.all().keys()) }
 
   // Doubt spreads up from a test to its requirements, and from those to their risks.
   with_dependents(state, with_dependents(state, changed)).keys().sorted()

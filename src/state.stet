@@ -202,6 +202,8 @@ pub spec fn State.is_draft_of(self, before: State) -> Bool {
   @items.has_same_origin(before.items)
     and @links.has_same_origin(before.links)
     and @stamps.has_same_origin(before.stamps)
+    and @releases.has_same_origin(before.releases)
+    and @signed_cards.has_same_origin(before.signed_cards)
 }
 
 fn State.stamps_every_change(self, before: State) -> Bool {
@@ -286,6 +288,8 @@ pub fn State.remove(edit self, id: Id, seen: Fingerprint, by: Signature) {
 }
 
 pub fn State.record_run(edit self, id: Id, outcome: Outcome, build: Id?, reporter: Signature) {
+  claim @items.differs_only_at(old @items, id)
+
   item = @item(id)
   if item.kind is not :test { fail Refusal.wrong_kind }
   if outcome is :passed(seen) {

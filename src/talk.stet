@@ -185,6 +185,7 @@ fn add_to_batch(edit connection: listener.Connection, edit batch: Text, text: St
 fn save(user: User, change: Change) -> Text {
   // "ok" means that the store has the change on disk.
   claim if succeeds and result.starts_with("ok") { saved_state.Database.change returned _ }
+  claim before commit(by, made) { by == user and made == change }
 
   saved = (if change is :release(_, _) {
     commit_isolated(user, change)
