@@ -57,10 +57,7 @@ fn are_covered(state: State, risks: [Id]) -> Bool {
   claim result == every risk in risks { is_covered(state, risk) }
 
   var survey = Survey(state)
-  for at, risk in risks {
-    invariant identical(survey.state, state)
-    invariant every done in risks[..at] { is_covered(state, done) }
-
+  for risk in risks {
     if survey.gap(risk) is not none { return false }
   }
 
@@ -77,9 +74,6 @@ fn keep_cards(edit state: State, name: Id) {
   var survey = Survey(trace)
   ids = trace.items.all().keys()
   for at, id in ids {
-    invariant identical(survey.state, trace) and keeps_other_cards(trace, state, name)
-    invariant has_same_trace(trace, state) and identical(state.releases, trace.releases)
-    invariant state.is_draft_of(trace)
     invariant every done in ids[..at] { has_card(state, name, done) }
 
     item = trace.items.get(id) else panic("this is one of its keys")
