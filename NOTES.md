@@ -25,6 +25,7 @@ There are none.
 - A pass is *current* while the test has the wording that was run, its build is the one under test, and no other run has been reported since. So on one build, a pass outlasts a change to its requirement, once the link is confirmed again.
 - A pass has to name the current build, or none while there is none. One that named none stops counting once a build is named, and there's no way back to having no build.
 - An earlier build may be named again, and its passes count again wherever they're still a test's last run. A failure counts on every build, and builds don't affect reviews.
+- A release's REVISION is written in digits. A sign, or a number over 2^63 - 1, gets `error bad_request`.
 - Only the last switch of build is kept, apart from the one that each release shows.
 - A release needs a build, at least one risk, and no open risk. Other open items show in it as open. It changes no revision and locks nothing, and releases have no quota.
 - The run that's reported last is the one that counts, so a pass that's sent late replaces a newer failure. If a test passes, is reworded, is run again and is then restored, it needs another run. With no run in between, the old pass counts again.
@@ -35,7 +36,7 @@ There are none.
 - A removed item's id can't be used again, and its history stays.
 - A wording can't be blank. Nor can it hold a control character other than a tab or a line feed, a change of text direction, or U+FFFD.
 - The quotas are 20,000 items, 100,000 links, 10,000 wordings for an item and 1,000 reviews for a link. A change that would go over one gets `error full`.
-- History has no overall limit, and is all kept in memory, even a removed item's. Once that's full, new wordings and links are refused until the server is given more.
+- History and releases have no overall limit, and are all kept in memory, even a removed item's history. Once that's full, new wordings and links are refused until the server is given more.
 - Once memory is too full for new items, an unlink, a removal or a release gets `error not_saved`, unless another error applies. That begins 1 MB before items are refused. It keeps the reserve for a test's failure, which is still accepted.
 - Screens aren't warned when the disk can't be written. A `fail` then gets `error not_saved` like any change, and its risks still show as covered until it's sent again and gets `ok`.
 - The team's file is read at startup, so revoking a token takes a restart. The server doesn't start if a name there has two roles, or isn't written like an id.

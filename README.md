@@ -12,8 +12,9 @@ under test.
 ## Running it
 The team's file has a line for each person: a name, a role and a token. Role 0 is a viewer, who only
 reads. Role 1 is a member, who also edits, names builds and reports test runs. Role 2 is a reviewer,
-who also confirms links, signs releases, and may unlink or remove what a member can't. A token has to
-be random, and at least 16 bytes long. A shorter one gets `error bad_token`, even if the file lists it.
+who also confirms links, signs releases, and may unlink or remove what a member can't. A token has
+to be random, and at least 16 bytes long. A shorter one gets `error bad_token`, even if the file
+lists it.
 
     stet build
     echo "rita 2 $(openssl rand -hex 16)" > team
@@ -22,6 +23,9 @@ be random, and at least 16 bytes long. A shorter one gets `error bad_token`, eve
 Give it 2 GB of memory or more, and add to that when its log warns that half is used. With less, once
 memory is full, a large report or update may be cut off by a reset. A full server keeps what's left
 for `fail`, so an unlink, a removal or a release gets `error not_saved`, as a new item does.
+
+Data from an older server still opens, with no build and no releases. That server can't open it
+again afterwards, so copy the folder first if you may go back.
 
 Nothing is encrypted, so reach it from other machines through an SSH or TLS tunnel. Connect with any
 client that sends lines, such as `nc 127.0.0.1 9000`. Here, `>` marks what you type:
@@ -129,6 +133,10 @@ Signing changes no card, history or revision, and locks nothing. A release can't
 removed, and an open item that's under no risk shows in it as open. An unknown name gets
 `error no_such_release`.
 
+Releases have no quota, but each keeps its cards in memory, apart from their wordings. One that
+doesn't fit gets `error not_saved`. For the largest trace with the longest ids and names, that's
+about 30 MB, so 2 GB holds nearly 50. Other clients wait about half a second while it's signed.
+
 ### Cards
 A card's first line is `KIND ID FINGERPRINT WORDING`, and the rest are indented:
 
@@ -156,8 +164,7 @@ A reason is `no_safeguard`, `no_test`, `link_unreviewed`, `link_suspect`, `test_
 
 The wordings come first, and the other lines follow in the order in which they happened. They stay
 after the link is made again or the item is removed, and have no quota. Data from a server that
-didn't keep them still opens, with none for what was done then. That server can't open it again
-afterwards, so copy the folder first if you may go back.
+didn't keep them has none for what was done then.
 
 ### Live updates
 After `watch`, lines that begin with `* ` arrive between replies, and you can go on making requests.
@@ -170,18 +177,27 @@ src/meaning.stet defines the terms. The proofs trust the library's store and its
 They start once a request has been parsed, and stop at the text of a card or a total.
 
 **Proved of changes** (src/changes.stet). "Accepted" supposes a role that allows it, and room to save.
-- A confirmation, edit, removal or pass of outdated wording is refused. A refusal changes nothing.
+- A confirmation, edit, removal or pass of outdated wording is refused, and so is a pass that isn't
+  on the current build. A refusal changes nothing.
 - A confirmation of current wording is accepted and counts at once, if the link exists and has under
-  1,000 reviews. So is a pass of a test's current wording, and so is any failure of a test.
+  1,000 reviews. So is a pass of a test's current wording on the current build, and so is any
+  failure of a test.
 - A link is confirmed exactly when one of its reviews saw what both ends say now, byte for byte. Only
   `confirm` adds a review, and a link keeps its reviews until it's unlinked.
 - An edit back to an earlier wording is accepted. If it undoes the last change, just the same links
   are confirmed and the same risks covered as before.
 - An item only loses its wording to an edit or a removal that names that wording. A saved wording is
   never changed or lost.
-- A test only starts to pass by a pass of its current wording, or by an edit back to the very wording
-  of its last run, if that passed. Only `pass` and `fail` change its last run. A failed test stays
-  failed until a pass of its current wording is reported, or it's removed.
+- A test only starts to pass by a pass of its current wording on the current build, or by going back
+  to the very wording or build of its last run, if that passed. Only `pass` and `fail` change its
+  last run. A failed test stays failed, on every build, until a pass of its current wording is
+  reported, or it's removed.
+- Only `build` changes the build, in its sender's name. Naming the current one changes nothing.
+- A release is only signed by a reviewer, in their own name, at the revision that they named and on
+  the current build, with every risk covered. It gets the first error in the table that applies, and
+  is accepted if none does. Signing changes no item, link or history.
+- A release keeps a card for every item, with the kind and the wording that it had. No later change
+  alters or loses a release, or any of its cards or wordings, or adds a card to it.
 - An `add`, `remove`, `link` or `unlink` that's accepted has been done. An item keeps its kind until
   it's removed, its id is never used again, and a new wording is saved in its author's name.
 - A viewer changes nothing. A review can only come from a reviewer, in their own name.
@@ -194,7 +210,8 @@ They start once a request has been parsed, and stop at the text of a card or a t
 
 **Proved of what's shown** (src/coverage.stet, src/cards.stet, src/screen.stet)
 - A card ends with `covered` exactly when it's a risk's and the definition at the top holds, and so
-  never while a test below it is failing. The same goes for `verified` and `passing`.
+  never while a test below it is failing, or last passed on another build. The same goes for
+  `verified` and `passing`.
 - Otherwise it ends with a chain that follows real links, and a reason that's true and that fits the
   kind of item where the chain ends.
 - A card has a line for each link. That says `confirmed` exactly when the link is, and names a review
@@ -220,8 +237,12 @@ That's proved of a new store and of every change, but isn't checked of the data 
 **Only tested**
 - Parsing requests, which error most refusals get, and that a valid `add`, `link`, `remove` or edit
   to new wording is accepted.
-- Which chain a card shows if there are several, its `run` line, and that a wording can't forge a
-  line. Whole cards and totals are compared with a plain model, on random steps in every role.
+- Which chain a card shows if there are several, its `run` line, the `build` line, and that a wording
+  can't forge a line. Whole cards and totals are compared with a plain model, on random steps in
+  every role.
+- That `report RELEASE` sends the very bytes that `report` would have, which is also compared with
+  the model. That `releases` keeps the order of signing, that signing makes no revision, and that a
+  switch of build makes just one.
 - That the cards which are drawn reach the client, that a watcher is woken by each change, and that
   an update is never mixed with a later one.
 - That `history` sends what was recorded, in order and with the right times.
@@ -230,9 +251,10 @@ That's proved of a new store and of every change, but isn't checked of the data 
 - That an acknowledged change survives crashes and disk faults, and that clients who race get
   consistent answers. These are simulated.
 - On the built server: that older data opens, and that when memory is full a test's failure is
-  accepted, while an unlink or a removal isn't. slow/reserve.py, which is run by hand, tries the most
-  unlinks there can be then.
+  accepted, while an unlink, a removal or a release isn't. slow/reserve.py, which is run by hand,
+  tries the most unlinks there can be then.
 - Also on the built server: the largest trace, of 20,000 items of 8,000 bytes and 100,000 links. It
   takes about 220 MB, and a report takes about half a second. Each screen works out its own update,
   so there a change that reaches every risk takes about a quarter of a second for each screen that's
-  watching.
+  watching. test/largest_release.py signs it with the longest ids and names, and reads it back after
+  a crash.
