@@ -17,6 +17,8 @@ There are none.
 11. Once a build is named, no risk shows as covered on a pass from any other build, and no switch of build clears a failure.
 12. A release is only ever signed by a reviewer, at the revision that they named, with every risk covered.
 13. A signed release reads the same for good, byte for byte, whatever happens to the trace afterwards, even after a crash.
+14. The totals count exactly the cards of the whole trace, at the revision on the `coverage` line that follows them.
+15. However a screen reached a revision, it gets the same totals as a report of that revision.
 
 ## Other rules
 - Every link under a risk has to be confirmed, including those to its safeguards, and every linked test has to pass.
@@ -28,6 +30,7 @@ There are none.
 - A release's REVISION is written in digits. A sign, or a number over 2^63 - 1, gets `error bad_request`.
 - Only the last switch of build is kept, apart from the one that each release shows.
 - A release needs a build, at least one risk, and no open risk. Other open items show in it as open. It changes no revision and locks nothing, and releases have no quota.
+- A release has the `totals` line that `report` had as it was signed. One that was signed before there was such a line never gains it, by rule 13.
 - The run that's reported last is the one that counts, so a pass that's sent late replaces a newer failure. If a test passes, is reworded, is run again and is then restored, it needs another run. With no run in between, the old pass counts again.
 - A member may unlink what was never reviewed and leads to no failed test, even if that covers a risk.
 - A reviewer's unlink drops the link's reviews, which is how to take back a confirmation that was a mistake.
