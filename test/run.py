@@ -191,6 +191,40 @@ def check_data_from_before_builds():
         assert Client().lines_of("report V1") == signed
 
 
+SIGNED_BEFORE_TOTALS = """\
+release V1 B1 11 rita 2027-01-07T08:32:33.276Z
+risk R ca978112ca1bbdca "a"
+  link S confirmed ca978112ca1bbdca ca978112ca1bbdca rita 2027-01-07T08:32:33.275Z
+  covered
+requirement S ca978112ca1bbdca "a"
+  link T confirmed ca978112ca1bbdca ca978112ca1bbdca rita 2027-01-07T08:32:33.275Z
+  verified
+test T ca978112ca1bbdca "a"
+  run passed ca978112ca1bbdca rita 2027-01-07T08:32:33.276Z B1
+  passing
+test U ca978112ca1bbdca "a"
+  run failed rita 2027-01-07T08:32:33.276Z
+  open U test_failed
+build B1 rita 2027-01-07T08:32:33.269Z
+coverage 1/1 revision 11
+""".splitlines()
+
+
+def check_data_from_before_totals():
+    """The server that sent no `totals` line signed V1, and read it back as above."""
+    shutil.copytree(os.path.join(os.path.dirname(__file__), "data-before-totals"), "uncounted")
+    with running_server("uncounted"):
+        client = Client()
+        assert client.lines_of("report V1") == SIGNED_BEFORE_TOTALS
+        report = client.lines_of("report")
+        assert client.ask("release V2 11") == "ok"
+        assert client.ask("fail T") == "ok"
+    with running_server("uncounted"):
+        client = Client()
+        assert client.lines_of("report V1") == SIGNED_BEFORE_TOTALS
+        assert client.lines_of("report V2")[1:] == report
+
+
 def check_busy_screens():
     """Fifty screens watch while one test gets every wording that it may have."""
     screens = [Client() for _ in range(50)]
@@ -369,6 +403,7 @@ if __name__ == "__main__":
 
     check_older_data()
     check_data_from_before_builds()
+    check_data_from_before_totals()
 
     with running_server("largest"):
         with timed("225,000 changes"):
