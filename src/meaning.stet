@@ -2,6 +2,7 @@
 // function with the code that they judge.
 import ./coverage { Gap }
 import ./state { Deletion, Kind, Review, Run, State }
+import ./tally { Standing }
 import ./words { Fingerprint, Id, Wording, fingerprint_of }
 
 pub spec fn is_current(state: State, id: Id, seen: Fingerprint) -> Bool {
@@ -103,6 +104,17 @@ pub spec fn is_in_order(state: State, id: Id) -> Bool {
   (is_a(state, id, :risk) and is_covered(state, id))
     or (is_a(state, id, :requirement) and is_verified(state, id))
     or (is_a(state, id, :test) and is_passing(state, id))
+}
+
+// What the item counts as, or none if there's no such item.
+pub spec fn standing_of(state: State, id: Id) -> Standing? {
+  item = state.items.row(id) else return none
+  match item.kind {
+    :risk => if is_covered(state, id) { :covered } else { :open_risk }
+    :requirement => if is_verified(state, id) { :verified } else { :open_requirement }
+    :test if is_passing(state, id) => :passing
+    :test => if has_failed(state, id) { :failed } else { :open_test }
+  }
 }
 
 // The gap's chain starts at the item and follows real links, and its reason is true where it ends.

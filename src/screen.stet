@@ -2,17 +2,13 @@
 // client that falls behind skips to the latest revision, so nothing queues up for it.
 import ./cards { build_line, says_covered }
 import ./coverage { Survey }
-import ./meaning { current_build, is_a, is_covered, is_linked, is_untouched, leads_to }
+import ./meaning { current_build, is_linked, is_untouched, leads_to, standing_of }
 import ./state { State }
+import ./tally { Tally }
 import ./words { Id }
 
 // `revision` is none until it has been shown anything.
-pub type Screen {
-  revision: Int? = none,
-  build: Id? = none,
-  risks: Set<Id> = Set(),
-  covered: Set<Id> = Set(),
-}
+pub type Screen { revision: Int? = none, build: Id? = none, tally: Tally = Tally.new() }
 
 pub fn Screen.new() -> Screen {
   claim result.is_blank()
@@ -21,10 +17,10 @@ pub fn Screen.new() -> Screen {
 }
 
 pub spec fn Screen.is_blank(self) -> Bool {
-  @revision is none and @risks.size == 0 and @covered.size == 0
+  @revision is none and every id: Id { @tally.standing(id) is none }
 }
 
-// It has caught up with this State, and its totals count just the right risks.
+// It has caught up with this State, and it counts every item as what it is.
 pub spec fn Screen.shows(self, state: State) -> Bool {
   @revision == state.revision
     and @build == current_build(state)
@@ -32,8 +28,7 @@ pub spec fn Screen.shows(self, state: State) -> Bool {
 }
 
 spec fn Screen.counts(self, state: State, id: Id) -> Bool {
-  @risks.has(id) == is_a(state, id, :risk)
-    and @covered.has(id) == (is_a(state, id, :risk) and is_covered(state, id))
+  @tally.standing(id) == standing_of(state, id)
 }
 
 pub fn Screen.is_behind(self, state: State) -> Bool {
@@ -58,7 +53,7 @@ pub fn Screen.catch_up<E>(edit self, state: State, send: fn(Str) fails E) -> Tex
   claim if succeeds {
     result
       == build_line(state.build)
-        + "coverage {@covered.size}/{@risks.size} revision {state.revision}\n"
+        + "coverage {@tally.count(:covered)}/{@tally.risks()} revision {state.revision}\n"
   }
 
   // It draws every card at first, and later leaves one out only if nothing behind it has changed.
@@ -81,8 +76,7 @@ pub fn Screen.catch_up<E>(edit self, state: State, send: fn(Str) fails E) -> Tex
       if ids[..at].has(other) {
         @counts(state, other)
       } else {
-        @risks.has(other) == (old @risks).has(other)
-          and @covered.has(other) == (old @covered).has(other)
+        @tally.standing(other) == (old @tally).standing(other)
       }
     }
 
@@ -91,7 +85,8 @@ pub fn Screen.catch_up<E>(edit self, state: State, send: fn(Str) fails E) -> Tex
 
   @revision = state.revision
   @build = state.build?.name
-  build_line(state.build) + cards.coverage_line(@covered.size, @risks.size, state.revision)
+  build_line(state.build)
+    + cards.coverage_line(@tally.count(:covered), @tally.risks(), state.revision)
 }
 
 spec fn was_drawn(id: Id) -> Bool {
@@ -141,22 +136,18 @@ fn Screen.draw(edit self, edit survey: Survey, id: Id) -> Text {
   claim identical(survey.state, old survey.state) and @revision == old @revision
   claim @counts(survey.state, id)
   claim every other: Id {
-    other == id
-      or (@risks.has(other) == (old @risks).has(other)
-        and @covered.has(other) == (old @covered).has(other))
+    other == id or @tally.standing(other) == (old @tally).standing(other)
   }
 
   // The total counts a risk just when its card says so.
-  claim says_covered(result) == @covered.has(id)
+  claim says_covered(result) == (@tally.standing(id) == :covered)
 
-  @risks.swap_remove(id)
-  @covered.swap_remove(id)
-  item = survey.state.items.get(id) else return "removed {id}\n"
-  gap = survey.gap(id)
-  if item.kind is :risk {
-    @risks.add(id)
-    if gap is none { @covered.add(id) }
+  item = survey.state.items.get(id) else {
+    @tally.remove(id)
+    return "removed {id}\n"
   }
 
+  gap = survey.gap(id)
+  @tally.put(id, item, gap)
   cards.card(survey.state, id, item, gap)
 }
