@@ -24,8 +24,8 @@ Give it 2 GB of memory or more, and add to that when its log warns that half is 
 memory is full, a large report or update may be cut off by a reset. A full server keeps what's left
 for `fail`, so an unlink, a removal or a release gets `error not_saved`, as a new item does.
 
-Data from an older server still opens, with no build and no releases. That server can't open it
-again afterwards, so copy the folder first if you may go back.
+Data from an older server still opens, with any build and releases that it has. That server can't
+open it again afterwards, so copy the folder first if you may go back.
 
 Nothing is encrypted, so reach it from other machines through an SSH or TLS tunnel. Connect with any
 client that sends lines, such as `nc 127.0.0.1 9000`. Here, `>` marks what you type:
@@ -83,7 +83,7 @@ A request is one line of UTF-8. Its reply is any number of lines, and ends with 
 | `releases` | Sends `release RELEASE BUILD REVISION NAME TIME` for each, in the order of signing |
 | `show ID` | Sends an item's card |
 | `history ID` | Sends each wording that it has had, oldest first, and then its unlinks and its removal |
-| `report` | Sends every card, and then `coverage COVERED/RISKS revision N` |
+| `report` | Sends every card, the `totals` line, and then `coverage COVERED/RISKS revision N` |
 | `report RELEASE` | Sends that release's line, and then what `report` would have sent as it was signed |
 | `watch` | Starts live updates on this connection |
 | `ping` | Replies `ok`, so a quiet screen can tell that it's still connected |
@@ -107,6 +107,23 @@ closes one for another reason, it tries to send `bye` and `busy`, `idle`, `line_
 
 **If you report test runs:** a `fail` only counts once it gets `ok`, so send it again until it does.
 Screens aren't warned when the disk can't be written, and until then its risks may show as covered.
+
+### Totals
+Each report and update has this line just before its `build` line, or just before its `coverage` line
+while there's no build. It's there even if every number is 0.
+
+    totals verified V/R passing P/T failed F
+
+- R is the number of requirements, and V is how many of their cards end with `verified`.
+- T is the number of tests, and P is how many of their cards end with `passing`.
+- F is the number of tests whose last run failed. A test that hasn't been run, or whose pass is
+  outdated or from another build, is in T alone.
+
+It counts the whole trace at the revision on the `coverage` line, even in an update. Each item counts
+once, whether or not it's under a risk, and a removed one doesn't count.
+
+A release keeps the totals that it was signed with. One that was signed before there was a `totals`
+line has none, since a release reads the same for good.
 
 ### Builds
 A pass gets `error wrong_build`, after any other error, unless it names the current build, or names

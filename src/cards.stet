@@ -6,7 +6,7 @@ import ./meaning {
   explains, fits_its_item, is_a, is_confirmed, is_covered, is_current_review, is_in_order,
   is_layered, is_passing, is_verified, latest_review, wording_of,
 }
-import ./state { Build, Deletion, Item, Kind, Review, Run, Signature, State }
+import ./state { Build, Deletion, Item, Kind, Review, Run, Signature, State, Totals }
 import ./words { Fingerprint, Id, Wording }
 
 // The caller has to prove that the item and the gap are the true ones.
@@ -118,6 +118,11 @@ fn describe_link(status: LinkStatus) -> Text {
 
 fn describe_review(review: Review) -> Text {
   "{review.upper} {review.lower} {signed(review.reviewer)}"
+}
+
+pub fn totals_line(totals: Totals) -> Text {
+  Totals { verified, requirements, passing, tests, failed } = totals
+  "totals verified {verified}/{requirements} passing {passing}/{tests} failed {failed}\n"
 }
 
 pub fn build_line(current: Build?) -> Text {

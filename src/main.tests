@@ -387,9 +387,11 @@ test "only a test can pass or fail" {
   })
 }
 
+const no_totals = "totals verified 0/0 passing 0/0 failed 0"
+
 test "a report has every card, and counts the risks that are covered" {
   with_server(() => {
-    expect ask("vic", "report") == "coverage 0/0 revision 0\nok"
+    expect ask("vic", "report") == "{no_totals}\ncoverage 0/0 revision 0\nok"
     add_covered_risk()
     expect ask("ann", `add risk Q "Underdose"`) == "ok {underdose}"
     expect without_times(ask("vic", "report")) == """
@@ -404,6 +406,7 @@ test "a report has every card, and counts the risks that are covered" {
       test T {bolus} "Bolus"
         run passed {bolus} ann TIME
         passing
+      totals verified 1/1 passing 1/1 failed 0
       coverage 1/2 revision 9
       ok
       """
@@ -489,13 +492,15 @@ test "a screen is sent everything once, and then just the cards that an edit cas
       * test T {limit} "Limit"
       *   run passed {bolus} ann TIME
       *   open T pass_outdated
+      * totals verified 0/1 passing 0/1 failed 0
       * coverage 0/2 revision 10
       """
 
     expect ask("bo", "edit T {limit} \"Bolus\"") == "ok {bolus}"
     expect receive("vic").ends_with("\n* coverage 1/2 revision 11")
     expect ask("rita", "remove Q {underdose}") == "ok"
-    expect receive("vic") == "* removed Q\n* coverage 1/1 revision 12"
+    expect receive("vic")
+      == "* removed Q\n* totals verified 1/1 passing 1/1 failed 0\n* coverage 1/1 revision 12"
   })
 }
 
@@ -513,7 +518,7 @@ test "a screen hears nothing of a change that's refused, isn't saved or makes no
 
 test "a watcher can stay silent for days, and can still make changes" {
   with_server(() => {
-    expect ask("ann", "watch") == "ok\n* coverage 0/0 revision 0"
+    expect ask("ann", "watch") == "ok\n* {no_totals}\n* coverage 0/0 revision 0"
     wait(48h, jumps: 4)
     expect receive("bo") == "bye idle"
     expect ask("ann", "watch\nping") == "ok\nok"
@@ -521,6 +526,7 @@ test "a watcher can stay silent for days, and can still make changes" {
       ok {overdose}
       * risk R {overdose} "Overdose"
       *   open R no_safeguard
+      * {no_totals}
       * coverage 0/1 revision 1
       """
 
@@ -617,8 +623,12 @@ test "a wording can't forge a line of a card or of an update" {
     _ = ask("vic", "watch")
     expect ask("ann", "add risk R {quoted}") == "ok {print}"
     expect ask("bo", "show R") == "risk R {print} {quoted}\n  open R no_safeguard\nok"
-    expect receive("vic")
-      == "* risk R {print} {quoted}\n*   open R no_safeguard\n* coverage 0/1 revision 1"
+    expect receive("vic") == """
+      * risk R {print} {quoted}
+      *   open R no_safeguard
+      * {no_totals}
+      * coverage 0/1 revision 1
+      """
   })
 }
 
@@ -876,6 +886,7 @@ test "a switch of build opens the risks that passed before it, in one update" {
       * test T {bolus} "Bolus"
       *   run passed {bolus} ann TIME
       *   open T pass_other_build
+      * totals verified 0/1 passing 0/1 failed 0
       * build B1 ann TIME
       * coverage 0/1 revision 9
       """
@@ -885,6 +896,7 @@ test "a switch of build opens the risks that passed before it, in one update" {
     expect without_times(receive("vic")) == """
       * risk B1 {underdose} "Underdose"
       *   open B1 no_safeguard
+      * totals verified 0/1 passing 0/1 failed 0
       * build B1 ann TIME
       * coverage 0/2 revision 10
       """
@@ -1022,7 +1034,10 @@ test "an auditor can see which build was tested, who signed it and what they saw
     add_risk_with_two_tests()
 
     // There's no build yet.
-    expect_ending("report", "  passing\ncoverage 1/1 revision 12")
+    expect_ending(
+      "report",
+      "  passing\ntotals verified 1/1 passing 2/2 failed 0\ncoverage 1/1 revision 12",
+    )
     expect ask("rita", "release R1 12") == "error no_build"
     expect ask("rita", "pass TC-1 7692c3ad3540bb80 B1") == "error wrong_build"
     expect ask("vic", "releases") == "ok"
@@ -1078,6 +1093,7 @@ test "an auditor can see which build was tested, who signed it and what they saw
         test TC-2 {cap} "cap"
           run passed {two} max TIME B1
           open TC-2 pass_outdated
+        totals verified 1/1 passing 1/2 failed 0
         build B2 max TIME
         coverage 1/1 revision 24
         """,
@@ -1099,6 +1115,7 @@ test "an auditor can see which build was tested, who signed it and what they saw
       test TC-2 3fc4ccfe745870e2 "two"
         run passed 3fc4ccfe745870e2 max TIME B1
         passing
+      totals verified 1/1 passing 2/2 failed 0
       build B1 max TIME
       coverage 1/1 revision 15
       ok

@@ -5,7 +5,8 @@ import ./meaning {
   has_card, has_every_card, has_same_trace, is_a, is_covered, is_fully_covered, keeps_other_cards,
 }
 import ./refusal { Refusal }
-import ./state { Release, Signature, SignedCard, State }
+import ./state { Release, Signature, SignedCard, State, Totals }
+import ./tally { Tally }
 import ./words { Id }
 
 // `revision` is the one that the reviewer was looking at.
@@ -42,8 +43,8 @@ pub fn sign(edit state: State, name: Id, revision: Int, signer: Signature) {
   if risks.is_empty() or not are_covered(state, risks) { fail Refusal.not_covered }
 
   number = state.releases.size() + 1
-  state.add_release(name, Release { number, build, revision, risks: risks.size, signer })
-  keep_cards(edit state, name)
+  totals = keep_cards(edit state, name)
+  state.add_release(name, Release { number, build, revision, risks: risks.size, signer, totals })
 }
 
 fn risk_ids(state: State) -> List<Id> {
@@ -64,26 +65,30 @@ fn are_covered(state: State, risks: [Id]) -> Bool {
   true
 }
 
-// Each card is saved as it's drawn, since together they can come to 30 MB.
-fn keep_cards(edit state: State, name: Id) {
+// Each card is saved as it's drawn, since together they can come to 30 MB. Returns their totals.
+fn keep_cards(edit state: State, name: Id) -> Totals {
   claim has_every_card(state, name) and keeps_other_cards(old state, state, name)
   claim has_same_trace(old state, state) and identical(state.releases, (old state).releases)
   claim state.is_draft_of(old state)
 
   trace = copy state
-  var survey = Survey(trace)
+  var survey = Survey(trace), tally = Tally.new()
   ids = trace.items.all().keys()
   for at, id in ids {
     invariant every done in ids[..at] { has_card(state, name, done) }
 
     item = trace.items.get(id) else panic("this is one of its keys")
-    body = cards.body(trace, id, item, survey.gap(id))
+    gap = survey.gap(id)
+    tally.put(id, item, gap)
+    body = cards.body(trace, id, item, gap)
     state.add_signed_card(name, id, SignedCard {
       kind: item.kind,
       fingerprint: item.fingerprint,
       body,
     })
   }
+
+  tally.totals()
 }
 
 pub fn release_line(name: Id, release: Release) -> Text {
@@ -99,6 +104,7 @@ pub fn read_back<E>(state: State, name: Id, send: fn(Str) fails E) {
     send(cards.first_line(state, row.key().1, card.kind, card.fingerprint) + card.body)
   }
 
+  if release.totals is some(totals) { send(cards.totals_line(totals)) }
   send(
     build_line(release.build) + cards.coverage_line(release.risks, release.risks, release.revision)
   )

@@ -1,6 +1,6 @@
 // What one client has been shown of the whole trace, and what it needs in order to catch up. A
 // client that falls behind skips to the latest revision, so nothing queues up for it.
-import ./cards { build_line, says_covered }
+import ./cards { build_line, says_covered, totals_line }
 import ./coverage { Survey }
 import ./meaning { current_build, is_linked, is_untouched, leads_to, standing_of }
 import ./state { State }
@@ -52,7 +52,8 @@ pub fn Screen.catch_up<E>(edit self, state: State, send: fn(Str) fails E) -> Tex
 
   claim if succeeds {
     result
-      == build_line(state.build)
+      == totals_line(@tally.totals())
+        + build_line(state.build)
         + "coverage {@tally.count(:covered)}/{@tally.risks()} revision {state.revision}\n"
   }
 
@@ -85,7 +86,8 @@ pub fn Screen.catch_up<E>(edit self, state: State, send: fn(Str) fails E) -> Tex
 
   @revision = state.revision
   @build = state.build?.name
-  build_line(state.build)
+  totals_line(@tally.totals())
+    + build_line(state.build)
     + cards.coverage_line(@tally.count(:covered), @tally.risks(), state.revision)
 }
 

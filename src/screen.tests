@@ -137,7 +137,16 @@ fn Model.risks(self) -> List<Name> { @wordings.keys().filter(name => name.kind()
 
 fn Model.totals(self, revision: Int) -> Text {
   covered = @risks().count(risk => @why_open(risk) is none)
-  "{@build_line}coverage {covered}/{@risks().size} revision {revision}\n"
+  "{@totals_line()}{@build_line}coverage {covered}/{@risks().size} revision {revision}\n"
+}
+
+fn Model.totals_line(self) -> Text {
+  requirements = @wordings.keys().filter(name => name.kind() == "requirement")
+  tests = @wordings.keys().filter(name => name.kind() == "test")
+  verified = requirements.count(name => @card(name).ends_with("  verified\n"))
+  passing = tests.count(name => @card(name).ends_with("  passing\n"))
+  failed = tests.count(name => @has_failed(name))
+  "totals verified {verified}/{requirements.size} passing {passing}/{tests.size} failed {failed}\n"
 }
 
 fn Model.current_review(self, pair: Pair) -> ModelReview? {

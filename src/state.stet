@@ -64,9 +64,19 @@ pub type Deleted = link(upper: Id, lower: Id) | item(id: Id)
 // that item's earlier ones. Its time wouldn't keep them in order, since a clock can be set back.
 pub data Deletion { what: Deleted, by: Signature }
 
+// The numbers on a `totals` line.
+pub data Totals { verified: Int, requirements: Int, passing: Int, tests: Int, failed: Int }
+
 // A reviewer's word for the trace as it stood at one revision, when all of its risks were covered.
 // They're numbered from 1, in the order of signing.
-pub data Release { number: Int, build: Build, revision: Int, risks: Int, signer: Signature }
+pub data Release {
+  number: Int,
+  build: Build,
+  revision: Int,
+  risks: Int,
+  signer: Signature,
+  totals: Totals? = none,  // One that was signed before reports had totals stays without them.
+}
 
 pub data ReleaseIndexes { number: store.Index<Int> }
 

@@ -1,7 +1,7 @@
 // Counts cards by how they end. An item that's counted again replaces its earlier self, so a screen
 // only has to count the cards that may have changed.
 import ./coverage { Gap }
-import ./state { Item }
+import ./state { Item, Totals }
 import ./words { Id }
 
 // An open test hasn't been run, or its pass is outdated or from another build.
@@ -39,5 +39,15 @@ pub fn Tally.remove(edit self, id: Id) {
 pub fn Tally.count(self, standing: Standing) -> Int { @counts.get(standing) else 0 }
 
 pub fn Tally.risks(self) -> Int { @count(:covered) + @count(:open_risk) }
+
+pub fn Tally.totals(self) -> Totals {
+  Totals {
+    verified: @count(:verified),
+    requirements: @count(:verified) + @count(:open_requirement),
+    passing: @count(:passing),
+    tests: @count(:passing) + @count(:failed) + @count(:open_test),
+    failed: @count(:failed),
+  }
+}
 
 pub spec fn Tally.standing(self, id: Id) -> Standing? { @standings.get(id) }

@@ -178,7 +178,11 @@ def check_data_from_before_builds():
     shutil.copytree(os.path.join(os.path.dirname(__file__), "data-before-builds"), "unbuilt")
     with running_server("unbuilt"):
         client = Client()
-        assert client.lines_of("report")[-2:] == ["  open U test_failed", "coverage 1/1 revision 12"]
+        assert client.lines_of("report")[-3:] == [
+            "  open U test_failed",
+            "totals verified 1/1 passing 1/2 failed 1",
+            "coverage 1/1 revision 12",
+        ]
         assert client.deletions("U") == ["unlinked S U rita"]
         assert client.lines_of("releases") == []
         assert client.ask("release V1 12") == "error no_build"
@@ -217,6 +221,7 @@ def check_data_from_before_totals():
         client = Client()
         assert client.lines_of("report V1") == SIGNED_BEFORE_TOTALS
         report = client.lines_of("report")
+        assert report[-3] == "totals verified 1/1 passing 1/2 failed 1"
         assert client.ask("release V2 11") == "ok"
         assert client.ask("fail T") == "ok"
     with running_server("uncounted"):
