@@ -1027,110 +1027,218 @@ test "a release keeps its wordings, with their escapes, after they're edited and
   })
 }
 
+// This leaves the trace at revision 26, on a server that has just been restarted.
+fn test_two_builds_and_sign_each() {
+  expect ask("max", "login max-0123456789abcdef") == "ok max member"
+  expect ask("wall", "login vic-0123456789abcdef") == "ok vic viewer"
+  add_risk_with_two_tests()
+
+  // There's no build yet.
+  expect_ending(
+    "report",
+    "  passing\ntotals verified 1/1 passing 2/2 failed 0\ncoverage 1/1 revision 12",
+  )
+  expect ask("rita", "release R1 12") == "error no_build"
+  expect ask("rita", "pass TC-1 7692c3ad3540bb80 B1") == "error wrong_build"
+  expect ask("vic", "releases") == "ok"
+
+  // Naming one opens the risk, in one update.
+  _ = ask("wall", "watch")
+  expect ask("wall", "build B1") == "error forbidden"
+  for name in ["max", "rita"] { expect ask(name, "build B1") == "ok" }
+  expect_ending("report", "build B1 max TIME\ncoverage 0/1 revision 13")
+  expect_ending("show HAZ-1", "  open HAZ-1 > SRS-1 > TC-1 pass_other_build")
+  whole = ask("vic", "report").trim_suffix("ok").lines().map(line => "* {line}").join("\n")
+  expect receive("wall") == whole
+  expect ask("rita", "release R1 13") == "error not_covered"
+
+  // The tests pass on it, and it's signed.
+  expect ask("max", "pass TC-1 7692c3ad3540bb80") == "error wrong_build"
+  expect ask("max", "pass TC-1 7692c3ad3540bb80 B0") == "error wrong_build"
+  expect ask("max", "pass TC-1 0000000000000000 B0") == "error outdated"
+  expect ask("max", "pass TC-1 {one} B1\npass TC-2 {two} B1") == "ok\nok"
+  expect ask("max", "release R1 15") == "error forbidden"
+  for revision in [14, 16] {
+    expect ask("rita", "release R1 {revision}") == "error outdated"
+  }
+
+  expect ask("rita", "release R1 15") == "ok"
+  expect ask("rita", "release R1 14") == "error id_taken"
+  expect_ending("report", "coverage 1/1 revision 15")
+  as_signed = ask("vic", "report")
+
+  // Going back to a build restores its passes, but not over a failure.
+  expect ask("max", "build B2") == "ok"
+  expect_ending("report", "coverage 0/1 revision 16")
+  expect ask("max", "build B1") == "ok"
+  expect_ending("report", "coverage 1/1 revision 17")
+  expect ask("max", "build B2\nfail TC-1") == "ok\nok"
+  expect ask("max", "pass TC-1 7692c3ad3540bb80 B1") == "error wrong_build"
+  expect ask("max", "build B1") == "ok"
+  expect_ending("show HAZ-1", "  open HAZ-1 > SRS-1 > TC-1 test_failed")
+  expect ask("max", "build B2\npass TC-1 {one} B2") == "ok\nok"
+  expect_ending("show HAZ-1", "  open HAZ-1 > SRS-1 > TC-2 pass_other_build")
+  expect_ending("report", "coverage 0/1 revision 22")
+
+  // An open test that's under no risk is in the release, even after it's removed.
+  (cap, air) = (fingerprint_of("cap"), fingerprint_of("air"))
+  expect ask("max", "edit TC-2 {two} \"cap\"") == "ok {cap}"
+  expect_ending("show TC-2", "  open TC-2 pass_outdated")
+  expect ask("rita", "unlink SRS-1 TC-2\nrelease R0 24\nremove TC-2 {cap}") == "ok\nok\nok"
+  expect ask("rita", "edit HAZ-1 ed8f9f77aa6a20e0 \"air\"") == "ok {air}"
+  expect_ending("report", "coverage 0/1 revision 26")
+  expect_ending(
+    "report R0",
+    """
+      test TC-2 {cap} "cap"
+        run passed {two} max TIME B1
+        open TC-2 pass_outdated
+      totals verified 1/1 passing 1/2 failed 0
+      build B2 max TIME
+      coverage 1/1 revision 24
+      """,
+  )
+
+  expect ask("vic", "report R1").ends_with("\n{as_signed}")
+  expect without_times(ask("vic", "report R1")) == """
+    release R1 B1 15 rita TIME
+    risk HAZ-1 ed8f9f77aa6a20e0 "overdose"
+      link SRS-1 confirmed ed8f9f77aa6a20e0 55ea09e5715d0a8d rita TIME
+      covered
+    requirement SRS-1 55ea09e5715d0a8d "limit"
+      link TC-1 confirmed 55ea09e5715d0a8d 7692c3ad3540bb80 rita TIME
+      link TC-2 confirmed 55ea09e5715d0a8d 3fc4ccfe745870e2 rita TIME
+      verified
+    test TC-1 7692c3ad3540bb80 "one"
+      run passed 7692c3ad3540bb80 max TIME B1
+      passing
+    test TC-2 3fc4ccfe745870e2 "two"
+      run passed 3fc4ccfe745870e2 max TIME B1
+      passing
+    totals verified 1/1 passing 2/2 failed 0
+    build B1 max TIME
+    coverage 1/1 revision 15
+    ok
+    """
+
+  expect without_times(ask("vic", "releases"))
+    == "release R1 B1 15 rita TIME\nrelease R0 B2 24 rita TIME\nok"
+  expect ask("vic", "report HAZ-1") == "error no_such_release"
+
+  reads = "report\nreleases\nreport R1\nreport R0"
+  before = ask("vic", reads)
+  kill()
+  start([])
+  reconnect_team()
+  expect ask("vic", reads) == before
+}
+
 test "an auditor can see which build was tested, who signed it and what they saw" {
+  with_server(test_two_builds_and_sign_each)
+}
+
+// ## Totals
+
+// Expects what the wall was last sent, and a new report, to end with these lines. Returns the
+// first.
+fn expect_totals(totals: Str, build: Str, coverage: Str) -> ignorable Text {
+  lines = "totals {totals}\nbuild {build} max TIME\ncoverage {coverage}"
+  expect_ending("report", lines)
+  updates = without_times(receive("wall"))
+  expect updates.ends_with("\n* {lines.replace("\n", "\n* ")}")
+  updates
+}
+
+test "the totals follow every requirement and test, whether or not it's under a risk" {
   with_server(() => {
+    test_two_builds_and_sign_each()
+    for connection in ["max", "wall"] { close(connection) }
     expect ask("max", "login max-0123456789abcdef") == "ok max member"
     expect ask("wall", "login vic-0123456789abcdef") == "ok vic viewer"
-    add_risk_with_two_tests()
+    (air, limited) = (fingerprint_of("air"), fingerprint_of("limit"))
+    (cap, overdosed) = (fingerprint_of("cap"), fingerprint_of("overdose"))
+    releases = ask("vic", "report R1\nreport R0")
 
-    // There's no build yet.
-    expect_ending(
-      "report",
-      "  passing\ntotals verified 1/1 passing 2/2 failed 0\ncoverage 1/1 revision 12",
-    )
-    expect ask("rita", "release R1 12") == "error no_build"
-    expect ask("rita", "pass TC-1 7692c3ad3540bb80 B1") == "error wrong_build"
-    expect ask("vic", "releases") == "ok"
+    // A report and an update have the line, and a card doesn't.
+    ending = """
+      test TC-1 {one} "one"
+        run passed {one} max TIME B2
+        passing
+      totals verified 1/1 passing 1/1 failed 0
+      build B2 max TIME
+      coverage 0/1 revision 26
+      """
+    expect_ending("report", ending)
+    expect without_times(ask("wall", "watch")).ends_with("\n* {ending.replace("\n", "\n* ")}")
+    expect not ask("vic", "show SRS-1").contains("totals")
 
-    // Naming one opens the risk, in one update.
-    _ = ask("wall", "watch")
-    expect ask("wall", "build B1") == "error forbidden"
-    for name in ["max", "rita"] { expect ask(name, "build B1") == "ok" }
-    expect_ending("report", "build B1 max TIME\ncoverage 0/1 revision 13")
-    expect_ending("show HAZ-1", "  open HAZ-1 > SRS-1 > TC-1 pass_other_build")
-    whole = ask("vic", "report").trim_suffix("ok").lines().map(line => "* {line}").join("\n")
-    expect receive("wall") == whole
-    expect ask("rita", "release R1 13") == "error not_covered"
-
-    // The tests pass on it, and it's signed.
-    expect ask("max", "pass TC-1 7692c3ad3540bb80") == "error wrong_build"
-    expect ask("max", "pass TC-1 7692c3ad3540bb80 B0") == "error wrong_build"
-    expect ask("max", "pass TC-1 0000000000000000 B0") == "error outdated"
-    expect ask("max", "pass TC-1 {one} B1\npass TC-2 {two} B1") == "ok\nok"
-    expect ask("max", "release R1 15") == "error forbidden"
-    for revision in [14, 16] {
-      expect ask("rita", "release R1 {revision}") == "error outdated"
+    // A failure that's under no risk is counted, though every risk is covered.
+    expect ask("rita", "confirm HAZ-1 {air} SRS-1 {limited}") == "ok"
+    for request in [
+      `add requirement SRS-2 "two"`,
+      `add test TC-3 "cap"`,
+      `add test TC-4 "overdose"`,
+      "link SRS-2 TC-1",
+      "link SRS-2 TC-3",
+      "fail TC-3",
+    ] {
+      expect ask("max", request).starts_with("ok")
     }
 
-    expect ask("rita", "release R1 15") == "ok"
-    expect ask("rita", "release R1 14") == "error id_taken"
-    expect_ending("report", "coverage 1/1 revision 15")
-    as_signed = ask("vic", "report")
+    expect_totals("verified 1/2 passing 1/3 failed 1", "B2", "1/1 revision 33")
 
-    // Going back to a build restores its passes, but not over a failure.
+    // A requirement needs its links confirmed, as well as its passes.
+    expect ask("max", "pass TC-3 {cap} B2") == "ok"
+    expect_totals("verified 1/2 passing 2/3 failed 0", "B2", "1/1 revision 34")
+    expect ask("rita", "confirm SRS-2 {two} TC-1 {one}\nconfirm SRS-2 {two} TC-3 {cap}") == "ok\nok"
+    expect_totals("verified 2/2 passing 2/3 failed 0", "B2", "1/1 revision 36")
+
+    // A test with two links counts once, and no edit hides its failure.
+    expect ask("max", "fail TC-1") == "ok"
+    expect_totals("verified 0/2 passing 1/3 failed 1", "B2", "0/1 revision 37")
+    expect ask("max", "edit TC-1 {one} \"air\"") == "ok {air}"
+    expect_totals("verified 0/2 passing 1/3 failed 1", "B2", "0/1 revision 38")
+    expect ask("max", "edit TC-1 {air} \"one\"\npass TC-1 {one} B2") == "ok {one}\nok"
+    expect_totals("verified 2/2 passing 2/3 failed 0", "B2", "1/1 revision 40")
+
+    // A failure counts on every build, and a pass only on its own.
+    expect ask("max", "fail TC-4\nbuild B3") == "ok\nok"
+    expect_totals("verified 0/2 passing 0/3 failed 1", "B3", "0/1 revision 42")
     expect ask("max", "build B2") == "ok"
-    expect_ending("report", "coverage 0/1 revision 16")
-    expect ask("max", "build B1") == "ok"
-    expect_ending("report", "coverage 1/1 revision 17")
-    expect ask("max", "build B2\nfail TC-1") == "ok\nok"
-    expect ask("max", "pass TC-1 7692c3ad3540bb80 B1") == "error wrong_build"
-    expect ask("max", "build B1") == "ok"
-    expect_ending("show HAZ-1", "  open HAZ-1 > SRS-1 > TC-1 test_failed")
-    expect ask("max", "build B2\npass TC-1 {one} B2") == "ok\nok"
-    expect_ending("show HAZ-1", "  open HAZ-1 > SRS-1 > TC-2 pass_other_build")
-    expect_ending("report", "coverage 0/1 revision 22")
+    expect_totals("verified 2/2 passing 2/3 failed 1", "B2", "1/1 revision 43")
 
-    // An open test that's under no risk is in the release, even after it's removed.
-    (cap, air) = (fingerprint_of("cap"), fingerprint_of("air"))
-    expect ask("max", "edit TC-2 {two} \"cap\"") == "ok {cap}"
-    expect_ending("show TC-2", "  open TC-2 pass_outdated")
-    expect ask("rita", "unlink SRS-1 TC-2\nrelease R0 24\nremove TC-2 {cap}") == "ok\nok\nok"
-    expect ask("rita", "edit HAZ-1 ed8f9f77aa6a20e0 \"air\"") == "ok {air}"
-    expect_ending("report", "coverage 0/1 revision 26")
-    expect_ending(
-      "report R0",
-      """
-        test TC-2 {cap} "cap"
-          run passed {two} max TIME B1
-          open TC-2 pass_outdated
-        totals verified 1/1 passing 1/2 failed 0
-        build B2 max TIME
-        coverage 1/1 revision 24
-        """,
-    )
-
-    expect ask("vic", "report R1").ends_with("\n{as_signed}")
-    expect without_times(ask("vic", "report R1")) == """
-      release R1 B1 15 rita TIME
-      risk HAZ-1 ed8f9f77aa6a20e0 "overdose"
-        link SRS-1 confirmed ed8f9f77aa6a20e0 55ea09e5715d0a8d rita TIME
-        covered
-      requirement SRS-1 55ea09e5715d0a8d "limit"
-        link TC-1 confirmed 55ea09e5715d0a8d 7692c3ad3540bb80 rita TIME
-        link TC-2 confirmed 55ea09e5715d0a8d 3fc4ccfe745870e2 rita TIME
-        verified
-      test TC-1 7692c3ad3540bb80 "one"
-        run passed 7692c3ad3540bb80 max TIME B1
-        passing
-      test TC-2 3fc4ccfe745870e2 "two"
-        run passed 3fc4ccfe745870e2 max TIME B1
-        passing
-      totals verified 1/1 passing 2/2 failed 0
-      build B1 max TIME
-      coverage 1/1 revision 15
-      ok
-      """
-
-    expect without_times(ask("vic", "releases"))
-      == "release R1 B1 15 rita TIME\nrelease R0 B2 24 rita TIME\nok"
-    expect ask("vic", "report HAZ-1") == "error no_such_release"
-
-    reads = "report\nreleases\nreport R1\nreport R0"
-    before = ask("vic", reads)
+    // A removed test doesn't count, and a crash changes nothing.
+    expect ask("max", "remove TC-4 {overdosed}") == "ok"
+    update = expect_totals("verified 2/2 passing 2/2 failed 0", "B2", "1/1 revision 44")
+    expect update.starts_with("* removed TC-4\n* totals ")
+    before = ask("vic", "report")
     kill()
     start([])
     reconnect_team()
-    expect ask("vic", reads) == before
+    expect ask("vic", "report") == before
+    expect ask("vic", "report R1\nreport R0") == releases
+  })
+}
+
+test "when several people report runs at once, each update's totals are of its own revision" {
+  with_server(() => {
+    names = ["ann", "bo", "rita"]
+    for name in names {
+      expect ask(name, "add test {name} \"Bolus\"") == "ok {bolus}"
+    }
+
+    _ = ask("vic", "watch")
+    replies = simulate(only: [], () => tasks.map(names, name => ask(name, "fail {name}")))
+    expect replies == ["ok", "ok", "ok"]
+
+    // Each revision after the third is one more failure.
+    endings =
+      receive("vic").split_text("* totals ").list()[1..].map(rest => rest.lines()[..2].join("\n"))
+    expected = List.filled_by(3, n => {
+      "verified 0/0 passing 0/3 failed {n + 1}\n* coverage 0/0 revision {n + 4}"
+    })
+
+    expect endings.all(ending => expected.has(ending)) and endings.last() == expected.last()
   })
 }
 

@@ -31,6 +31,7 @@ def check_largest_release():
         build_longest_report()
         client = Client(*SIGNER)
         report = client.lines_of("report")
+        assert report[-3] == "totals verified 1/7 passing 1/19992 failed 0"
         revision = report[-1].split()[-1]
         with timed("signing the largest release"):
             assert client.ask(f"release {longest('V')} {revision}") == "ok"
@@ -48,6 +49,7 @@ def check_largest_release():
     with running_server("released"):
         screen = Client()
         screen.send("watch")
+        assert screen.next_totals() == "verified 0/7 passing 0/19992 failed 1"
         assert screen.next_coverage() == "0/1"
         client = Client()
         with timed("a switch of build"):

@@ -60,6 +60,9 @@ class Client:
     def next_coverage(self):
         return self.read_through(b"coverage", b"* coverage").split()[-3]
 
+    def next_totals(self):
+        return self.read_through(b"totals", b"* totals").partition("totals ")[2]
+
     def lines_of(self, request):
         """Returns the lines of the reply that come before its `ok`."""
         self.send(request)
@@ -130,12 +133,15 @@ def check_one_edit_opens_every_risk(client):
     screen = Client()
     with timed("a new screen"):
         assert screen.ask("watch") == "ok"
+        assert screen.next_totals() == "verified 10/10 passing 5000/14990 failed 0"
         assert screen.next_coverage() == "5000/5000"
     with timed("an edit that opens every risk"):
         assert client.ask(f'edit T999 {SEEN["T999"]} "new"') == f"ok {fingerprint('new')}"
+        assert screen.next_totals() == "verified 0/10 passing 4999/14990 failed 0"
         assert screen.next_coverage() == "0/5000"
     with timed("a restore that covers them again"):
         client.ask(f'edit T999 {fingerprint("new")} {json.dumps(wording("T999"))}')
+        assert screen.next_totals() == "verified 10/10 passing 5000/14990 failed 0"
         assert screen.next_coverage() == "5000/5000"
 
 
@@ -422,6 +428,7 @@ if __name__ == "__main__":
             assert client.ask("show R0") == "ok"
         with timed("a report"):
             client.send("report")
+            assert client.next_totals() == "verified 10/10 passing 5000/14990 failed 0"
             assert client.next_coverage() == "5000/5000"
             client.read_through(b"ok")
         check_one_edit_opens_every_risk(client)
