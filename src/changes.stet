@@ -1,8 +1,8 @@
 // The changes that a client can ask for. Nothing here waits, so each is made whole or not at all.
 import ./meaning {
-  adds_to_history, current_build, has_every_card, has_failed, has_same_trace, is_a, is_confirmed,
-  is_covered, is_current, is_fully_covered, is_layered, is_linked, is_passing, is_valid, last_run,
-  leads_to_failure, was_reviewed, wording_now, wording_of,
+  adds_to_history, are_totals_of, current_build, has_every_card, has_failed, has_same_trace, is_a,
+  is_confirmed, is_covered, is_current, is_fully_covered, is_layered, is_linked, is_passing,
+  is_valid, last_run, leads_to_failure, was_reviewed, wording_now, wording_of,
 }
 import ./refusal { Refusal }
 import ./releases
@@ -313,6 +313,8 @@ pub fn apply(edit state: State, user: User, now: Moment, change: Change) -> Fing
         and release.revision == state.revision
         and release.build == state.build
         and has_every_card(state, name)
+        and release.totals is some(totals)
+        and are_totals_of(old state, totals)
     }
   }
 

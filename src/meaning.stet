@@ -1,7 +1,7 @@
 // What SPEC.md's words mean, for the claims. These read the saved rows directly, and share no
 // function with the code that they judge.
 import ./coverage { Gap }
-import ./state { Deletion, Kind, Review, Run, State }
+import ./state { Deletion, Kind, Review, Run, State, Totals }
 import ./tally { Standing }
 import ./words { Fingerprint, Id, Wording, fingerprint_of }
 
@@ -166,6 +166,31 @@ spec fn is_reason_true(state: State, gap: Gap) -> Bool {
       and is_current(state, last, seen)
       and run.build != current_build(state)
   }
+}
+
+// ## Totals
+
+// The id of each item, once.
+pub spec fn all_ids(state: State) -> [Id] {
+  claim result.all_distinct(id => id)
+  claim every id: Id { result.has(id) == (state.items.row(id) is not none) }
+
+  state.items.contents().keys()
+}
+
+pub spec fn are_totals_of(state: State, totals: Totals) -> Bool {
+  ids = all_ids(state)
+  totals.requirements == ids.count(id => is_a(state, id, :requirement))
+    and totals.verified == ids.count(id => is_a(state, id, :requirement) and is_verified(state, id))
+    and totals.tests == ids.count(id => is_a(state, id, :test))
+    and totals.passing == ids.count(id => is_a(state, id, :test) and is_passing(state, id))
+    and totals.failed == ids.count(id => is_a(state, id, :test) and has_failed(state, id))
+}
+
+pub spec fn is_coverage_of(state: State, covered: Int, risks: Int) -> Bool {
+  ids = all_ids(state)
+  risks == ids.count(id => is_a(state, id, :risk))
+    and covered == ids.count(id => is_a(state, id, :risk) and is_covered(state, id))
 }
 
 // ## Fingerprints and exact wording

@@ -2,11 +2,12 @@
 import ./cards { build_line, signed }
 import ./coverage { Survey }
 import ./meaning {
-  has_card, has_every_card, has_same_trace, is_a, is_covered, is_fully_covered, keeps_other_cards,
+  are_totals_of, has_card, has_every_card, has_same_trace, is_a, is_covered, is_fully_covered,
+  keeps_other_cards, standing_of,
 }
 import ./refusal { Refusal }
 import ./state { Release, Signature, SignedCard, State, Totals }
-import ./tally { Tally }
+import ./tally { Tally, counts_the_trace }
 import ./words { Id }
 
 // `revision` is the one that the reviewer was looking at.
@@ -29,6 +30,8 @@ pub fn sign(edit state: State, name: Id, revision: Int, signer: Signature) {
       and release.revision == revision
       and release.build == state.build
       and has_every_card(state, name)
+      and release.totals is some(totals)
+      and are_totals_of(old state, totals)
   } else {
     identical(state, old state)
   }
@@ -70,12 +73,16 @@ fn keep_cards(edit state: State, name: Id) -> Totals {
   claim has_every_card(state, name) and keeps_other_cards(old state, state, name)
   claim has_same_trace(old state, state) and identical(state.releases, (old state).releases)
   claim state.is_draft_of(old state)
+  claim are_totals_of(old state, result)
 
   trace = copy state
   var survey = Survey(trace), tally = Tally.new()
   ids = trace.items.all().keys()
   for at, id in ids {
     invariant every done in ids[..at] { has_card(state, name, done) }
+    invariant every other: Id {
+      tally.standing(other) == if ids[..at].has(other) { standing_of(trace, other) } else { none }
+    }
 
     item = trace.items.get(id) else panic("this is one of its keys")
     gap = survey.gap(id)
@@ -88,6 +95,7 @@ fn keep_cards(edit state: State, name: Id) -> Totals {
     })
   }
 
+  proof counts_the_trace(tally, trace)
   tally.totals()
 }
 

@@ -2,9 +2,11 @@
 // client that falls behind skips to the latest revision, so nothing queues up for it.
 import ./cards { build_line, says_covered, totals_line }
 import ./coverage { Survey }
-import ./meaning { current_build, is_linked, is_untouched, leads_to, standing_of }
+import ./meaning {
+  are_totals_of, current_build, is_coverage_of, is_linked, is_untouched, leads_to, standing_of,
+}
 import ./state { State }
-import ./tally { Tally }
+import ./tally { Tally, counts_the_trace }
 import ./words { Id }
 
 // `revision` is none until it has been shown anything.
@@ -22,9 +24,17 @@ pub spec fn Screen.is_blank(self) -> Bool {
 
 // It has caught up with this State, and it counts every item as what it is.
 pub spec fn Screen.shows(self, state: State) -> Bool {
-  @revision == state.revision
-    and @build == current_build(state)
-    and every id: Id { @counts(state, id) }
+  @revision == state.revision and @build == current_build(state) and @tally.is_of(state)
+}
+
+// However two screens reached a State, they have the same totals. A report is a new screen's.
+pub proof fn screens_agree(one: Screen, other: Screen, state: State) {
+  require one.shows(state), other.shows(state)
+
+  claim one.tally.totals() == other.tally.totals()
+
+  counts_the_trace(one.tally, state)
+  counts_the_trace(other.tally, state)
 }
 
 spec fn Screen.counts(self, state: State, id: Id) -> Bool {
@@ -50,9 +60,18 @@ pub fn Screen.catch_up<E>(edit self, state: State, send: fn(Str) fails E) -> Tex
     if succeeds and (old self).shows(earlier) and leads_to(earlier, state) { @shows(state) }
   }
 
+  claim if succeeds and @shows(state) {
+    are_totals_of(state, @tally.totals())
+      and is_coverage_of(state, @tally.count(:covered), @tally.risks())
+  } by {
+    counts_the_trace(@tally, state)
+  }
+
   claim if succeeds {
+    totals = @tally.totals()
     result
-      == totals_line(@tally.totals())
+      == "totals verified {totals.verified}/{totals.requirements} "
+        + "passing {totals.passing}/{totals.tests} failed {totals.failed}\n"
         + build_line(state.build)
         + "coverage {@tally.count(:covered)}/{@tally.risks()} revision {state.revision}\n"
   }
@@ -141,8 +160,10 @@ fn Screen.draw(edit self, edit survey: Survey, id: Id) -> Text {
     other == id or @tally.standing(other) == (old @tally).standing(other)
   }
 
-  // The total counts a risk just when its card says so.
+  // An item is counted as being in order just when its card says so.
   claim says_covered(result) == (@tally.standing(id) == :covered)
+  claim result.ends_with("\n  verified\n") == (@tally.standing(id) == :verified)
+  claim result.ends_with("\n  passing\n") == (@tally.standing(id) == :passing)
 
   item = survey.state.items.get(id) else {
     @tally.remove(id)
