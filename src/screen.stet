@@ -34,7 +34,7 @@ pub proof fn screens_agree(one: Screen, other: Screen, state: State) {
   claim one.tally.totals() == other.tally.totals()
 
   counts_the_trace(one.tally, state)
-  counts_the_trace(other.tally, state)
+  counts_the_trace(other.tally, state)  // So both are the State's own totals.
 }
 
 spec fn Screen.counts(self, state: State, id: Id) -> Bool {
@@ -90,7 +90,6 @@ pub fn Screen.catch_up<E>(edit self, state: State, send: fn(Str) fails E) -> Tex
   var survey = Survey(state)
   ids = @ids_to_draw(state)
   for at, id in ids {
-    invariant identical(survey.state, state)
     invariant every done in ids[..at] { was_drawn(done) }
     invariant every other: Id {
       if ids[..at].has(other) {
