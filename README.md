@@ -22,7 +22,9 @@ lists it.
 
 Give it 2 GB of memory or more, and add to that when its log warns that half is used. With less, once
 memory is full, a large report or update may be cut off by a reset. A full server keeps what's left
-for `fail`, so an unlink, a removal or a release gets `error not_saved`, as a new item does.
+for `fail`, so an unlink, a removal or a release gets `error not_saved`, as a new item does. Each
+screen that's watching takes up to 2.5 MB on a trace of 20,000 items, so allow for that if there are
+hundreds.
 
 Data from an older server still opens, with any build and releases that it has. That server can't
 open it again afterwards, so copy the folder first if you may go back.
@@ -213,8 +215,9 @@ They start once a request has been parsed, and stop at the text of a card or a t
 - A release is only signed by a reviewer, in their own name, at the revision that they named and on
   the current build, with every risk covered. It gets the first error in the table that applies, and
   is accepted if none does. Signing changes no item, link or history.
-- A release keeps a card for every item, with the kind and the wording that it had. No later change
-  alters or loses a release, or any of its cards or wordings, or adds a card to it.
+- A new release keeps a card for every item, with the kind and the wording that it had, and the
+  totals of the whole trace. No later change alters or loses a release, or any of its cards or
+  wordings, or adds a card to it.
 - An `add`, `remove`, `link` or `unlink` that's accepted has been done. An item keeps its kind until
   it's removed, its id is never used again, and a new wording is saved in its author's name.
 - A viewer changes nothing. A review can only come from a reviewer, in their own name.
@@ -225,7 +228,7 @@ They start once a request has been parsed, and stop at the text of a card or a t
 - A link or an item only goes with one new record of who took it out, under the item or under each
   end of the link. Nothing else is recorded, so no refusal is, and no record is changed or lost.
 
-**Proved of what's shown** (src/coverage.stet, src/cards.stet, src/screen.stet)
+**Proved of what's shown** (src/coverage.stet, src/cards.stet, src/tally.stet, src/screen.stet)
 - A card ends with `covered` exactly when it's a risk's and the definition at the top holds, and so
   never while a test below it is failing, or last passed on another build. The same goes for
   `verified` and `passing`.
@@ -234,8 +237,11 @@ They start once a request has been parsed, and stop at the text of a card or a t
 - A card has a line for each link. That says `confirmed` exactly when the link is, and names a review
   of the present wording. A `suspect` one names the latest review.
 - A report draws every card, and its `coverage` line counts exactly the covered risks and all risks.
-- An update's line does too, and it leaves out a card only if nothing that the card is made from has
-  changed. This rests on the check below, and on the store giving a screen its revisions in order.
+  Its `totals` line counts exactly the verified requirements, all requirements, the passing tests,
+  all tests and the failed tests, each item once, at the revision on that `coverage` line.
+- An update's two lines do too, so every screen gets the same totals as a report of that revision.
+  It leaves out a card only if nothing that the card is made from has changed. These rest on the
+  check below, and on the store giving a screen its revisions in order.
 
 **Proved of a connection** (src/talk.stet, src/team.stet)
 - It reaches no saved data until it has signed in. It then has the name that its token was found
@@ -258,8 +264,8 @@ That's proved of a new store and of every change, but isn't checked of the data 
   can't forge a line. Whole cards and totals are compared with a plain model, on random steps in
   every role.
 - That `report RELEASE` sends the very bytes that `report` would have, which is also compared with
-  the model. That `releases` keeps the order of signing, that signing makes no revision, and that a
-  switch of build makes just one.
+  the model, and that a release from before the `totals` line reads as it did. That `releases` keeps
+  the order of signing, that signing makes no revision, and that a switch of build makes just one.
 - That the cards which are drawn reach the client, that a watcher is woken by each change, and that
   an update is never mixed with a later one.
 - That `history` sends what was recorded, in order and with the right times.
