@@ -44,5 +44,5 @@ There are none.
 - Screens aren't warned when the disk can't be written. A `fail` then gets `error not_saved` like any change, and its risks still show as covered until it's sent again and gets `ok`.
 - The team's file is read at startup, so revoking a token takes a restart. The server doesn't start if a name there has two roles, or isn't written like an id.
 - Guesses aren't limited, so a token has to be random. A short one in the team's file gets a warning at startup. If it's the very end of the file, with no line break after it, the file is taken to be cut off and the server doesn't start.
-- One name may have half of the connections that the server has room for. That half is one for each 4 MB of its memory, if it may open enough files. A further login gets `error too_many_connections`.
+- One name may have half of the connections that the server has room for. It has room for one for each 4 MB of its memory, if it may open enough files. A further login gets `error too_many_connections`.
 - A client is disconnected if it takes a minute to log in, is silent for an hour while not watching, or reads nothing for a minute while the server waits to send.
