@@ -196,6 +196,7 @@ src/meaning.stet defines the terms. The proofs trust the library's store and its
 They start once a request has been parsed, and stop at the text of a card or a total.
 
 **Proved of changes** (src/changes.stet). "Accepted" supposes a role that allows it, and room to save.
+A "refusal" is any error but `not_saved` and `maybe_saved`, which are only tested.
 - A confirmation, edit, removal or pass of outdated wording is refused, and so is a pass that isn't
   on the current build. A refusal changes nothing.
 - A confirmation of current wording is accepted and counts at once, if the link exists and has under
@@ -215,9 +216,9 @@ They start once a request has been parsed, and stop at the text of a card or a t
 - A release is only signed by a reviewer, in their own name, at the revision that they named and on
   the current build, with every risk covered. It gets the first error in the table that applies, and
   is accepted if none does. Signing changes no item, link or history.
-- A new release keeps a card for every item, with the kind and the wording that it had, and the
-  totals of the whole trace. No later change alters or loses a release, or any of its cards or
-  wordings, or adds a card to it.
+- A new release saves every item's kind and wording, and the totals of the whole trace. No later
+  change alters, adds to or loses anything that a release saved. That it saves the right links,
+  reviews, runs, verdicts and number of risks is only tested, as is reading it back.
 - An `add`, `remove`, `link` or `unlink` that's accepted has been done. An item keeps its kind until
   it's removed, its id is never used again, and a new wording is saved in its author's name.
 - A viewer changes nothing. A review can only come from a reviewer, in their own name.
@@ -225,27 +226,30 @@ They start once a request has been parsed, and stop at the text of a card or a t
   out of the count. A member can still report that the test has passed.
 - A member is forbidden just the unlinks and removals that are kept for reviewers. Any other unlink
   of a link that exists is accepted.
-- A link or an item only goes with one new record of who took it out, under the item or under each
-  end of the link. Nothing else is recorded, so no refusal is, and no record is changed or lost.
+- Each removal is recorded once in the item's history, and each unlink once at each end, with the
+  name of whoever made it. A refused one isn't recorded, and no record is changed or lost.
 
-**Proved of what's shown** (src/coverage.stet, src/cards.stet, src/tally.stet, src/screen.stet)
+**Proved of what's shown** (src/coverage.stet, src/cards.stet, src/tally.stet, src/screen.stet).
+This is about `show`, `report` and live updates, and not `report RELEASE`.
 - A card ends with `covered` exactly when it's a risk's and the definition at the top holds, and so
   never while a test below it is failing, or last passed on another build. The same goes for
   `verified` and `passing`.
 - Otherwise it ends with a chain that follows real links, and a reason that's true and that fits the
   kind of item where the chain ends.
-- A card has a line for each link. That says `confirmed` exactly when the link is, and names a review
-  of the present wording. A `suspect` one names the latest review.
-- A report draws every card, and its `coverage` line counts exactly the covered risks and all risks.
-  Its `totals` line counts exactly the verified requirements, all requirements, the passing tests,
-  all tests and the failed tests, each item once, at the revision on that `coverage` line.
-- An update's two lines do too, so every screen gets the same totals as a report of that revision.
-  It leaves out a card only if nothing that the card is made from has changed. These rest on the
-  check below, and on the store giving a screen its revisions in order.
+- A card has a line for each link down from its item. That says `confirmed` exactly when the link is,
+  and names a review of the present wording. A `suspect` line names one of the link's reviews. That
+  it's the latest is only tested.
+- A report works out every card, and its `coverage` line counts exactly the covered risks and all
+  risks. Its `totals` line counts exactly the verified requirements, all requirements, the passing
+  tests, all tests and the failed tests, each item once, at the revision on that `coverage` line.
+- An update has the same totals and coverage as a report of its revision, however the screen got
+  there. It leaves out a card only if nothing that the card is made from has changed. Both rest on
+  the check of stamps below, and on the store giving a screen its revisions in order.
 
 **Proved of a connection** (src/talk.stet, src/team.stet)
 - It reaches no saved data until it has signed in. It then has the name that its token was found
-  under, and a role that the team's file gives that name. A token under 16 bytes is refused.
+  under, and a role that the team's file gives that name. It isn't proved that this is the role on
+  the token's own line. A token under 16 bytes is refused.
 - Each change that it makes is the request that was last parsed, made as that user. The reply is only
   `ok` if the store said that the change was saved.
 
@@ -253,8 +257,9 @@ Some of these suppose that every link goes one level down, and that every item's
 That's proved of a new store and of every change, but isn't checked of the data at startup.
 
 **Checked at run time**
-- Each change stamps the items that it touches with a new revision, which is how screens find them.
-  One that didn't would be refused.
+- Each change to an item or a link stamps it with a new revision, and a switch of build makes one
+  too. A change that didn't would be refused. That's how a screen finds what changed, and why a
+  release's REVISION stands for the very trace that the reviewer saw.
 - A wording whose invisible characters have been escaped still decodes to the same text.
 
 **Only tested**
@@ -266,13 +271,13 @@ That's proved of a new store and of every change, but isn't checked of the data 
 - That `report RELEASE` sends the very bytes that `report` would have, which is also compared with
   the model, and that a release from before the `totals` line reads as it did. That `releases` keeps
   the order of signing, that signing makes no revision, and that a switch of build makes just one.
-- That the cards which are drawn reach the client, that a watcher is woken by each change, and that
-  an update is never mixed with a later one.
+- That a report or an update reaches the client whole, that a watcher is woken by each change and
+  told of each removal, and that an update is never mixed with a later one.
 - That `history` sends what was recorded, in order and with the right times.
 - That a good token is let in, and that no token reaches a reply, the log or the saved data.
 - That invisible characters are escaped, and that one name can't take every connection.
-- That an acknowledged change survives crashes and disk faults, and that clients who race get
-  consistent answers. These are simulated.
+- That an acknowledged change survives crashes and disk faults, that nothing has changed after
+  `not_saved`, and that clients who race get consistent answers. These are simulated.
 - On the built server: that older data opens, and that when memory is full a test's failure is
   accepted, while an unlink, a removal or a release isn't. slow/reserve.py, which is run by hand,
   tries the most unlinks there can be then.
