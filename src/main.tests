@@ -276,6 +276,30 @@ test "the server doesn't start if the team's file leaves someone's name or role 
   })
 }
 
+const old_token: Text = "o".repeat(32)
+const new_token: Text = "n".repeat(32)
+
+test "a bad role stops the server, even if another line gives that name a good one" {
+  bad = each("rita 9 {old_token}\n", "rita 3 {old_token}\n", "rita {old_token}\n")
+  good = "rita 2 {new_token}\n"
+  file = each(bad + good, good + bad)
+  scenarios.run(main, autostart: false, files: [("team", file)], () => {
+    server = scenarios.start_command(flags.join(" "))
+    expect server.wait_for_exit(5s) == 2
+
+    message = server.stdout() + server.stderr()
+    expect message.contains("role")
+    expect not message.contains(old_token) and not message.contains(new_token)
+  })
+}
+
+test "one name may have several tokens with the same role" {
+  file = "rita 2 {old_token}\nrita 2 {new_token}\n"
+  scenarios.run(main, settings: flags.map(flag => flag[..]), files: [("team", file)], () => {
+    for token in [old_token, new_token] { expect ask(token, "login {token}") == "ok rita reviewer" }
+  })
+}
+
 test "when several members edit the same wording at once, one wins and the others are told" {
   with_server(() => {
     expect ask("ann", `add risk R "Overdose"`) == "ok {overdose}"
