@@ -300,6 +300,57 @@ test "one name may have several tokens with the same role" {
   })
 }
 
+table WrittenRole | digits: Str  | reply: Str {
+  viewer          | "0"          | "viewer"
+  member          | "1"          | "member"
+  reviewer        | "2"          | "reviewer"
+  padded          | "02"         | "reviewer"
+  next            | "3"          | ""
+  begins_well     | "20"         | ""
+  largest         | "1073741824" | ""
+}
+
+type Holder = ann | rita
+type LineStyle = plain | hashed | spaced | commented_out
+data TeamLine { holder: Holder, role: WrittenRole, style: LineStyle }
+type TeamLines = List<TeamLine> where it.size <= 4
+
+fn TeamLine.text(self, token: Str) -> Text {
+  match @style {
+    :plain => "{@holder} {@role.digits} {token}\n"
+    :hashed => "{@holder} {@role.digits} {hashed(token)}\n"
+    :spaced => "\n \t{@holder}\t{@role.digits}  {token} \r\n"
+    :commented_out => " # {@holder} {@role.digits} {token}\n"
+  }
+}
+
+fn nth_token(n: Int) -> Text { "{n}-0123456789abcdef" }
+
+test "a token signs in with the role on its own line, or else the server doesn't start" (
+  lines: TeamLines,
+  has_byte_order_mark: Bool,
+) {
+  set_time_limit(120s)
+  var file: Text = if has_byte_order_mark { "\u{feff}# The team\n" } else { "# The team\n" }
+  for n, line in lines { file.add(line.text(nth_token(n))) }
+
+  listed = lines.filter(line => line.style is not :commented_out)
+  is_sound = listed.all(line => line.role.reply != "")
+    and listed.all(a => listed.all(b => a.holder != b.holder or a.role.reply == b.role.reply))
+  scenarios.run(main, autostart: false, files: [("team", file)], () => {
+    exit_code = scenarios.start_command(flags.join(" ")).wait_for_exit(1s)
+    expect exit_code == if is_sound { none } else { some(2) }
+    if not is_sound { return }
+
+    for n, line in lines {
+      expect log_in_from("", nth_token(n)) == match line.style {
+        :commented_out => "error bad_token"
+        else => "ok {line.holder} {line.role.reply}"
+      }
+    }
+  })
+}
+
 test "when several members edit the same wording at once, one wins and the others are told" {
   with_server(() => {
     expect ask("ann", `add risk R "Overdose"`) == "ok {overdose}"
