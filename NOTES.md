@@ -19,6 +19,7 @@ There are none.
 13. A signed release reads the same for good, byte for byte, whatever happens to the trace afterwards, even after a crash.
 14. The totals count exactly the cards of the whole trace, at the revision on the `coverage` line that follows them.
 15. However a screen reached a revision, it gets the same totals as a report of that revision.
+16. A token only ever signs in with the role on its own line.
 
 ## Other rules
 - Every link under a risk has to be confirmed, including those to its safeguards, and every linked test has to pass.

@@ -14,7 +14,9 @@ The team's file has a line for each person: a name, a role and a token. Role 0 i
 reads. Role 1 is a member, who also edits, names builds and reports test runs. Role 2 is a reviewer,
 who also confirms links, signs releases, and may unlink or remove what a member can't. A token has
 to be random, and at least 16 bytes long. A shorter one gets `error bad_token`, even if the file
-lists it.
+lists it. A name may have several tokens, all with the same role. If any line doesn't give the role
+0, 1 or 2, the server exits with 2. To revoke a token, delete its line or put `#` before it, and
+restart the server.
 
     stet build
     echo "rita 2 $(openssl rand -hex 16)" > team
@@ -248,8 +250,8 @@ This is about `show`, `report` and live updates, and not `report RELEASE`.
 
 **Proved of a connection** (src/talk.stet, src/team.stet)
 - It reaches no saved data until it has signed in. It then has the name that its token was found
-  under, and a role that the team's file gives that name. It isn't proved that this is the role on
-  the token's own line. A token under 16 bytes is refused.
+  under, and a role that the team's file gives that name. That this is the role on the token's own
+  line is only tested. A token under 16 bytes is refused.
 - Each change that it makes is the request that was last parsed, made as that user. The reply is only
   `ok` if the store said that the change was saved.
 
@@ -274,7 +276,8 @@ That's proved of a new store and of every change, but isn't checked of the data 
 - That a report or an update reaches the client whole, that a watcher is woken by each change and
   told of each removal, and that an update is never mixed with a later one.
 - That `history` sends what was recorded, in order and with the right times.
-- That a good token is let in, and that no token reaches a reply, the log or the saved data.
+- That a good token is let in with the role on its own line, and that a bad role stops the server, on
+  random team files. That no token reaches a reply, the log or the saved data.
 - That invisible characters are escaped, and that one name can't take every connection.
 - That an acknowledged change survives crashes and disk faults, that nothing has changed after
   `not_saved`, and that clients who race get consistent answers. These are simulated.

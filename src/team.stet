@@ -1,5 +1,7 @@
 // Who may sign in, and in which role.
+import io
 import net
+import system
 import server/auth_throttle
 import server/config
 import ./refusal { Refusal }
@@ -21,7 +23,19 @@ pub type Team { tokens: config.Tokens, users: Map<Text, User> }
   }
 
 pub fn read(file: Path) -> Team {
-  tokens = config.tokens_from_file(file)
+  contents = io.read(file) catch failure {
+    fail config.invalid("--team", "the file can't be read: {failure.reason}")
+  }
+
+  tokens = with Fs = AlreadyRead { contents } { config.tokens_from_file(file) }
+
+  // The library takes any number for a role, and can't list the roles that it found.
+  for index, line in contents.utf8_lossy().trim_prefix("\u{feff}").lines() {
+    if not is_comment_or_blank(line) and not gives_role(line) {
+      fail config.invalid("--team", "the role on line {index + 1} isn't 0, 1 or 2")
+    }
+  }
+
   var users = Map<Text, User>()
   for role in Role.all {
     for name in tokens.names_with(role.number) {
@@ -36,11 +50,34 @@ pub fn read(file: Path) -> Team {
     }
   }
 
-  if not tokens.names().all(name => users.has(name)) {
-    fail config.invalid("--team", "a role isn't 0, 1 or 2")
+  Team { tokens, users }
+}
+
+fn is_comment_or_blank(line: Str) -> Bool { line.is_blank() or line.trim().starts_with("#") }
+
+fn gives_role(line: Str) -> Bool {
+  Role.all.any(role => line.words().get(1)?.to_int() == role.number)
+}
+
+// Gives the library the very bytes that are checked here. A second read could find others, or none
+// if the file is a pipe.
+type AlreadyRead { contents: List<u8> }
+
+AlreadyRead is Fs {
+  fn read(self, _at: system.At, max_bytes: Int) -> Fs.read {
+    if @contents.size <= max_bytes { :ok(@contents) } else { :failed(:too_large) }
   }
 
-  Team { tokens, users }
+  forward begin,
+    write,
+    list,
+    list_with_stat,
+    stat_path,
+    prefetch,
+    mkdir,
+    mkdir_above,
+    rename,
+    remove
 }
 
 const min_token_size = 16

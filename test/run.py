@@ -380,6 +380,26 @@ def check_nobody_takes_over_half_of_the_connections(token):
             hang_up(screen, last_line)
 
 
+def check_team_from_a_pipe():
+    """A pipe can only be read once, and its roles are checked like a file's."""
+    for old_role, exit_code in [(2, 0), (9, 2)]:
+        server = subprocess.Popen(
+            [os.environ["PROGRAM"], "--listen", f"127.0.0.1:{PORT}", "--data", "piped"]
+            + ["--team", "/dev/stdin"],
+            stdin=subprocess.PIPE,
+            stdout=subprocess.PIPE,
+        )
+        try:
+            server.stdin.write(f"rita {old_role} {LONG_TOKEN}\nrita 2 {TOKEN}\n".encode())
+            server.stdin.close()
+            if server.stdout.readline().startswith(b"listening"):
+                Client(LONG_TOKEN)
+                server.terminate()
+            assert server.wait(10) == exit_code
+        finally:
+            server.kill()
+
+
 def write_team():
     with open("team", "w") as team:
         team.write(f"rita 2 {TOKEN}\n{LONG_NAME} 1 {LONG_TOKEN}\nvic 0 {VIEWER_TOKEN}\n")
@@ -388,6 +408,7 @@ def write_team():
 
 if __name__ == "__main__":
     write_team()
+    check_team_from_a_pipe()
 
     # This much memory has room for 16 connections.
     with running_server("crowded", STET_MEMORY="64M"), timed("taking every connection"):
