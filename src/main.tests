@@ -1344,3 +1344,64 @@ test "with the memory full, an unlink, a removal or a release is refused, but no
     expect ask("rita", "unlink R S\nremove U {bolus}") == "ok\nok"
   })
 }
+
+// ## A line that's cut short
+
+const print_of_a = fingerprint_of("a")
+const login_as_max = "login max-0123456789abcdef"
+
+// HAZ-1 > SRS-1 > TC-1 is covered on the build B1, at revision 9.
+fn add_small_trace() {
+  for request in [
+    `add risk HAZ-1 "a"`,
+    `add requirement SRS-1 "a"`,
+    `add test TC-1 "a"`,
+    "link HAZ-1 SRS-1",
+    "link SRS-1 TC-1",
+    "confirm HAZ-1 {print_of_a} SRS-1 {print_of_a}",
+    "confirm SRS-1 {print_of_a} TC-1 {print_of_a}",
+    "build B1",
+    "pass TC-1 {print_of_a} B1",
+  ] {
+    expect ask("rita", request).starts_with("ok")
+  }
+}
+
+// Sends the input on a new connection, and closes that side after the pause. Returns all that the
+// server sent before it closed its own.
+fn pipe_in(input: [u8], pause: Duration = 0s) -> Text {
+  :ok(socket) = Net.connect("127.0.0.1", 8090) else panic("the server is listening")
+  expect Net.write(socket, input) is :sent
+  wait(pause)
+  Net.shutdown(socket)
+
+  var received = List<u8>()
+  while Net.read(socket, edit received, 4_096) is :ok(_) {}
+  received.utf8_lossy()
+}
+
+test "a last line with no line break isn't carried out, and its sender is told" {
+  with_server(() => {
+    add_small_trace()
+    expect pipe_in("{login_as_max}\nfail TC-1") == "ok max member\nerror incomplete_line\n"
+    expect pipe_in("{login_as_max}\nwatch\nfail TC-1").ends_with("\nerror incomplete_line\n")
+    expect pipe_in(login_as_max) == "error incomplete_line\n"
+    expect_ending("report", "coverage 1/1 revision 9")
+  })
+}
+
+test "a client that closes its side after a whole line, or none, gets no error" {
+  with_server(() => {
+    add_small_trace()
+    expect pipe_in("{login_as_max}\nfail TC-1\n") == "ok max member\nok\n"
+    expect_ending("report", "coverage 0/1 revision 10")
+    expect pipe_in("") == ""
+  })
+}
+
+test "what a browser sends gets no reply, even if it doesn't end with a line break" {
+  with_server(() => {
+    expect pipe_in("POST / HTTP/1.1\r\nhost: a\r\n\r\n{login_as_max}") == ""
+    expect pipe_in([0x16, 3, 1, 2, 0, 1, 0, 1, 0xfc, 3, 3]) == ""
+  })
+}
