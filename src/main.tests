@@ -1399,6 +1399,29 @@ test "a client that closes its side after a whole line, or none, gets no error" 
   })
 }
 
+test "wherever a client's input is cut, each line that it began gets one reply" {
+  set_time_limit(120s)
+  pause = each(0s, 1s)
+  script = "{login_as_max}\r\nfail TC-12\nshow µ\nwatch\nfail TC-12\r\nping\n".bytes
+  replies = ["ok max member", "ok", "error bad_request", "ok", "ok", "ok"]
+  with_server(() => {
+    add_small_trace()
+    expect ask("rita", `add test TC-12 "a"`) == "ok {print_of_a}"
+    for size in 0..=script.size {
+      input = script[..size]
+      var expected = copy replies[..input.count(byte => byte == '\n')]
+      if size > 0 and not input.ends_with("\n") { expected.push("error incomplete_line") }
+
+      lines = pipe_in(input, pause).lines()
+      expect lines.filter(line => not line.starts_with("* ")) == expected
+      if expected.last() == "error incomplete_line" { expect lines.last() == expected.last() }
+    }
+
+    // The start of `fail TC-12` was never taken for a request of its own.
+    expect_ending("show TC-1", "  passing")
+  })
+}
+
 test "what a browser sends gets no reply, even if it doesn't end with a line break" {
   with_server(() => {
     expect pipe_in("POST / HTTP/1.1\r\nhost: a\r\n\r\n{login_as_max}") == ""
