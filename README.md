@@ -73,6 +73,9 @@ Editing TC-1 back to "26 units" would cover the risk again, with no new review.
 A request is one line of UTF-8. Its reply is any number of lines, and ends with one that begins with
 `ok` or `error`. A change gets `ok` once it's on disk.
 
+Even the last line needs its line break. If you close your side with part of a line sent, that part
+isn't carried out, and gets `error incomplete_line` after the replies to your whole lines.
+
 | Request | What it does |
 |-|-|
 | `login TOKEN` | Signs in. It has to be the first line |
@@ -266,7 +269,7 @@ That's proved of a new store and of every change, but isn't checked of the data 
 
 **Only tested**
 - Parsing requests, which error most refusals get, and that a valid `add`, `link`, `remove` or edit
-  to new wording is accepted.
+  to new wording is accepted. That part of a line is refused, wherever a session is cut.
 - Which chain a card shows if there are several, its `run` line, the `build` line, and that a wording
   can't forge a line. Whole cards and totals are compared with a plain model, on random steps in
   every role.

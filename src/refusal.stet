@@ -2,6 +2,7 @@
 pub type Refusal =
   | unknown_command       // There's no such command.
   | bad_request           // An argument is missing, extra or malformed.
+  | incomplete_line       // The client closed its side before the line's line break.
   | login_first           // A connection has to begin with `login`.
   | bad_token             // The token isn't in the team's file, or is under 16 bytes.
   | try_later             // The token couldn't be checked.

@@ -44,7 +44,10 @@ pub fn handle_connection(edit connection: listener.Connection, team: Team) {
   }
 
   connection.mark_idle()
-  greeting = connection.read_line(protocol.max_login_size)
+  greeting = connection.read_line(protocol.max_login_size) catch :closed {
+    return refuse_partial_line(edit connection)
+  }
+
   user = team.sign_in(connection.socket, protocol.parse_login(greeting)) catch reason {
     return connection.send("error {reason.name}\n")
   }
@@ -54,7 +57,14 @@ pub fn handle_connection(edit connection: listener.Connection, team: Team) {
 
   connection.send("ok {user.name} {user.role.name}\n")
   connection.idle_timeout = 1h
-  serve_requests(edit connection, user)
+  serve_requests(edit connection, user) catch :closed { refuse_partial_line(edit connection) }
+}
+
+// What a client sent after its last line break may have been cut short, so it's never carried out.
+fn refuse_partial_line(edit connection: listener.Connection) {
+  // This fails if there's nothing left, or if it was the listener that shut out a browser.
+  _ = connection.read_some(1)
+  connection.send("error {Refusal.incomplete_line.name}\n")
 }
 
 fn serve_requests(edit connection: listener.Connection, user: User) {
