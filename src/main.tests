@@ -6,8 +6,8 @@ import sha256
 import tasks
 import server/listener
 import server/scenarios {
-  checkpoint, close, kill, move_clock, power_loss, send_sigterm, set_disk_fault, start, wait,
-  write_bytes,
+  becomes_true, checkpoint, close, kill, move_clock, power_loss, send_sigterm, set_disk_fault,
+  start, wait, write_bytes,
 }
 import ./words { Wording, fingerprint_of }
 
@@ -1426,5 +1426,108 @@ test "what a browser sends gets no reply, even if it doesn't end with a line bre
   with_server(() => {
     expect pipe_in("POST / HTTP/1.1\r\nhost: a\r\n\r\n{login_as_max}") == ""
     expect pipe_in([0x16, 3, 1, 2, 0, 1, 0, 1, 0xfc, 3, 3]) == ""
+  })
+}
+
+// ## Changes that are left in doubt
+
+// The disk refuses to sync, and also its next few truncations, which would undo an unsynced change.
+fn break_disk(truncations: Int) {
+  set_disk_fault(:error)
+  for _ in 0..truncations { Disk.truncate_and_reopen.answer_next(:failed(:other)) }
+}
+
+fn ask_until_ok(request: Str) {
+  expect becomes_true(1m, () => ask("rita", request).starts_with("ok"))
+}
+
+fn look() -> Text { ask("vic", "report\nreleases\nhistory TC-1") }
+
+type Ending = killed | stopped | power_lost
+
+fn restart(ending: Ending) {
+  match ending {
+    :killed => kill()
+    :stopped => send_sigterm()
+    :power_lost => power_loss()
+  }
+
+  start([])
+  reconnect_team()
+}
+
+test "naming the current build isn't acknowledged while a switch may still come back" {
+  with_server(() => {
+    add_small_trace()
+    break_disk(truncations: 3)
+    expect ask("rita", "build B2") == "error maybe_saved"
+    expect ask("rita", "build B1") == "error not_saved"
+
+    set_disk_fault(:ok)
+    ask_until_ok("build B1")
+    expect_ending("report", "build B1 rita TIME\ncoverage 1/1 revision 9")
+    before = ask("vic", "report")
+    restart(:killed)
+    expect ask("vic", "report") == before
+  })
+}
+
+test "once any later change gets ok, no restart alters what became of one that was in doubt" {
+  set_time_limit(120s)
+  doubtful = each("build B2", "fail TC-1", "unlink SRS-1 TC-1", "release V1 9")
+  later = each(
+    "build B1",
+    "confirm HAZ-1 {print_of_a} SRS-1 {print_of_a}",
+    "edit TC-1 {print_of_a} \"a\"",
+    `add test TC-2 "a"`,
+  )
+
+  with_server(() => {
+    add_small_trace()
+    break_disk(truncations: each(0, 2))
+    expect ask("rita", doubtful) == "error maybe_saved"
+
+    set_disk_fault(:ok)
+    ask_until_ok(later)
+    before = look()
+    restart(each(Ending.all))
+    expect look() == before
+  })
+}
+
+test "a change that's in doubt may come back whole at a restart, and a look then settles it" {
+  with_server(() => {
+    add_small_trace()
+    report = ask("vic", "report")
+    break_disk(truncations: 1)
+    expect ask("rita", "release V1 9") == "error maybe_saved"
+    expect ask("vic", "releases") == "ok"
+
+    kill()
+    set_disk_fault(:ok)
+    start([])
+    reconnect_team()
+    expect ask("vic", "report V1") == ask("vic", "releases").trim_suffix("ok") + report
+
+    before = look()
+    restart(each(Ending.all))
+    expect look() == before
+  })
+}
+
+// A release is signed in a task of its own, so it's also in doubt if that task is stopped.
+test "whatever fails, a look after an ok that altered nothing is still true after a restart" {
+  set_time_limit(120s)
+  doubtful = each("fail TC-1", "release V1 9")
+  with_server(() => {
+    add_small_trace()
+    (later_reply, seen) = simulate(() => {
+      _ = ask("rita", doubtful)
+      reply = ask("ann", "build B1")
+      (reply, look())
+    })
+
+    restart(each(Ending.killed, Ending.power_lost))
+    if later_reply == "ok" and seen.ends_with("\nok") { expect look() == seen }
   })
 }
