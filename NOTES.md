@@ -20,6 +20,7 @@ There are none.
 14. The totals count exactly the cards of the whole trace, at the revision on the `coverage` line that follows them.
 15. However a screen reached a revision, it gets the same totals as a report of that revision.
 16. A token only ever signs in with the role on its own line.
+17. Once a later change has got `ok`, no restart alters what became of one that got `maybe_saved`.
 
 ## Other rules
 - Every link under a risk has to be confirmed, including those to its safeguards, and every linked test has to pass.

@@ -106,7 +106,7 @@ leads to a failed test. A link does that if its lower end is a test whose last r
 requirement that's linked to one. A member gets `error forbidden`, which comes after `no_such_item`
 and `no_such_link`, and before `outdated` and `still_linked`.
 
-After any error nothing has changed, except that after `maybe_saved` you have to look.
+After any error nothing has changed, except perhaps after `maybe_saved` (below).
 `not_saved` means that the disk failed or the server is out of room, and src/refusal.stet lists the
 rest. The server closes the connection after a failed login or a line that isn't a command. When it
 closes one for another reason, it tries to send `bye` and `busy`, `idle`, `line_too_long` or
@@ -114,6 +114,16 @@ closes one for another reason, it tries to send `bye` and `busy`, `idle`, `line_
 
 **If you report test runs:** a `fail` only counts once it gets `ok`, so send it again until it does.
 Screens aren't warned when the disk can't be written, and until then its risks may show as covered.
+
+### After `maybe_saved`
+The disk couldn't say whether it has the change. It may still appear, whole, at a restart, even if a
+look doesn't show it now. That lasts until a later change gets `ok`, even one that alters nothing.
+After that `ok`, or after a restart, a look settles it. An error settles nothing.
+
+- If you still want the change, send it again for as long as it gets `not_saved` or `maybe_saved`. If
+  it then gets another error, such as `id_taken`, go on as below, since the first try may have done it.
+- Otherwise, send a change that alters nothing until it gets `ok`, and then look. An `edit` of any
+  item to the wording that it has now will do.
 
 ### Totals
 Each report and update has this line just before its `build` line, or just before its `coverage` line
@@ -283,7 +293,8 @@ That's proved of a new store and of every change, but isn't checked of the data 
   random team files. That no token reaches a reply, the log or the saved data.
 - That invisible characters are escaped, and that one name can't take every connection.
 - That an acknowledged change survives crashes and disk faults, that nothing has changed after
-  `not_saved`, and that clients who race get consistent answers. These are simulated.
+  `not_saved`, and that clients who race get consistent answers. That a later `ok` or a restart
+  settles a change that got `maybe_saved`. These are simulated.
 - On the built server: that older data opens, and that when memory is full a test's failure is
   accepted, while an unlink, a removal or a release isn't. slow/reserve.py, which is run by hand,
   tries the most unlinks there can be then.
