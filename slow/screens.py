@@ -1,0 +1,79 @@
+#!/usr/bin/env python3
+"""Checks that every screen gets its update with 2 GB: 250 on a wide trace, and 60 on a full server.
+
+It takes about five minutes, and 3 GB of disk:
+
+    stet build && PROGRAM=$PWD/tmp/main PORT=9000 slow/screens.py
+"""
+import concurrent.futures
+import itertools
+import os
+import sys
+import tempfile
+
+sys.path.insert(0, os.path.join(os.path.dirname(os.path.abspath(__file__)), "..", "test"))
+from run import LONG_NAME, LONG_TOKEN, Client, running_server, timed, write_team
+from traces import Reader, add, add_wide_trace, cover, named
+
+MEMBER = (LONG_TOKEN, f"ok {LONG_NAME} member")
+
+
+def open_screens(count):
+    return [Reader().send("watch").read_through("* coverage") for _ in range(count)]
+
+
+def check_update(screens, member, request, totals, coverage):
+    with concurrent.futures.ThreadPoolExecutor(len(screens)) as pool:
+        updated = pool.map(lambda screen: screen.read_through("* coverage"), screens)
+        assert member.ask(request) == "ok"
+        for screen in updated:
+            assert screen.last_lines(3)[::2] == [f"* totals {totals}", f"* coverage {coverage}"]
+
+
+def check_failure_on_a_wide_trace():
+    add_wide_trace("HAZ-1", named("SRS", 5), named("TC", 19_994))
+    screens = open_screens(250)
+    totals = "verified 0/5 passing 19993/19994 failed 1"
+    check_update(screens, Client(*MEMBER), "fail TC-0", totals, "0/1 revision 239946")
+    for screen in screens:
+        screen.send("ping").read_through("ok")
+
+
+def check_screens_on_a_full_server():
+    risks, requirements, tests = named("HAZ", 2_000), named("SRS", 6_000), named("TC", 12_000)
+    links = [
+        (upper, lowers[(5 * n + k) % len(lowers)])
+        for uppers, lowers in [(risks, requirements), (requirements, tests)]
+        for n, upper in enumerate(uppers)
+        for k in range(5)
+    ]
+    add(risks, requirements, tests, links)
+    cover(tests, links)
+    reviewer, member = Client(), Client(*MEMBER)
+    replies = (reviewer.ask(f"release V{n} 112001") for n in itertools.count())
+    assert next(reply for reply in replies if reply != "ok") == "error not_saved"
+
+    screens = open_screens(60)
+    totals = "verified 0/6000 passing 0/12000 failed"
+    check_update(screens, member, "build B2", f"{totals} 0", "0/2000 revision 112002")
+    assert reviewer.lines_of("report")[-1] == "coverage 0/2000 revision 112002"
+    check_update(screens, member, "fail TC-0", f"{totals} 1", "0/2000 revision 112003")
+
+    # The first screen that isn't served is told why.
+    refusals = ("bye busy", "error too_many_connections")
+    while screens[-1].last_lines(1)[0] not in refusals:
+        screens.append(Reader())
+        if screens[-1].last_lines(1)[0] == "ok vic viewer":
+            screens[-1].send("watch").read_through("* coverage", *refusals)
+    assert member.ask("fail TC-1") == "ok"
+
+
+with tempfile.TemporaryDirectory() as folder:
+    os.chdir(folder)
+    write_team()
+    with running_server("wide", STET_MEMORY="2G"), timed("250 screens on a wide trace"):
+        check_failure_on_a_wide_trace()
+    with running_server("full", STET_MEMORY="2G"), timed("60 screens on a full server"):
+        check_screens_on_a_full_server()
+
+print("ok")
