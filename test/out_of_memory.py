@@ -1,0 +1,58 @@
+#!/usr/bin/env python3
+"""Asks a small server for more long replies than it has the memory for."""
+import concurrent.futures
+import socket
+import time
+
+from run import LONG_TOKEN, SIGNER, VIEWER_TOKEN, Client
+from run import fingerprint, running_server, wording, write_team
+from traces import Reader, add, named
+
+REQUIREMENTS, TESTS = named("SRS", 19_999, id_size=64), named("TC", 1, id_size=64)
+
+
+def read_rest(reader):
+    """Returns the lines up to a `coverage` line, or the server's close. A reset fails the test."""
+    lines = []
+    with reader.socket, reader.socket.makefile("rb") as received:
+        for line in received:
+            lines.append(line.decode())
+            if line.startswith((b"coverage", b"* coverage")):
+                break
+    return lines
+
+
+def check_each_is_served_or_told(request):
+    client = Client()
+    readers = [Reader(token) for token in [VIEWER_TOKEN, LONG_TOKEN, SIGNER[0]] * 7]
+    whole = read_rest(Reader().send(request))
+    for reader in readers:
+        reader.send(request)
+
+    # The failure comes once each reply has begun, and while none of them is being read.
+    deadline = time.monotonic() + 30
+    for reader in readers:
+        while reader.socket.recv(4, socket.MSG_PEEK) == b"ok\n":
+            assert time.monotonic() < deadline, "a screen got neither an update nor a `bye`"
+            time.sleep(0.01)
+    assert client.ask(f"fail {TESTS[0]}") == "ok"
+
+    with concurrent.futures.ThreadPoolExecutor(len(readers)) as pool:
+        replies = list(pool.map(read_rest, readers))
+    cut_short = [lines for lines in replies if lines != whole]
+    for lines in cut_short:
+        assert lines == whole[: len(lines) - 1] + ["bye busy\n"], lines[-2:]
+    assert 0 < len(cut_short) < len(replies), "this no longer tests a shortage of memory"
+
+
+write_team()
+with running_server("data"):
+    add([], REQUIREMENTS, TESTS, [(requirement, TESTS[0]) for requirement in REQUIREMENTS])
+
+    # These wordings leave room for the replies of only some of the readers.
+    client, seen = Client(), fingerprint("a")
+    for n in range(5_000):
+        seen = client.ask(f'edit {TESTS[0]} {seen} "{wording(str(n))}"').split()[1]
+for request in ["watch", "report", "ping\nreport\nping"]:
+    with running_server("data", STET_MEMORY="96M"):
+        check_each_is_served_or_told(request)
