@@ -9,42 +9,75 @@ import ./meaning {
 import ./state { Build, Deletion, Item, Kind, Review, Run, Signature, State, Totals }
 import ./words { Fingerprint, Id, Wording }
 
-// The caller has to prove that the item and the gap are the true ones.
-pub fn card(state: State, id: Id, item: Item, gap: Gap?) -> Text {
-  proved require state.items.row(id) == item, (gap is none) == is_in_order(state, id)
-  proved require if gap is some(found) {
-    explains(state, id, found) and if is_layered(state) { fits_its_item(state, found) }
+// The item and the gap are the true ones.
+spec fn are_true(state: State, id: Id, item: Item, gap: Gap?) -> Bool {
+  state.items.row(id) == item
+    and (gap is none) == is_in_order(state, id)
+    and if gap is some(found) {
+      explains(state, id, found) and if is_layered(state) { fits_its_item(state, found) }
+    }
+}
+
+// All that has been passed to `send`, for the claims. It takes no memory.
+pub type Sent = ProofOnly<List<u8>>
+
+fn emit<E>(edit sent: Sent, line: Str, send: fn(Str) fails E) {
+  claim if succeeds { sent == old sent + line.bytes }
+
+  send(line)
+  sent = proof_only(sent + line.bytes)
+}
+
+// Passes `send` the card one line at a time, since one with many links comes to several MB.
+pub fn write<E>(
+  state: State,
+  id: Id,
+  item: Item,
+  gap: Gap?,
+  send: fn(Str) fails E,
+) -> ignorable Sent {
+  proved require are_true(state, id, item, gap)
+
+  claim if succeeds {
+    says_covered(result) == (is_a(state, id, :risk) and is_covered(state, id))
+      and result.ends_with("\n  verified\n")
+        == (is_a(state, id, :requirement) and is_verified(state, id))
+      and result.ends_with("\n  passing\n") == (is_a(state, id, :test) and is_passing(state, id))
   }
 
-  claim says_covered(result) == (is_a(state, id, :risk) and is_covered(state, id))
-  claim result.ends_with("\n  verified\n")
-    == (is_a(state, id, :requirement) and is_verified(state, id))
-  claim result.ends_with("\n  passing\n") == (is_a(state, id, :test) and is_passing(state, id))
-  claim if gap is some(found) {
+  claim if succeeds and gap is some(found) {
     result.ends_with("\n  open {found.chain.join(" > ")} {found.reason.name}\n")
   }
 
   // No line is left out, and there are no others.
-  claim result
-    == first_line(state, id, item.kind, item.fingerprint)
-      + link_lines(state, id)
-      + run_line(item.last_run)
-      + verdict_line(item.kind, gap)
-
-  first_line(state, id, item.kind, item.fingerprint) + body(state, id, item, gap)
-}
-
-// Returns all of the card but its first line.
-pub fn body(state: State, id: Id, item: Item, gap: Gap?) -> Text {
-  proved require state.items.row(id) == item, (gap is none) == is_in_order(state, id)
-  proved require if gap is some(found) {
-    explains(state, id, found) and if is_layered(state) { fits_its_item(state, found) }
+  claim if succeeds {
+    result
+      == first_line(state, id, item.kind, item.fingerprint).bytes
+        + link_lines(state, id)
+        + run_line(item.last_run).bytes
+        + verdict_line(item.kind, gap).bytes
   }
 
-  var text = link_lines(state, id)
-  text.add(run_line(item.last_run))
-  text.add(verdict_line(item.kind, gap))
-  text
+  var sent: Sent = proof_only([])
+  emit(edit sent, first_line(state, id, item.kind, item.fingerprint), send)
+  body = write_body(state, id, item, gap, send)
+  proof_only(sent + body)
+}
+
+// Writes all of the card but its first line.
+pub fn write_body<E>(
+  state: State,
+  id: Id,
+  item: Item,
+  gap: Gap?,
+  send: fn(Str) fails E,
+) -> ignorable Sent {
+  proved require are_true(state, id, item, gap)
+
+  var sent = write_links(state, id, send)
+  if item.last_run is not none { emit(edit sent, run_line(item.last_run), send) }
+  emit(edit sent, verdict_line(item.kind, gap), send)
+  sent
 }
 
 pub spec fn says_covered(card: [u8]) -> Bool { card.ends_with("\n  covered\n") }
@@ -57,13 +90,34 @@ pub fn first_line(state: State, id: Id, kind: Kind, fingerprint: Fingerprint) ->
   "{kind.name} {id} {fingerprint} {quote(wording)}\n"
 }
 
-fn link_lines(state: State, id: Id) -> Text {
-  claim result.is_empty() or result.ends_with("\n")
-  claim result == state.below(id).flat_map(lower => link_line(state, id, lower).bytes)
+spec fn link_lines(state: State, id: Id) -> List<u8> {
+  state.links.all().under(id).keys().flat_map(ends => link_line(state, id, ends.1).bytes)
+}
 
-  var text = ""
-  for lower in state.below(id) { text.add(link_line(state, id, lower)) }
-  text
+// This walks the links, since even a list of their ids can come to 2 MB.
+fn write_links<E>(state: State, id: Id, send: fn(Str) fails E) -> Sent {
+  claim if succeeds { result.is_empty() or result.ends_with("\n") }
+  spec links = state.links.all().under(id).keys()
+  claim if succeeds {
+    result == links.flat_map(ends => link_line(state, id, ends.1).bytes)
+  }
+
+  spec var done = 0
+  var sent: Sent = proof_only([])
+  for link in state.links.all().under(id) {
+    invariant 0 <= done <= links.size
+    invariant every ends: (Id, Id) { _rest.rows_left().has(ends) == links[done..].has(ends) }
+    invariant sent == links[..done].flat_map(ends => link_line(state, id, ends.1).bytes)
+    invariant sent.is_empty() or sent.ends_with("\n")
+
+    prove link.key() == links[done]
+    emit(edit sent, link_line(state, id, link.key().1), send)
+    spec done += 1
+  }
+
+  prove if done < links.size { links[done..].has(links[done]) }
+  prove done == links.size
+  sent
 }
 
 fn link_line(state: State, upper: Id, lower: Id) -> Text {

@@ -87,7 +87,8 @@ fn keep_cards(edit state: State, name: Id) -> Totals {
     item = trace.items.get(id) else panic("this is one of its keys")
     gap = survey.gap(id)
     tally.put(id, item, gap)
-    body = cards.body(trace, id, item, gap)
+    var body = ""
+    cards.write_body(trace, id, item, gap, line => body.add(line))
     state.add_signed_card(name, id, SignedCard {
       kind: item.kind,
       fingerprint: item.fingerprint,
@@ -108,8 +109,11 @@ pub fn read_back<E>(state: State, name: Id, send: fn(Str) fails E) {
   release = state.releases.get(name) else fail Refusal.no_such_release
   send(release_line(name, release))
   for row in state.signed_cards.all().under(name) {
-    card = row.value()
-    send(cards.first_line(state, row.key().1, card.kind, card.fingerprint) + card.body)
+    // `row.value()` would copy the card, which can come to several MB.
+    _ = state.signed_cards.read(row.key(), card => {
+      send(cards.first_line(state, row.key().1, card.kind, card.fingerprint))
+      for line in card.body.trim_suffix("\n").split('\n') { send("{line}\n") }
+    })
   }
 
   if release.totals is some(totals) { send(cards.totals_line(totals)) }

@@ -1,6 +1,6 @@
 // What one client has been shown of the whole trace, and what it needs in order to catch up. A
 // client that falls behind skips to the latest revision, so nothing queues up for it.
-import ./cards { build_line, says_covered, totals_line }
+import ./cards { build_line, totals_line }
 import ./coverage { Survey }
 import ./meaning {
   are_totals_of, current_build, is_coverage_of, is_linked, is_untouched, leads_to, standing_of,
@@ -52,8 +52,8 @@ pub fn Screen.is_behind(self, state: State) -> Bool {
   @revision != state.revision
 }
 
-// Passes `send` each card that may have changed, in order. Returns the lines that end the report or
-// update.
+// Passes `send` each line of each card that may have changed, in order. Returns the lines that end
+// the report or update.
 pub fn Screen.catch_up<E>(edit self, state: State, send: fn(Str) fails E) -> Text {
   claim if succeeds and (old self).is_blank() { @shows(state) }
   claim every earlier: State {
@@ -99,7 +99,7 @@ pub fn Screen.catch_up<E>(edit self, state: State, send: fn(Str) fails E) -> Tex
       }
     }
 
-    send(@draw(edit survey, id))
+    @draw(edit survey, id, send)
   }
 
   @revision = state.revision
@@ -110,7 +110,7 @@ pub fn Screen.catch_up<E>(edit self, state: State, send: fn(Str) fails E) -> Tex
 }
 
 spec fn was_drawn(id: Id) -> Bool {
-  any Screen.draw(_, _, drawn) returned _ { drawn == id }
+  any Screen.draw(_, _, drawn, _) returned _ { drawn == id }
 }
 
 fn Screen.ids_to_draw(self, state: State) -> List<Id> {
@@ -151,25 +151,20 @@ fn with_dependents(state: State, ids: Set<Id>) -> Set<Id> {
   reached
 }
 
-// Returns the item's card, and counts it toward the totals.
-fn Screen.draw(edit self, edit survey: Survey, id: Id) -> Text {
+// Sends the item's card, and counts it toward the totals.
+fn Screen.draw<E>(edit self, edit survey: Survey, id: Id, send: fn(Str) fails E) {
   claim identical(survey.state, old survey.state) and @revision == old @revision
   claim @counts(survey.state, id)
   claim every other: Id {
     other == id or @tally.standing(other) == (old @tally).standing(other)
   }
 
-  // An item is counted as being in order just when its card says so.
-  claim says_covered(result) == (@tally.standing(id) == :covered)
-  claim result.ends_with("\n  verified\n") == (@tally.standing(id) == :verified)
-  claim result.ends_with("\n  passing\n") == (@tally.standing(id) == :passing)
-
   item = survey.state.items.get(id) else {
     @tally.remove(id)
-    return "removed {id}\n"
+    return send("removed {id}\n")
   }
 
   gap = survey.gap(id)
   @tally.put(id, item, gap)
-  cards.card(survey.state, id, item, gap)
+  cards.write(survey.state, id, item, gap, send)
 }

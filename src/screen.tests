@@ -264,7 +264,10 @@ type Mirror { screen: Screen = Screen.new(), cards: Map<Text, Text> = Map(), tot
 fn Mirror.catch_up(edit self, state: State) {
   if not @screen.is_behind(state) { return }
   var sent = List<Text>()
-  @totals = @screen.catch_up(state, card => sent.push(card))
+  @totals = @screen.catch_up(state, line => {
+    if line.starts_with("  ") { sent[sent.size - 1].add(line) } else { sent.push(line) }
+  })
+
   for card in sent {
     id = card.words().get(1) else panic("a card's second word is its id")
     if card == "removed {id}\n" { _ = @cards.swap_remove(id) } else { @cards[id] = card }

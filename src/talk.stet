@@ -134,19 +134,26 @@ fn respond(
 
 fn send_card(edit connection: listener.Connection, state: State, id: Id) {
   item = state.item(id)
-  var survey = Survey(state)
-  connection.send("{cards.card(state, id, item, survey.gap(id))}ok\n")
+  var survey = Survey(state), batch = ""
+  cards.write(
+    state,
+    id,
+    item,
+    survey.gap(id),
+    line => add_to_batch(edit connection, edit batch, line),
+  )
+  connection.send("{batch}ok\n")
 }
 
 fn send_report(edit connection: listener.Connection, state: State) {
   var screen = Screen.new(), batch = ""
-  totals = screen.catch_up(state, card => add_to_batch(edit connection, edit batch, card))
+  totals = screen.catch_up(state, line => add_to_batch(edit connection, edit batch, line))
   connection.send("{batch}{totals}ok\n")
 }
 
 fn send_update(edit connection: listener.Connection, edit screen: Screen, state: State) {
   var batch = ""
-  totals = screen.catch_up(state, card => add_to_batch(edit connection, edit batch, pushed(card)))
+  totals = screen.catch_up(state, line => add_to_batch(edit connection, edit batch, pushed(line)))
   connection.send("{batch}{pushed(totals)}")
 }
 
