@@ -5,7 +5,7 @@ import ./meaning {
   is_current_review, is_layered, last_run, latest_review, is_linked, is_passing, is_verified,
   was_reviewed,
 }
-import ./state { Item, Kind, Review, State }
+import ./state { Item, Kind, Link, Review, State }
 import ./words { Id }
 
 // A suspect link has been confirmed, but not with the wording that it has now. It holds its latest
@@ -19,8 +19,11 @@ pub fn link_status(state: State, upper: Id, lower: Id) -> LinkStatus {
   claim if result is :suspect(review) { review == latest_review(state, upper, lower) }
 
   link = state.links.get((upper, lower)) else panic("the caller found this link")
-  review =
-    link.review_of(known_item(state, upper).fingerprint, known_item(state, lower).fingerprint)
+  status_of(link, known_item(state, upper), known_item(state, lower))
+}
+
+fn status_of(link: Link, upper: Item, lower: Item) -> LinkStatus {
+  review = link.review_of(upper.fingerprint, lower.fingerprint)
   if review is some(current) { return :confirmed(current) }
   :suspect(link.reviews.last() else return :unreviewed)
 }
@@ -90,10 +93,11 @@ pub fn Survey.gap(edit self, id: Id) -> Gap? {
     }
   }
 
-  match known_item(@state, id).kind {
+  item = known_item(@state, id)
+  match item.kind {
     :risk => @risk_gap(id)
     :requirement => @remembered_requirement_gap(id)
-    :test => test_gap(@state, id)
+    :test => test_gap(@state, id, item)
   }
 }
 
@@ -110,7 +114,7 @@ fn Survey.risk_gap(edit self, id: Id) -> Gap? {
       is_confirmed(@state, id, done) and is_verified(@state, done)
     }
 
-    if link_gap(@state, id, safeguard) is some(gap) { return gap }
+    if link_gap(id, safeguard, link_status(@state, id, safeguard)) is some(gap) { return gap }
     if @remembered_requirement_gap(safeguard) is some(gap) { return gap.reached_from(id) }
   }
 
@@ -134,22 +138,32 @@ fn requirement_gap(state: State, id: Id) -> Gap? {
   claim if result is some(gap) { explains(state, id, gap) }
   claim fits(state, id, :requirement, result)
 
-  tests = state.below(id)
-  if tests.is_empty() { return Gap { chain: [id], reason: :no_test } }
-  for test in tests {
-    if link_gap(state, id, test) is some(gap) { return gap }
-    if test_gap(state, test) is some(gap) { return gap.reached_from(id) }
+  // Most of an update's time goes here, so it looks up just one row for each link.
+  if state.links.count_under(id) == 0 { return Gap { chain: [id], reason: :no_test } }
+  requirement = known_item(state, id)
+  for link in state.links.all().under(id) {
+    invariant every done: Id {
+      if is_linked(state, id, done) and not _rest.rows_left().has((id, done)) {
+        is_confirmed(state, id, done) and is_passing(state, done)
+      }
+    }
+
+    test = link.key().1
+    prove state.links.row((id, test)) == link.value()
+    item = known_item(state, test)
+    if link_gap(id, test, status_of(link.value(), requirement, item)) is some(gap) { return gap }
+    if test_gap(state, test, item) is some(gap) { return gap.reached_from(id) }
   }
 
   none
 }
 
-fn test_gap(state: State, id: Id) -> Gap? {
+fn test_gap(state: State, id: Id, item: Item) -> Gap? {
+  proved require state.items.row(id) == item
   claim (result is none) == is_passing(state, id)
   claim if result is some(gap) { explains(state, id, gap) }
   claim fits(state, id, :test, result)
 
-  item = known_item(state, id)
   reason: Reason = match item.last_run?.outcome {
     none => :test_not_run
     some(:failed) => :test_failed
@@ -161,8 +175,8 @@ fn test_gap(state: State, id: Id) -> Gap? {
   Gap { chain: [id], reason }
 }
 
-fn link_gap(state: State, upper: Id, lower: Id) -> Gap? {
-  match link_status(state, upper, lower) {
+fn link_gap(upper: Id, lower: Id, status: LinkStatus) -> Gap? {
+  match status {
     :unreviewed => Gap { chain: [upper, lower], reason: :link_unreviewed }
     :suspect(_) => Gap { chain: [upper, lower], reason: :link_suspect }
     :confirmed(_) => none
