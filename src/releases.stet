@@ -2,12 +2,12 @@
 import ./cards { build_line, signed }
 import ./coverage { Survey }
 import ./meaning {
-  are_totals_of, has_card, has_every_card, has_same_trace, is_a, is_covered, is_fully_covered,
-  keeps_other_cards, standing_of,
+  all_ids, are_totals_of, has_card, has_every_card, has_same_trace, is_a, is_covered,
+  is_fully_covered, keeps_other_cards, standing_of,
 }
 import ./refusal { Refusal }
 import ./state { Release, Signature, SignedCard, State, Totals }
-import ./tally { Tally, counts_the_trace }
+import ./tally { Standing, Tally, counts_the_trace, number_of, split_count, standing_from }
 import ./words { Id }
 
 // `revision` is the one that the reviewer was looking at.
@@ -80,13 +80,11 @@ fn keep_cards(edit state: State, name: Id) -> Totals {
   ids = trace.items.all().keys()
   for at, id in ids {
     invariant every done in ids[..at] { has_card(state, name, done) }
-    invariant every other: Id {
-      tally.standing(other) == if ids[..at].has(other) { standing_of(trace, other) } else { none }
-    }
+    invariant tally.is_of(trace, ids[..at])
 
     item = trace.items.get(id) else panic("this is one of its keys")
     gap = survey.gap(id)
-    tally.put(id, item, gap)
+    tally.add(standing_from(item, gap))
     var body = ""
     cards.write_body(trace, id, item, gap, line => body.add(line))
     state.add_signed_card(name, id, SignedCard {
@@ -94,6 +92,12 @@ fn keep_cards(edit state: State, name: Id) -> Totals {
       fingerprint: item.fingerprint,
       body,
     })
+  }
+
+  prove every standing: Standing {
+    number_of(trace, ids, standing) == number_of(trace, all_ids(trace), standing)
+  } by {
+    split_count(trace, ids, standing)
   }
 
   proof counts_the_trace(tally, trace)

@@ -3,14 +3,17 @@
 import ./cards { build_line, totals_line }
 import ./coverage { Survey }
 import ./meaning {
-  are_totals_of, current_build, is_coverage_of, is_linked, is_untouched, leads_to, standing_of,
+  all_ids, are_totals_of, current_build, is_coverage_of, is_linked, is_untouched, leads_to,
+  standing_of,
 }
 import ./state { State }
-import ./tally { Tally, counts_the_trace }
+import ./tally {
+  Standing, Tally, counts_the_trace, number_of, split_count, standing_from, the_rest_count_alike,
+}
 import ./words { Id }
 
-// `revision` is none until it has been shown anything.
-pub type Screen { revision: Int? = none, build: Id? = none, tally: Tally = Tally.new() }
+// `shown` shares its rows with the store, so it takes no room of its own until they change.
+pub type Screen { shown: Frozen<State>? = none, tally: Tally = Tally.new() }
 
 pub fn Screen.new() -> Screen {
   claim result.is_blank()
@@ -18,13 +21,11 @@ pub fn Screen.new() -> Screen {
   Screen {}
 }
 
-pub spec fn Screen.is_blank(self) -> Bool {
-  @revision is none and every id: Id { @tally.standing(id) is none }
-}
+pub spec fn Screen.is_blank(self) -> Bool { @shown is none }
 
 // It has caught up with this State, and it counts every item as what it is.
 pub spec fn Screen.shows(self, state: State) -> Bool {
-  @revision == state.revision and @build == current_build(state) and @tally.is_of(state)
+  @shown is some(shown) and identical(shown.value, state) and @tally.is_of(state, all_ids(state))
 }
 
 // However two screens reached a State, they have the same totals. A report is a new screen's.
@@ -37,10 +38,6 @@ pub proof fn screens_agree(one: Screen, other: Screen, state: State) {
   counts_the_trace(other.tally, state)  // So both are the State's own totals.
 }
 
-spec fn Screen.counts(self, state: State, id: Id) -> Bool {
-  @tally.standing(id) == standing_of(state, id)
-}
-
 pub fn Screen.is_behind(self, state: State) -> Bool {
   // A screen that isn't behind has missed nothing.
   claim every earlier: State, id: Id {
@@ -49,12 +46,17 @@ pub fn Screen.is_behind(self, state: State) -> Bool {
     }
   }
 
-  @revision != state.revision
+  @shown?.revision != state.revision
 }
 
-// Passes `send` each line of each card that may have changed, in order. Returns the lines that end
-// the report or update.
-pub fn Screen.catch_up<E>(edit self, state: State, send: fn(Str) fails E) -> Text {
+// Passes `send` each line of each card that may have changed, in order, and calls `pause` now and
+// then until there's one to send. Returns the lines that end the report or update.
+pub fn Screen.catch_up<E>(
+  edit self,
+  state: Frozen<State>,
+  pause: fn() fails E,
+  send: fn(Str) fails E,
+) -> Text {
   claim if succeeds and (old self).is_blank() { @shows(state) }
   claim every earlier: State {
     if succeeds and (old self).shows(earlier) and leads_to(earlier, state) { @shows(state) }
@@ -87,23 +89,39 @@ pub fn Screen.catch_up<E>(edit self, state: State, send: fn(Str) fails E) -> Tex
     }
   }
 
-  var survey = Survey(state)
   ids = @ids_to_draw(state)
+  @uncount(state, ids, pause)
+  spec rest = @tally
+  var survey = Survey(state)
   for at, id in ids {
     invariant every done in ids[..at] { was_drawn(done) }
-    invariant every other: Id {
-      if ids[..at].has(other) {
-        @counts(state, other)
-      } else {
-        @tally.standing(other) == (old @tally).standing(other)
-      }
+    invariant every standing: Standing {
+      @tally.count(standing) == rest.count(standing) + number_of(state, ids[..at], standing)
     }
 
     @draw(edit survey, id, send)
   }
 
-  @revision = state.revision
-  @build = state.build?.name
+  prove every standing: Standing {
+    if old @shown is some(earlier) and leads_to(earlier, state) {
+      number_of(earlier, all_ids(earlier), standing) - number_of(earlier, ids, standing)
+        == number_of(state, all_ids(state), standing) - number_of(state, ids, standing)
+    }
+  } by {
+    if old @shown is some(earlier) and leads_to(earlier, state) {
+      the_rest_count_alike(earlier, state, ids, standing)
+    }
+  }
+
+  prove every standing: Standing {
+    if every id in all_ids(state) { ids.has(id) } {
+      number_of(state, ids, standing) == number_of(state, all_ids(state), standing)
+    }
+  } by {
+    split_count(state, ids, standing)
+  }
+
+  @shown = state
   totals_line(@tally.totals())
     + build_line(state.build)
     + cards.coverage_line(@tally.count(:covered), @tally.risks(), state.revision)
@@ -114,27 +132,57 @@ spec fn was_drawn(id: Id) -> Bool {
 }
 
 fn Screen.ids_to_draw(self, state: State) -> List<Id> {
-  claim if @revision is none {
+  claim result.all_distinct(id => id)
+  claim if @is_blank() {
     every id: Id { result.has(id) == (state.items.row(id) is not none) }
   }
 
-  claim every earlier: State, id: Id {
-    if @revision == earlier.revision
-        and @build == current_build(earlier)
-        and leads_to(earlier, state) {
+  claim every id: Id {
+    if @shown is some(earlier) and leads_to(earlier, state) {
       result.has(id) or is_untouched(earlier, state, id)
     }
   }
 
-  shown = @revision else return state.items.all().keys()
+  earlier = @shown else return state.items.all().keys()
 
-  var changed = Set.of(state.changed_since(shown))
+  var changed = Set.of(state.changed_since(earlier.revision))
 
   // A switch of build stamps no item, since it may change every verdict.
-  if @build != state.build?.name { changed.extend(state.items.all().keys()) }
+  if earlier.build?.name != state.build?.name { changed.extend(state.items.all().keys()) }
 
   // Doubt spreads up from a test to its requirements, and from those to their risks.
   with_dependents(state, with_dependents(state, changed)).keys().sorted()
+}
+
+// Takes the cards that are about to be drawn out of the tally, and lets go of the earlier State.
+fn Screen.uncount<E>(edit self, state: State, ids: [Id], pause: fn() fails E) {
+  claim every standing: Standing {
+    fails
+      or @tally.count(standing)
+        == if old @shown is some(earlier) and current_build(earlier) == current_build(state) {
+          (old @tally).count(standing) - number_of(earlier, ids, standing)
+        } else {
+          0
+        }
+  }
+
+  if @shown.take() is some(earlier) and earlier.build?.name == state.build?.name {
+    var survey = Survey(earlier)
+    for at, id in ids {
+      invariant every standing: Standing {
+        @tally.count(standing)
+          == (old @tally).count(standing) - number_of(earlier, ids[..at], standing)
+      }
+
+      if earlier.items.get(id) is some(item) {
+        @tally.subtract(standing_from(item, survey.gap(id)))
+      }
+
+      pause()
+    }
+  } else {
+    @tally = Tally.new()  // Every card is about to be drawn.
+  }
 }
 
 fn with_dependents(state: State, ids: Set<Id>) -> Set<Id> {
@@ -153,18 +201,14 @@ fn with_dependents(state: State, ids: Set<Id>) -> Set<Id> {
 
 // Sends the item's card, and counts it toward the totals.
 fn Screen.draw<E>(edit self, edit survey: Survey, id: Id, send: fn(Str) fails E) {
-  claim identical(survey.state, old survey.state) and @revision == old @revision
-  claim @counts(survey.state, id)
-  claim every other: Id {
-    other == id or @tally.standing(other) == (old @tally).standing(other)
+  spec drawn = standing_of((old survey).state, id)
+  claim identical(survey.state, old survey.state)
+  claim every standing: Standing {
+    @tally.count(standing) == (old @tally).count(standing) + if drawn == standing { 1 } else { 0 }
   }
 
-  item = survey.state.items.get(id) else {
-    @tally.remove(id)
-    return send("removed {id}\n")
-  }
-
+  item = survey.state.items.get(id) else return send("removed {id}\n")
   gap = survey.gap(id)
-  @tally.put(id, item, gap)
+  @tally.add(standing_from(item, gap))
   cards.write(survey.state, id, item, gap, send)
 }

@@ -264,9 +264,13 @@ type Mirror { screen: Screen = Screen.new(), cards: Map<Text, Text> = Map(), tot
 fn Mirror.catch_up(edit self, state: State) {
   if not @screen.is_behind(state) { return }
   var sent = List<Text>()
-  @totals = @screen.catch_up(state, line => {
-    if line.starts_with("  ") { sent[sent.size - 1].add(line) } else { sent.push(line) }
-  })
+  @totals = @screen.catch_up(
+    Frozen.of(copy state),
+    () => {},
+    line => {
+      if line.starts_with("  ") { sent[sent.size - 1].add(line) } else { sent.push(line) }
+    },
+  )
 
   for card in sent {
     id = card.words().get(1) else panic("a card's second word is its id")

@@ -145,15 +145,16 @@ fn send_card(edit connection: listener.Connection, state: State, id: Id) {
   connection.send("{batch}ok\n")
 }
 
-fn send_report(edit connection: listener.Connection, state: State) {
+fn send_report(edit connection: listener.Connection, state: Frozen<State>) {
   var screen = Screen.new(), batch = ""
-  totals = screen.catch_up(state, line => add_to_batch(edit connection, edit batch, line))
+  totals = screen.catch_up(state, pause, line => add_to_batch(edit connection, edit batch, line))
   connection.send("{batch}{totals}ok\n")
 }
 
-fn send_update(edit connection: listener.Connection, edit screen: Screen, state: State) {
+fn send_update(edit connection: listener.Connection, edit screen: Screen, state: Frozen<State>) {
   var batch = ""
-  totals = screen.catch_up(state, line => add_to_batch(edit connection, edit batch, pushed(line)))
+  totals =
+    screen.catch_up(state, pause, line => add_to_batch(edit connection, edit batch, pushed(line)))
   connection.send("{batch}{pushed(totals)}")
 }
 
@@ -195,6 +196,10 @@ fn send_releases(edit connection: listener.Connection, state: State) {
 fn add_to_batch(edit connection: listener.Connection, edit batch: Text, text: Str) {
   batch.add(text)
   if batch.size >= batch_size { connection.send(replace(edit batch, "")) }
+  pause()
+}
+
+fn pause() {
   if not tasks.yield_now() { fail listener.EndReason.aborted }
 }
 

@@ -1,5 +1,5 @@
-// Counts cards by how they end. An item that's counted again replaces its earlier self, so a screen
-// only has to count the cards that may have changed.
+// Counts cards by how they end. A screen takes away the cards that may have changed, as they were,
+// and counts them again, so it needn't count the whole trace each time.
 import ./coverage { Gap }
 import ./meaning {
   all_ids, are_totals_of, has_failed, is_a, is_coverage_of, is_covered, is_passing, is_verified,
@@ -11,7 +11,7 @@ import ./words { Id }
 // An open test hasn't been run, or its pass is outdated or from another build.
 pub type Standing = covered | open_risk | verified | open_requirement | passing | failed | open_test
 
-fn standing_from(item: Item, gap: Gap?) -> Standing {
+pub fn standing_from(item: Item, gap: Gap?) -> Standing {
   match (item.kind, gap?.reason) {
     (:risk, none) => :covered
     (:risk, some(_)) => :open_risk
@@ -23,25 +23,14 @@ fn standing_from(item: Item, gap: Gap?) -> Standing {
   }
 }
 
-// Every screen has one of these, so it keeps each id just once.
-pub type Tally { standings: Map<Id, Standing> = Map(), counts: Map<Standing, Int> = Map() }
-  claim every standing: Standing {
-    (@counts.get(standing) else 0) == @standings.values().count(it => it == standing)
-  }
+// Every screen has one of these, so it keeps no ids.
+pub type Tally { counts: Map<Standing, Int> = Map() }
 
 pub fn Tally.new() -> Tally { Tally {} }
 
-pub fn Tally.put(edit self, id: Id, item: Item, gap: Gap?) {
-  @remove(id)
-  standing = standing_from(item, gap)
-  @standings[id] = standing
-  @counts.increment(standing)
-}
+pub fn Tally.add(edit self, standing: Standing) { @counts.get_or_insert(standing, 0) += 1 }
 
-pub fn Tally.remove(edit self, id: Id) {
-  standing = @standings.swap_remove(id) else return
-  @counts[standing] -= 1
-}
+pub fn Tally.subtract(edit self, standing: Standing) { @counts[standing] -= 1 }
 
 pub fn Tally.count(self, standing: Standing) -> Int { @counts.get(standing) else 0 }
 
@@ -57,48 +46,62 @@ pub fn Tally.totals(self) -> Totals {
   }
 }
 
-pub spec fn Tally.standing(self, id: Id) -> Standing? { @standings.get(id) }
-
-// It has each of the trace's items as what it is, and nothing else.
-pub spec fn Tally.is_of(self, state: State) -> Bool {
-  every id: Id { @standing(id) == standing_of(state, id) }
+// It has counted just these items, each as what it is.
+pub spec fn Tally.is_of(self, state: State, ids: [Id]) -> Bool {
+  every standing: Standing { @count(standing) == number_of(state, ids, standing) }
 }
 
 // Such a tally's numbers depend on the trace alone, and not on the order of counting.
 pub proof fn counts_the_trace(tally: Tally, state: State) {
-  require tally.is_of(state)
+  require tally.is_of(state, all_ids(state))
 
   claim are_totals_of(state, tally.totals())
   claim is_coverage_of(state, tally.count(:covered), tally.risks())
 
-  prove every standing: Standing {
-    tally.count(standing) == number_of(state, all_ids(state), standing)
-  } by {
-    counts_each_standing(tally, state, standing)
-  }
-
   standings_add_up(state, all_ids(state))
 }
 
-spec fn number_of(state: State, ids: [Id], standing: Standing) -> Int {
+pub spec fn number_of(state: State, ids: [Id], standing: Standing) -> Int {
   ids.count(id => standing_of(state, id) == standing)
 }
 
-proof fn counts_each_standing(tally: Tally, state: State, standing: Standing) {
-  require tally.is_of(state)
+// If only the items in `changed` can differ, then the rest count for the same in both States.
+pub proof fn the_rest_count_alike(earlier: State, later: State, changed: [Id], standing: Standing) {
+  require changed.all_distinct(id => id)
+  require every id: Id {
+    changed.has(id) or standing_of(earlier, id) == standing_of(later, id)
+  }
 
-  claim tally.count(standing) == number_of(state, all_ids(state), standing)
+  claim number_of(earlier, all_ids(earlier), standing) - number_of(earlier, changed, standing)
+    == number_of(later, all_ids(later), standing) - number_of(later, changed, standing)
 
-  counted = tally.standings.keys()
-  prove tally.count(standing) == number_of(state, counted, standing)
-  same_ids_count_alike(counted, all_ids(state), id => standing_of(state, id) == standing)
+  split_count(earlier, changed, standing)
+  split_count(later, changed, standing)
+  same_ids_count_alike(others(earlier, changed, standing), others(later, changed, standing))
 }
 
-proof fn same_ids_count_alike(a: [Id], b: [Id], f: fn(Id) -> Bool) {
+// The items with this standing that aren't among `ids`.
+pub spec fn others(state: State, ids: [Id], standing: Standing) -> List<Id> {
+  all_ids(state).filter(id => standing_of(state, id) == standing and not ids.has(id))
+}
+
+pub proof fn split_count(state: State, ids: [Id], standing: Standing) {
+  require ids.all_distinct(id => id)
+
+  claim number_of(state, all_ids(state), standing)
+    == number_of(state, ids, standing) + others(state, ids, standing).size
+
+  same_ids_count_alike(
+    all_ids(state).filter(id => standing_of(state, id) == standing),
+    ids.filter(id => standing_of(state, id) == standing) + others(state, ids, standing),
+  )
+}
+
+proof fn same_ids_count_alike(a: [Id], b: [Id]) {
   require a.all_distinct(id => id), b.all_distinct(id => id)
   require every id: Id { a.has(id) == b.has(id) }
 
-  claim a.count(f) == b.count(f)
+  claim a.size == b.size
 
   prove is_permutation(a, b)
 }
