@@ -42,8 +42,8 @@ pub type Reason =
 // chain's last item, or its last link.
 pub data Gap { chain: List<Id>, reason: Reason }
 
-// Finds gaps in one State. Many risks can share a safeguard, so it remembers each requirement's
-// answer. It borrows the State, which therefore can't change under those answers.
+// Finds gaps in one State. Many risks can share a safeguard, so it remembers the costly
+// answers. It borrows the State, which therefore can't change under those answers.
 pub type Survey { pub readonly state: read State, requirement_gaps: Map<Id, Gap?> = Map() }
   claim every id, gap in @requirement_gaps {
     (gap is none) == is_verified(@state, id)
@@ -129,8 +129,14 @@ fn Survey.remembered_requirement_gap(edit self, id: Id) -> Gap? {
 
   if @requirement_gaps.get(id) is some(known) { return known }
   gap = requirement_gap(@state, id)
-  @requirement_gaps[id] = gap
+  if is_worth_remembering(@state, id) { @requirement_gaps[id] = gap }
   gap
+}
+
+// Each screen has its own Survey, so it only keeps the answers that save the most work. The quota
+// on links allows 3,500 of those, and all the others together take under half a second.
+fn is_worth_remembering(state: State, requirement: Id) -> Bool {
+  state.links.count_by(it => it.lower, requirement) * state.links.count_under(requirement) >= 200
 }
 
 fn requirement_gap(state: State, id: Id) -> Gap? {
