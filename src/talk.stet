@@ -264,7 +264,7 @@ fn is_memory_full() -> Bool { serving.lasts_past(full_percent, margin_pages) }
 // The listener calls this whenever a connection ends, unless handle_connection returned normally.
 pub fn send_goodbye(socket: net.Conn, reason: listener.EndReason) {
   why = match reason {
-    :full => "busy"
+    :full | :stopped(:memory) => "busy"
     :idle => "idle"
     :draining => "shutting_down"
     :too_long => "line_too_long"
@@ -272,4 +272,10 @@ pub fn send_goodbye(socket: net.Conn, reason: listener.EndReason) {
   }
 
   _ = Net.write(socket, "bye {why}\n")
+
+  // The listener resets a connection that was stopped, which would lose what's still on its way.
+  if reason is :stopped(_) {
+    Net.shutdown(socket)
+    _ = Net.wait_for_close(socket)
+  }
 }
