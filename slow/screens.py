@@ -10,10 +10,11 @@ import itertools
 import os
 import sys
 import tempfile
+import time
 
 sys.path.insert(0, os.path.join(os.path.dirname(os.path.abspath(__file__)), "..", "test"))
 from run import LONG_NAME, LONG_TOKEN, Client, running_server, timed, write_team
-from traces import Reader, add, add_wide_trace, cover, named
+from traces import SEEN, Reader, add, add_wide_trace, cover, named
 
 MEMBER = (LONG_TOKEN, f"ok {LONG_NAME} member")
 
@@ -26,6 +27,13 @@ def check_update(screens, member, request, totals, coverage):
     with concurrent.futures.ThreadPoolExecutor(len(screens)) as pool:
         updated = pool.map(lambda screen: screen.read_through("* coverage"), screens)
         assert member.ask(request) == "ok"
+
+        # Another change doesn't wait for the screens.
+        time.sleep(1)
+        began = time.monotonic()
+        assert member.ask(f'edit TC-5 {SEEN} "a"') == f"ok {SEEN}"
+        assert time.monotonic() - began < 2
+
         for screen in updated:
             assert screen.last_lines(3)[::2] == [f"* totals {totals}", f"* coverage {coverage}"]
 
@@ -53,11 +61,13 @@ def check_screens_on_a_full_server():
     replies = (reviewer.ask(f"release V{n} 112001") for n in itertools.count())
     assert next(reply for reply in replies if reply != "ok") == "error not_saved"
 
-    screens = open_screens(60)
+    # One more screen stops reading, and mustn't hold the others up.
+    screens, stalled = open_screens(60), open_screens(1)
     totals = "verified 0/6000 passing 0/12000 failed"
     check_update(screens, member, "build B2", f"{totals} 0", "0/2000 revision 112002")
     assert reviewer.lines_of("report")[-1] == "coverage 0/2000 revision 112002"
     check_update(screens, member, "fail TC-0", f"{totals} 1", "0/2000 revision 112003")
+    stalled[0].socket.close()
 
     # The first screen that isn't served is told why.
     refusals = ("bye busy", "error too_many_connections")

@@ -152,6 +152,9 @@ fn send_report(edit connection: listener.Connection, state: Frozen<State>) {
 }
 
 fn send_update(edit connection: listener.Connection, edit screen: Screen, state: Frozen<State>) {
+  // One change can wake every screen, and the next request shouldn't have to wait for them all.
+  serving.behind(options.effective_max_connections())
+
   var batch = ""
   totals =
     screen.catch_up(state, pause, line => add_to_batch(edit connection, edit batch, pushed(line)))
