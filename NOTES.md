@@ -9,7 +9,7 @@ There are none.
 3. A risk shows as covered only when it has a safeguard, and all its safeguards have confirmed links to current passing tests. Otherwise it shows a true reason why it's open.
 4. Nobody's edit is overwritten by someone who hasn't seen it, and no edit hides a failed test.
 5. Only reviewers confirm, only members and reviewers change anything, and strangers see nothing.
-6. Every screen catches up with every change, and never shows a half-made one.
+6. With 2 GB and the screens that README.md allows for, every screen that keeps reading gets every update, or a later one. None ever shows a half-made change, and a slow one holds up no other, nor a `fail`.
 7. What the server has acknowledged survives a crash.
 8. No member's unlink or removal takes a failed test from under a risk, drops a review, or takes a risk out of the count.
 9. Every acknowledged unlink and removal is in the history for good, in the name of whoever made it, even after a crash. A refused one never is.

@@ -22,11 +22,24 @@ restart the server.
     echo "rita 2 $(openssl rand -hex 16)" > team
     tmp/main --listen 127.0.0.1:9000 --data data --team team
 
-Give it 2 GB of memory or more, and add to that when its log warns that half is used. With less, once
-memory is full, a large report or update may be cut off by a reset. A full server keeps what's left
-for `fail`, so an unlink, a removal or a release gets `error not_saved`, as a new item does. Each
-screen that's watching takes up to 2.5 MB on a trace of 20,000 items, so allow for that if there are
-hundreds.
+Give it 2 GB of memory or more, and add to that when its log warns that half is used. Its memory is
+full at three quarters. A full server keeps what's left for `fail` and for screens, so an unlink, a
+removal or a release gets `error not_saved`, as a new item does.
+
+A screen takes about 0.2 MB between updates, and most while it's being sent one that has every card.
+A `report` that's under way counts as a screen. These are for the costliest traces that we found:
+
+| Longest id | A screen at its peak | Screens in 2 GB, with up to 500 MB of data | With memory full |
+|-|-|-|-|
+| 16 bytes | 3.5 MB | 300 | 60 |
+| 64 bytes | 6 MB | 180 | 30 |
+
+Within these numbers, every screen that keeps reading gets every update, or a later one. They count
+about 2 MB for the old rows that a slow screen keeps if tests are run while it's reading. It keeps
+the old rows of changed links too, so allow more if thousands of those change under many slow screens.
+
+The server lets in more screens than this, since most take far less. If it has no memory for a report
+or an update, it tries to send `bye busy`, on a line of its own, and closes the connection.
 
 Data from an older server still opens, with any build and releases that it has. That server can't
 open it again afterwards, so copy the folder first if you may go back.
@@ -110,7 +123,7 @@ After any error nothing has changed, except perhaps after `maybe_saved` (below).
 `not_saved` means that the disk failed or the server is out of room, and src/refusal.stet lists the
 rest. The server closes the connection after a failed login or a line that isn't a command. When it
 closes one for another reason, it tries to send `bye` and `busy`, `idle`, `line_too_long` or
-`shutting_down`.
+`shutting_down`. A request that had no reply by then may or may not have been carried out.
 
 **If you report test runs:** a `fail` only counts once it gets `ok`, so send it again until it does.
 Screens aren't warned when the disk can't be written, and until then its risks may show as covered.
@@ -206,6 +219,10 @@ The first update is a whole report. Each later one has the cards that may have c
 those that you have, and `removed ID` for an item that's gone. An update ends with its `coverage`
 line, so redraw then. A screen that falls behind skips to the latest revision.
 
+**A screen whose connection has ended is out of date,** with or without a `bye`, and may show a risk
+as covered that no longer is. Mark it so, drop any update that lacks its `coverage` line, and `watch`
+again on a new connection.
+
 ## What's proved, and what's only tested
 src/meaning.stet defines the terms. The proofs trust the library's store and its check of a token.
 They start once a request has been parsed, and stop at the text of a card or a total.
@@ -298,6 +315,10 @@ That's proved of a new store and of every change, but isn't checked of the data 
 - On the built server: that older data opens, and that when memory is full a test's failure is
   accepted, while an unlink, a removal or a release isn't. slow/reserve.py, which is run by hand,
   tries the most unlinks there can be then.
+- Also on the built server: that a screen, a report or a card stays within 4 MB, apart from old rows,
+  and that a client gets `bye busy` when memory runs out. slow/screens.py, which is run by hand, has
+  250 screens on a trace with the longest cards, and 60 on a full server. The other numbers in the
+  table of screens were measured by hand, or worked out from those.
 - Also on the built server: the largest trace, of 20,000 items of 8,000 bytes and 100,000 links. It
   takes about 220 MB, and a report takes about half a second. Each screen works out its own update,
   so there a change that reaches every risk takes about a quarter of a second for each screen that's
