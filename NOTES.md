@@ -42,9 +42,9 @@ There are none.
 - A wording can't be blank. Nor can it hold a control character other than a tab or a line feed, a change of text direction, or U+FFFD.
 - The quotas are 20,000 items, 100,000 links, 10,000 wordings for an item and 1,000 reviews for a link. A change that would go over one gets `error full`.
 - History and releases have no overall limit, and are all kept in memory, even a removed item's history. Once that's full, new wordings and links are refused until the server is given more.
-- Once memory is too full for new items, an unlink, a removal or a release gets `error not_saved`, unless another error applies. That begins 1 MB before items are refused. It keeps the reserve for a test's failure, which is still accepted.
+- Once memory is too full for new items, an unlink, a removal or a release gets `error not_saved`, unless another error applies. That begins 1 MB before items are refused. It keeps the reserve for a test's failure, which is still accepted. An unlink may get through while memory dips, provided that every `fail` is still accepted.
 - Screens aren't warned when the disk can't be written. A `fail` then gets `error not_saved` like any change, and its risks still show as covered until it's sent again and gets `ok`.
 - The team's file is read at startup, so revoking a token takes a restart. The server doesn't start if a name there has two roles, or isn't written like an id.
 - Guesses aren't limited, so a token has to be random. A short one in the team's file gets a warning at startup. If it's the very end of the file, with no line break after it, the file is taken to be cut off and the server doesn't start.
 - One name may have half of the connections that the server has room for. It has room for one for each 4 MB of its memory, if it may open enough files. A further login gets `error too_many_connections`.
-- A client is disconnected if it takes a minute to log in, is silent for an hour while not watching, or reads nothing for a minute while the server waits to send.
+- A client is disconnected if it takes a minute to log in, is silent for an hour while not watching, takes 30 seconds to finish a line, or reads nothing or very little for a minute while the server waits to send.

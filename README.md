@@ -24,7 +24,8 @@ restart the server.
 
 Give it 2 GB of memory or more, and add to that when its log warns that half is used. Its memory is
 full at three quarters. A full server keeps what's left for `fail` and for screens, so an unlink, a
-removal or a release gets `error not_saved`, as a new item does.
+removal or a release gets `error not_saved`, as a new item does. An unlink may still get through
+while the memory in use dips.
 
 A screen takes about 0.2 MB between updates, and most while it's being sent one that has every card.
 A `report` that's under way counts as a screen. These are for the costliest traces that we found:
@@ -42,7 +43,8 @@ The server lets in more screens than this, since most take far less. If it has n
 or an update, it tries to send `bye busy`, on a line of its own, and closes the connection.
 
 Data from an older server still opens, with any build and releases that it has. That server can't
-open it again afterwards, so copy the folder first if you may go back.
+open it again afterwards, so copy the folder first if you may go back. Always stop the server before
+you copy its data, or the copy may lack changes that were acknowledged.
 
 Nothing is encrypted, so reach it from other machines through an SSH or TLS tunnel. Connect with any
 client that sends lines, such as `nc 127.0.0.1 9000`. Here, `>` marks what you type:
@@ -124,6 +126,9 @@ After any error nothing has changed, except perhaps after `maybe_saved` (below).
 rest. The server closes the connection after a failed login or a line that isn't a command. When it
 closes one for another reason, it tries to send `bye` and `busy`, `idle`, `line_too_long` or
 `shutting_down`. A request that had no reply by then may or may not have been carried out.
+
+Half a line ends a connection after 30 seconds, even one that's watching. A very slow reader is cut
+off too, with no `bye`: 2 KB a second is too slow for a long reply, and 20 KB a second is enough.
 
 **If you report test runs:** a `fail` only counts once it gets `ok`, so send it again until it does.
 Screens aren't warned when the disk can't be written, and until then its risks may show as covered.
@@ -314,7 +319,7 @@ That's proved of a new store and of every change, but isn't checked of the data 
   settles a change that got `maybe_saved`. These are simulated.
 - On the built server: that older data opens, and that when memory is full a test's failure is
   accepted, while an unlink, a removal or a release isn't. slow/reserve.py, which is run by hand,
-  tries the most unlinks there can be then.
+  tries the most unlinks there can be then, and every failure after them has to be accepted.
 - Also on the built server: that a screen, a report or a card stays within 4 MB, apart from old rows,
   and that a client gets `bye busy` when memory runs out. slow/screens.py, which is run by hand, has
   250 screens on a trace with the longest cards, and 60 on a full server. The other numbers in the
