@@ -42,8 +42,8 @@ pub type Reason =
 // chain's last item, or its last link.
 pub data Gap { chain: List<Id>, reason: Reason }
 
-// Finds gaps in one State. Many risks can share a safeguard, so it remembers the costly
-// answers. It borrows the State, which therefore can't change under those answers.
+// Finds gaps in one State. Many risks can share a safeguard, so it remembers the answers that are
+// costly. It borrows the State, which therefore can't change under those answers.
 pub type Survey { pub readonly state: read State, requirement_gaps: Map<Id, Gap?> = Map() }
   claim every id, gap in @requirement_gaps {
     (gap is none) == is_verified(@state, id)

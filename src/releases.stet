@@ -84,6 +84,7 @@ fn keep_cards(edit state: State, name: Id) -> Totals {
 
     item = trace.items.get(id) else panic("this is one of its keys")
     gap = survey.gap(id)
+    prove standing_from(item, gap) == standing_of(trace, id)
     tally.add(standing_from(item, gap))
     var body = ""
     cards.write_body(trace, id, item, gap, line => body.add(line))
