@@ -37,7 +37,8 @@ A `report` that's under way counts as a screen. These are for the costliest trac
 
 Within these numbers, every screen that keeps reading gets every update, or a later one. They count
 about 2 MB for the old rows that a slow screen keeps if tests are run while it's reading. It keeps
-the old rows of changed links too, so allow more if thousands of those change under many slow screens.
+the old rows of changed links too, so allow more if thousands of those change while many screens
+are slow.
 
 The server lets in more screens than this, since most take far less. If it has no memory for a report
 or an update, it tries to send `bye busy`, on a line of its own, and closes the connection.
@@ -138,8 +139,8 @@ The disk couldn't say whether it has the change. It may still appear, whole, at 
 look doesn't show it now. That lasts until a later change gets `ok`, even one that alters nothing.
 After that `ok`, or after a restart, a look settles it. An error settles nothing.
 
-- If you still want the change, send it again for as long as it gets `not_saved` or `maybe_saved`. If
-  it then gets another error, such as `id_taken`, go on as below, since the first try may have done it.
+- If you still want the change, send it again for as long as it gets `not_saved` or `maybe_saved`.
+  Another error, such as `id_taken`, may mean that the first try did it, so then go on as below.
 - Otherwise, send a change that alters nothing until it gets `ok`, and then look. An `edit` of any
   item to the wording that it has now will do.
 
@@ -320,12 +321,13 @@ That's proved of a new store and of every change, but isn't checked of the data 
 - On the built server: that older data opens, and that when memory is full a test's failure is
   accepted, while an unlink, a removal or a release isn't. slow/reserve.py, which is run by hand,
   tries the most unlinks there can be then, and every failure after them has to be accepted.
-- Also on the built server: that a screen, a report or a card stays within 4 MB, apart from old rows,
-  and that a client gets `bye busy` when memory runs out. slow/screens.py, which is run by hand, has
-  250 screens on a trace with the longest cards, and 60 on a full server. The other numbers in the
-  table of screens were measured by hand, or worked out from those.
+- Also on the built server: that six readers of a large update, report, release or card take at most
+  4 MB each, and 15 MB more between them. That a client gets `bye busy` when memory runs out.
+  slow/screens.py, which is run by hand, has 250 screens on a trace with 20,000 links on a card, and
+  60 on a full server. The table of screens was measured by hand for a full server, and worked out
+  from that for the rest.
 - Also on the built server: the largest trace, of 20,000 items of 8,000 bytes and 100,000 links. It
   takes about 220 MB, and a report takes about half a second. Each screen works out its own update,
-  so there a change that reaches every risk takes about a quarter of a second for each screen that's
+  so there a change that reaches every risk takes about a third of a second for each screen that's
   watching. test/largest_release.py signs it with the longest ids and names, and reads it back after
   a crash.
