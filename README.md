@@ -24,8 +24,8 @@ restart the server.
 
 Give it 2 GB of memory or more, and add to that when its log warns that half is used. Its memory is
 full at three quarters. A full server keeps what's left for `fail` and for screens, so an unlink, a
-removal or a release gets `error not_saved`, as a new item does. An unlink may still get through
-while the memory in use dips.
+removal or a release gets `error not_saved`, as a new item does. Any of those three may still get
+through while the memory in use dips, but never so that a `fail` is refused.
 
 A screen takes about 0.2 MB between updates, and most while it's being sent one that has every card.
 A `report` that's under way counts as a screen. These are for the costliest traces that we found:
@@ -97,7 +97,7 @@ isn't carried out, and gets `error incomplete_line` after the replies to your wh
 | `login TOKEN` | Signs in. It has to be the first line |
 | `add KIND ID WORDING` | Adds a `risk`, `requirement` or `test`, and replies with its fingerprint |
 | `edit ID SEEN WORDING` | Rewords an item, and replies with its new fingerprint |
-| `remove ID SEEN` | Removes an item that has no links |
+| `remove ID SEEN` | Removes an item that has no links. Its id can't be used again |
 | `link UPPER LOWER`, `unlink UPPER LOWER` | Links a risk to a requirement or that to a test, or undoes it |
 | `confirm UPPER SEEN LOWER SEEN` | Confirms a link |
 | `build BUILD` | Names the build that's under test |
