@@ -8,14 +8,15 @@ import system
 import tasks
 import server/listener
 import server/saved_state
+import ./saving
 import ./seats { Seating, Seats }
 import ./state { database }
 import ./talk
 import ./team { Team }
 
 // No change gets round `save`, and none is made for a connection that hasn't signed in.
-claim never uses saved_state.Database.change except [talk.save]
-claim before talk.save(_, _) inside talk.handle_connection { Team.sign_in returned _ }
+claim never uses saved_state.Database.change except [saving.save]
+claim before saving.save(_, _) inside talk.handle_connection { Team.sign_in returned _ }
 
 data Options is cli.Cli {
   listen: net.Address,  // where clients connect
