@@ -8,15 +8,10 @@ import ./words { Fingerprint, Id, Wording }
 // JSON can spend six bytes on each byte of a wording.
 pub const max_line_size = 6 * words.max_wording_size + 256
 
-pub type Request =
-  | change(Change)
-  | show(Id)
-  | history(Id)
-  | report
-  | report_release(Id)
-  | releases
-  | watch
-  | ping
+pub type Request = change(Change) | query(Query) | watch | ping
+
+// A request that only reads the trace.
+pub type Query = show(Id) | history(Id) | report | report_release(Id) | releases
 
 const commands: List<Text> = [
   "add", "edit", "remove", "link", "unlink", "confirm", "pass", "fail", "build", "release", "show",
@@ -75,13 +70,13 @@ fn parse_without_wording(arguments: [Str]) -> Request? {
     ["build", name] => :change(:switch_build(try Id.of(name)))
     ["release", name, revision] =>
       :change(:release(try Id.of(name), try Int.of(try revision.to_u64())))
-    ["report"] => :report
-    ["report", name] => :report_release(try Id.of(name))
-    ["releases"] => :releases
+    ["report"] => :query(:report)
+    ["report", name] => :query(:report_release(try Id.of(name)))
+    ["releases"] => :query(:releases)
     ["watch"] => :watch
     ["ping"] => :ping
-    ["show", id] => :show(try Id.of(id))
-    ["history", id] => :history(try Id.of(id))
+    ["show", id] => :query(:show(try Id.of(id)))
+    ["history", id] => :query(:history(try Id.of(id)))
     else => none
   }
 }

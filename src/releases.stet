@@ -105,8 +105,13 @@ fn keep_cards(edit state: State, name: Id) -> Totals {
   tally.totals()
 }
 
-pub fn release_line(name: Id, release: Release) -> Text {
+fn release_line(name: Id, release: Release) -> Text {
   "release {name} {release.build.name} {release.revision} {signed(release.signer)}\n"
+}
+
+// Passes `send` each release's line, in the order of signing.
+pub fn write_list<E>(state: State, send: fn(Str) fails E) {
+  for row in state.releases.all_by(it => it.number) { send(release_line(row.key(), row.value())) }
 }
 
 // Passes `send` the release's line, and then its report in pieces.

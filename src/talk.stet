@@ -4,19 +4,14 @@ import serving
 import tasks
 import server/listener
 import server/saved_state
-import ./cards
-import ./coverage { Survey }
 import ./protocol { Request }
 import ./refusal { Refusal }
-import ./releases { release_line }
+import ./replies
 import ./saving { save }
 import ./screen { Screen }
 import ./seats { Seats }
 import ./state { State, database }
 import ./team { Team, User }
-import ./words { Id }
-
-const batch_size = 32 << 10
 
 pub const options: listener.Options = listener.Options {
   shutdown_timeout: 4s,
@@ -100,6 +95,12 @@ fn update_until_request(edit connection: listener.Connection, edit screen: Scree
   }
 }
 
+fn send_update(edit connection: listener.Connection, edit screen: Screen, state: Frozen<State>) {
+  // One change can wake every screen, and the next request shouldn't have to wait for them all.
+  serving.behind(options.effective_max_connections())
+  replies.send_update(edit connection, edit screen, state)
+}
+
 fn respond(
   edit connection: listener.Connection,
   user: User,
@@ -113,11 +114,7 @@ fn respond(
 
   match request {
     :change(change) => connection.send(save(user, change))
-    :show(id) => send_card(edit connection, database.state(), id)
-    :history(id) => send_history(edit connection, database.state(), id)
-    :report => send_report(edit connection, database.state())
-    :report_release(name) => send_release(edit connection, database.state(), name)
-    :releases => send_releases(edit connection, database.state())
+    :query(query) => replies.send_answer(edit connection, database.state(), query)
     :watch => {
       if watching is none { watching = Screen.new() }
 
@@ -127,80 +124,6 @@ fn respond(
     }
     :ping => connection.send("ok\n")
   }
-}
-
-fn send_card(edit connection: listener.Connection, state: State, id: Id) {
-  item = state.item(id)
-  var survey = Survey(state), batch = ""
-  cards.write(
-    state,
-    id,
-    item,
-    survey.gap(id),
-    line => add_to_batch(edit connection, edit batch, line),
-  )
-  connection.send("{batch}ok\n")
-}
-
-fn send_report(edit connection: listener.Connection, state: Frozen<State>) {
-  var screen = Screen.new(), batch = ""
-  totals = screen.catch_up(state, pause, line => add_to_batch(edit connection, edit batch, line))
-  connection.send("{batch}{totals}ok\n")
-}
-
-fn send_update(edit connection: listener.Connection, edit screen: Screen, state: Frozen<State>) {
-  // One change can wake every screen, and the next request shouldn't have to wait for them all.
-  serving.behind(options.effective_max_connections())
-
-  var batch = ""
-  totals =
-    screen.catch_up(state, pause, line => add_to_batch(edit connection, edit batch, pushed(line)))
-  connection.send("{batch}{pushed(totals)}")
-}
-
-// Marks each line as one that isn't part of a reply.
-fn pushed(text: Str) -> Text { text.lines().map(line => "* {line}\n").join("") }
-
-fn send_history(edit connection: listener.Connection, state: State, id: Id) {
-  if not state.has_used(id) { fail Refusal.no_such_item }
-  var batch = ""
-  for version in cards.history(state, id) {
-    add_to_batch(edit connection, edit batch, cards.version_line(state, id, version))
-  }
-
-  // There's no limit on these, so they aren't collected first.
-  for row in state.deletions.all().under(id) {
-    add_to_batch(edit connection, edit batch, cards.deletion_line(row.value()))
-  }
-
-  connection.send("{batch}ok\n")
-}
-
-fn send_release(edit connection: listener.Connection, state: State, name: Id) {
-  var batch = ""
-  releases.read_back(state, name, text => add_to_batch(edit connection, edit batch, text))
-  connection.send("{batch}ok\n")
-}
-
-fn send_releases(edit connection: listener.Connection, state: State) {
-  var batch = ""
-  for row in state.releases.all_by(it => it.number) {
-    add_to_batch(edit connection, edit batch, release_line(row.key(), row.value()))
-  }
-
-  connection.send("{batch}ok\n")
-}
-
-// A long reply is sent in batches, so that it needs little memory and doesn't hold up other
-// clients. The caller sends what's left at the end.
-fn add_to_batch(edit connection: listener.Connection, edit batch: Text, text: Str) {
-  batch.add(text)
-  if batch.size >= batch_size { connection.send(replace(edit batch, "")) }
-  pause()
-}
-
-fn pause() {
-  if not tasks.yield_now() { fail listener.EndReason.aborted }
 }
 
 // The listener calls this whenever a connection ends, unless handle_connection returned normally.
