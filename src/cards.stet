@@ -7,6 +7,7 @@ import ./meaning {
   is_layered, is_passing, is_verified, latest_review, wording_of,
 }
 import ./state { Build, Deletion, Item, Kind, Review, Run, Signature, State, Totals }
+import ./transcript { Line, Transcript }
 import ./words { Fingerprint, Id, Wording }
 
 // The item and the gap are the true ones.
@@ -18,50 +19,49 @@ spec fn are_true(state: State, id: Id, item: Item, gap: Gap?) -> Bool {
     }
 }
 
-// All that has been passed to `send`, for the claims. It takes no memory.
-pub type Sent = ProofOnly<List<u8>>
-
-fn emit<E>(edit sent: Sent, line: Str, send: fn(Str) fails E) {
-  claim if succeeds { sent == old sent + line.bytes }
-
-  send(line)
-  sent = proof_only(sent + line.bytes)
+// The text's last line says that the item is in order just when it is, and otherwise gives the gap.
+spec fn ends_with_verdict(text: [u8], state: State, id: Id, gap: Gap?) -> Bool {
+  text.ends_with("\n  covered\n") == (is_a(state, id, :risk) and is_covered(state, id))
+    and text.ends_with("\n  verified\n")
+      == (is_a(state, id, :requirement) and is_verified(state, id))
+    and text.ends_with("\n  passing\n") == (is_a(state, id, :test) and is_passing(state, id))
+    and if gap is some(found) {
+      text.ends_with("\n  open {found.chain.join(" > ")} {found.reason.name}\n")
+    }
 }
 
 // Passes `send` the card one line at a time, since one with many links comes to several MB.
-pub fn write<E>(
-  state: State,
-  id: Id,
-  item: Item,
-  gap: Gap?,
-  send: fn(Str) fails E,
-) -> ignorable Sent {
+pub fn write<E>(state: State, id: Id, item: Item, gap: Gap?, send: fn(Line) fails E) -> Transcript {
   proved require are_true(state, id, item, gap)
 
-  claim if succeeds {
-    says_covered(result) == (is_a(state, id, :risk) and is_covered(state, id))
-      and result.ends_with("\n  verified\n")
-        == (is_a(state, id, :requirement) and is_verified(state, id))
-      and result.ends_with("\n  passing\n") == (is_a(state, id, :test) and is_passing(state, id))
-  }
+  // The result is the only Transcript, so it has all that was sent.
+  claim Transcript.new.calls.size <= 1
 
-  claim if succeeds and gap is some(found) {
-    result.ends_with("\n  open {found.chain.join(" > ")} {found.reason.name}\n")
-  }
+  claim if succeeds { ends_with_verdict(result.bytes, state, id, gap) }
 
   // No line is left out, and there are no others.
   claim if succeeds {
-    result
+    result.bytes
       == first_line(state, id, item.kind, item.fingerprint).bytes
         + link_lines(state, id)
         + run_line(item.last_run).bytes
         + verdict_line(item.kind, gap).bytes
   }
 
-  var sent: Sent = proof_only([])
-  emit(edit sent, first_line(state, id, item.kind, item.fingerprint), send)
-  body = write_body(state, id, item, gap, send)
-  proof_only(sent + body)
+  var sent = Transcript()
+  sent.emit(first_line(state, id, item.kind, item.fingerprint), send)
+  write_body(state, id, item, gap, edit sent, send)
+  sent
+}
+
+// An update has this in place of the card of an item that's gone.
+pub fn write_removal<E>(id: Id, send: fn(Line) fails E) -> Transcript {
+  claim Transcript.new.calls.size <= 1
+  claim if succeeds { result.bytes == "removed {id}\n".bytes }
+
+  var sent = Transcript()
+  sent.emit("removed {id}\n", send)
+  sent
 }
 
 // Writes all of the card but its first line.
@@ -70,17 +70,48 @@ pub fn write_body<E>(
   id: Id,
   item: Item,
   gap: Gap?,
-  send: fn(Str) fails E,
-) -> ignorable Sent {
+  edit sent: Transcript,
+  send: fn(Line) fails E,
+) {
   proved require are_true(state, id, item, gap)
 
-  var sent = write_links(state, id, send)
-  if item.last_run is not none { emit(edit sent, run_line(item.last_run), send) }
-  emit(edit sent, verdict_line(item.kind, gap), send)
-  sent
+  claim if succeeds {
+    sent.bytes
+      == old sent.bytes
+        + link_lines(state, id)
+        + run_line(item.last_run).bytes
+        + verdict_line(item.kind, gap).bytes
+  }
+
+  claim if succeeds and (old sent.bytes).ends_with("\n") {
+    ends_with_verdict(sent.bytes, state, id, gap)
+  }
+
+  write_links(state, id, edit sent, send)
+  if item.last_run is not none { sent.emit(run_line(item.last_run), send) }
+  write_verdict(state, id, item, gap, edit sent, send)
 }
 
-pub spec fn says_covered(card: [u8]) -> Bool { card.ends_with("\n  covered\n") }
+fn write_verdict<E>(
+  state: State,
+  id: Id,
+  item: Item,
+  gap: Gap?,
+  edit sent: Transcript,
+  send: fn(Line) fails E,
+) {
+  proved require are_true(state, id, item, gap)
+
+  claim if succeeds {
+    sent.bytes == old sent.bytes + verdict_line(item.kind, gap).bytes
+  }
+
+  claim if succeeds and (old sent.bytes).ends_with("\n") {
+    ends_with_verdict(sent.bytes, state, id, gap)
+  }
+
+  sent.emit(verdict_line(item.kind, gap), send)
+}
 
 pub fn first_line(state: State, id: Id, kind: Kind, fingerprint: Fingerprint) -> Text {
   claim wording_of(state, id, fingerprint) is some(wording)
@@ -95,29 +126,28 @@ spec fn link_lines(state: State, id: Id) -> List<u8> {
 }
 
 // This walks the links, since even a list of their ids can come to 2 MB.
-fn write_links<E>(state: State, id: Id, send: fn(Str) fails E) -> Sent {
-  claim if succeeds { result.is_empty() or result.ends_with("\n") }
+fn write_links<E>(state: State, id: Id, edit sent: Transcript, send: fn(Line) fails E) {
+  claim if succeeds and (old sent.bytes).ends_with("\n") { sent.bytes.ends_with("\n") }
   spec links = state.links.all().under(id).keys()
   claim if succeeds {
-    result == links.flat_map(ends => link_line(state, id, ends.1).bytes)
+    sent.bytes == old sent.bytes + links.flat_map(ends => link_line(state, id, ends.1).bytes)
   }
 
   spec var done = 0
-  var sent: Sent = proof_only([])
   for link in state.links.all().under(id) {
     invariant 0 <= done <= links.size
     invariant every ends: (Id, Id) { _rest.rows_left().has(ends) == links[done..].has(ends) }
-    invariant sent == links[..done].flat_map(ends => link_line(state, id, ends.1).bytes)
-    invariant sent.is_empty() or sent.ends_with("\n")
+    invariant sent.bytes
+      == old sent.bytes + links[..done].flat_map(ends => link_line(state, id, ends.1).bytes)
+    invariant if (old sent.bytes).ends_with("\n") { sent.bytes.ends_with("\n") }
 
     prove link.key() == links[done]
-    emit(edit sent, link_line(state, id, link.key().1), send)
+    sent.emit(link_line(state, id, link.key().1), send)
     spec done += 1
   }
 
   prove if done < links.size { links[done..].has(links[done]) }
   prove done == links.size
-  sent
 }
 
 fn link_line(state: State, upper: Id, lower: Id) -> Text {

@@ -8,6 +8,7 @@ import ./meaning {
 import ./refusal { Refusal }
 import ./state { Release, Signature, SignedCard, State, Totals }
 import ./tally { Standing, Tally, counts_the_trace, number_of, split_count, standing_from }
+import ./transcript { Transcript }
 import ./words { Id }
 
 // `revision` is the one that the reviewer was looking at.
@@ -86,8 +87,8 @@ fn keep_cards(edit state: State, name: Id) -> Totals {
     gap = survey.gap(id)
     prove standing_from(item, gap) == standing_of(trace, id)
     tally.add(standing_from(item, gap))
-    var body = ""
-    cards.write_body(trace, id, item, gap, line => body.add(line))
+    var body = "", sent = Transcript()
+    cards.write_body(trace, id, item, gap, edit sent, line => body.add(line.text))
     state.add_signed_card(name, id, SignedCard {
       kind: item.kind,
       fingerprint: item.fingerprint,

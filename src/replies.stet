@@ -33,7 +33,7 @@ pub fn send_update(
   state: Frozen<State>,
 ) {
   in_batches(edit connection, send => {
-    ending = screen.catch_up(state, pause, line => send(pushed(line)))
+    ending = screen.catch_up(state, pause, line => send(pushed(line.text)))
     pushed(ending)
   })
 }
@@ -63,13 +63,13 @@ fn pushed(text: Str) -> Text { text.lines().map(line => "* {line}\n").join("") }
 fn write_card<E>(state: State, id: Id, send: fn(Str) fails E) {
   item = state.item(id)
   var survey = Survey(state)
-  cards.write(state, id, item, survey.gap(id), send)
+  _ = cards.write(state, id, item, survey.gap(id), line => send(line.text))
 }
 
 // A report is a new screen's first update.
 fn write_report(state: Frozen<State>, send: fn(Str) fails listener.EndReason) {
   var screen = Screen.new()
-  send(screen.catch_up(state, pause, send))
+  send(screen.catch_up(state, pause, line => send(line.text)))
 }
 
 fn write_history<E>(state: State, id: Id, send: fn(Str) fails E) {

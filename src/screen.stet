@@ -10,6 +10,7 @@ import ./state { State }
 import ./tally {
   Standing, Tally, counts_the_trace, number_of, split_count, standing_from, the_rest_count_alike,
 }
+import ./transcript { Line, Transcript }
 import ./words { Id }
 
 // `shown` shares its rows with the store, so it takes no room of its own until they change.
@@ -55,7 +56,7 @@ pub fn Screen.catch_up<E>(
   edit self,
   state: Frozen<State>,
   pause: fn() fails E,
-  send: fn(Str) fails E,
+  send: fn(Line) fails E,
 ) -> Text {
   claim if succeeds and (old self).is_blank() { @shows(state) }
   claim every earlier: State {
@@ -88,6 +89,10 @@ pub fn Screen.catch_up<E>(
       was_drawn(id) or is_untouched(earlier, state, id)
     }
   }
+
+  // All that it sends is those cards, as they are in this State.
+  claim never uses Transcript.emit except [Screen.draw]
+  claim before Screen.draw(_, survey, _, _) { identical(survey.state, state.value) }
 
   ids = @ids_to_draw(state)
   @uncount(state, ids, pause)
@@ -200,15 +205,27 @@ fn with_dependents(state: State, ids: Set<Id>) -> Set<Id> {
 }
 
 // Sends the item's card, and counts it toward the totals.
-fn Screen.draw<E>(edit self, edit survey: Survey, id: Id, send: fn(Str) fails E) {
+fn Screen.draw<E>(edit self, edit survey: Survey, id: Id, send: fn(Line) fails E) {
   spec drawn = standing_of((old survey).state, id)
   claim identical(survey.state, old survey.state)
   claim every standing: Standing {
     @tally.count(standing) == (old @tally).count(standing) + if drawn == standing { 1 } else { 0 }
   }
 
-  item = survey.state.items.get(id) else return send("removed {id}\n")
-  gap = survey.gap(id)
-  @tally.add(standing_from(item, gap))
-  cards.write(survey.state, id, item, gap, send)
+  // All that it sends is the item's card, once, or else word that the item is gone.
+  claim never uses Transcript.emit except [cards.write, cards.write_removal]
+  claim before cards.write(state, written, _, _, _) {
+    identical(state, (old survey).state) and written == id
+  }
+
+  claim before cards.write_removal(removed, _) { removed == id and drawn is none }
+  claim if succeeds { cards.write.calls.size + cards.write_removal.calls.size == 1 }
+
+  if survey.state.items.get(id) is some(item) {
+    gap = survey.gap(id)
+    @tally.add(standing_from(item, gap))
+    _ = cards.write(survey.state, id, item, gap, send)
+  } else {
+    _ = cards.write_removal(id, send)
+  }
 }

@@ -268,7 +268,8 @@ fn Mirror.catch_up(edit self, state: State) {
     Frozen.of(copy state),
     () => {},
     line => {
-      if line.starts_with("  ") { sent[sent.size - 1].add(line) } else { sent.push(line) }
+      text = line.text
+      if text.starts_with("  ") { sent[sent.size - 1].add(text) } else { sent.push(text) }
     },
   )
 
