@@ -2,12 +2,12 @@
 import ./cards { build_line, signed }
 import ./coverage { Survey }
 import ./meaning {
-  all_ids, are_totals_of, has_card, has_every_card, has_same_trace, is_a, is_covered,
-  is_fully_covered, keeps_other_cards, standing_of,
+  are_totals_of, has_card, has_every_card, has_same_trace, is_a, is_covered, is_fully_covered,
+  keeps_other_cards, standing_of,
 }
 import ./refusal { Refusal }
 import ./state { Release, Signature, SignedCard, State, Totals }
-import ./tally { Standing, Tally, counts_the_trace, number_of, split_count, standing_from }
+import ./tally { Tally, all_are_counted, counts_the_trace, standing_from }
 import ./transcript { Transcript }
 import ./words { Id }
 
@@ -96,12 +96,7 @@ fn keep_cards(edit state: State, name: Id) -> Totals {
     })
   }
 
-  prove every standing: Standing {
-    number_of(trace, ids, standing) == number_of(trace, all_ids(trace), standing)
-  } by {
-    split_count(trace, ids, standing)
-  }
-
+  proof all_are_counted(trace, ids)
   proof counts_the_trace(tally, trace)
   tally.totals()
 }

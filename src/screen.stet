@@ -3,12 +3,12 @@
 import ./cards { build_line, totals_line }
 import ./coverage { Survey }
 import ./meaning {
-  all_ids, are_totals_of, current_build, is_coverage_of, is_linked, is_untouched, leads_to,
-  standing_of,
+  all_ids, are_totals_of, is_coverage_of, is_linked, is_untouched, leads_to, standing_of,
 }
 import ./state { State }
 import ./tally {
-  Standing, Tally, counts_the_trace, number_of, split_count, standing_from, the_rest_count_alike,
+  Standing, Tally, all_are_counted, counts_the_trace, number_of, standing_from,
+  the_rest_count_alike,
 }
 import ./transcript { Line, Transcript }
 import ./words { Id }
@@ -94,100 +94,86 @@ pub fn Screen.catch_up<E>(
   claim never uses Transcript.emit except [Screen.draw]
   claim before Screen.draw(_, survey, _, _) { identical(survey.state, state.value) }
 
-  ids = @ids_to_draw(state)
-  @uncount(state, ids, pause)
-  spec rest = @tally
-  var survey = Survey(state)
-  for at, id in ids {
-    invariant every done in ids[..at] { was_drawn(done) }
-    invariant every standing: Standing {
-      @tally.count(standing) == rest.count(standing) + number_of(state, ids[..at], standing)
-    }
-
-    @draw(edit survey, id, send)
-  }
-
-  prove every standing: Standing {
-    if old @shown is some(earlier) and leads_to(earlier, state) {
-      number_of(earlier, all_ids(earlier), standing) - number_of(earlier, ids, standing)
-        == number_of(state, all_ids(state), standing) - number_of(state, ids, standing)
-    }
-  } by {
-    if old @shown is some(earlier) and leads_to(earlier, state) {
-      the_rest_count_alike(earlier, state, ids, standing)
-    }
-  }
-
-  prove every standing: Standing {
-    if every id in all_ids(state) { ids.has(id) } {
-      number_of(state, ids, standing) == number_of(state, all_ids(state), standing)
-    }
-  } by {
-    split_count(state, ids, standing)
-  }
-
+  // This lets go of the earlier State before it sends anything, since a client may read slowly.
+  ids = uncount_stale_cards(edit @tally, @shown.take(), state, pause)
+  @draw_each(state, ids, send)
   @shown = state
+
   totals_line(@tally.totals())
     + build_line(state.build)
     + cards.coverage_line(@tally.count(:covered), @tally.risks(), state.revision)
 }
 
-spec fn was_drawn(id: Id) -> Bool {
-  any Screen.draw(_, _, drawn, _) returned _ { drawn == id }
-}
+// ## Finding the cards to draw
 
-fn Screen.ids_to_draw(self, state: State) -> List<Id> {
-  claim result.all_distinct(id => id)
-  claim if @is_blank() {
-    every id: Id { result.has(id) == (state.items.row(id) is not none) }
+// Takes each card that may have changed since `shown` out of the tally, and returns their ids.
+fn uncount_stale_cards<E>(
+  edit tally: Tally,
+  shown: Frozen<State>?,
+  state: State,
+  pause: fn() fails E,
+) -> List<Id> {
+  claim if succeeds and shown is none {
+    tally.lacks_just(state, result) and every id in all_ids(state) { result.has(id) }
   }
 
-  claim every id: Id {
-    if @shown is some(earlier) and leads_to(earlier, state) {
-      result.has(id) or is_untouched(earlier, state, id)
-    }
+  claim if succeeds and shown is some(earlier) and leads_to(earlier, state) {
+    (every id: Id { result.has(id) or is_untouched(earlier, state, id) })
+      and if (old tally).is_of(earlier, all_ids(earlier)) { tally.lacks_just(state, result) }
   }
 
-  earlier = @shown else return state.items.all().keys()
+  earlier = shown else {
+    ids = state.items.all().keys()
+    tally = Tally.new()
+    proof all_are_counted(state, ids)
+    return ids
+  }
 
   var changed = Set.of(state.changed_since(earlier.revision))
 
   // A switch of build stamps no item, since it may change every verdict.
-  if earlier.build?.name != state.build?.name { changed.extend(state.items.all().keys()) }
+  if earlier.build?.name != state.build?.name {
+    changed.extend(state.items.all().keys())
+    ids = spread_doubt(state, changed)
+    tally = Tally.new()
+    proof all_are_counted(state, ids)
+    return ids
+  }
 
-  // Doubt spreads up from a test to its requirements, and from those to their risks.
-  with_dependents(state, with_dependents(state, changed)).keys().sorted()
+  ids = spread_doubt(state, changed)
+  uncount(edit tally, earlier, ids, pause)
+  proof if leads_to(earlier, state) {
+    prove every id: Id { ids.has(id) or is_untouched(earlier, state, id) }
+    the_rest_count_alike(earlier, state, ids)
+  }
+
+  ids
 }
 
-// Takes the cards that are about to be drawn out of the tally, and lets go of the earlier State.
-fn Screen.uncount<E>(edit self, state: State, ids: [Id], pause: fn() fails E) {
+// Takes these cards out of the tally, as they were in the earlier State.
+fn uncount<E>(edit tally: Tally, earlier: State, ids: [Id], pause: fn() fails E) {
   claim every standing: Standing {
     fails
-      or @tally.count(standing)
-        == if old @shown is some(earlier) and current_build(earlier) == current_build(state) {
-          (old @tally).count(standing) - number_of(earlier, ids, standing)
-        } else {
-          0
-        }
+      or tally.count(standing) == (old tally).count(standing) - number_of(earlier, ids, standing)
   }
 
-  if @shown.take() is some(earlier) and earlier.build?.name == state.build?.name {
-    var survey = Survey(earlier)
-    for at, id in ids {
-      invariant every standing: Standing {
-        @tally.count(standing)
-          == (old @tally).count(standing) - number_of(earlier, ids[..at], standing)
-      }
-
-      if earlier.items.get(id) is some(item) {
-        @tally.subtract(standing_from(item, survey.gap(id)))
-      }
-
-      pause()
+  var survey = Survey(earlier)
+  for at, id in ids {
+    invariant every standing: Standing {
+      tally.count(standing) == (old tally).count(standing) - number_of(earlier, ids[..at], standing)
     }
-  } else {
-    @tally = Tally.new()  // Every card is about to be drawn.
+
+    if earlier.items.get(id) is some(item) { tally.subtract(standing_from(item, survey.gap(id))) }
+    pause()
   }
+}
+
+// Doubt spreads up from a test to its requirements, and from those to their risks. This takes the
+// set so that it's freed before the screen waits for anything.
+fn spread_doubt(state: State, take changed: Set<Id>) -> List<Id> {
+  claim result.all_distinct(id => id)
+
+  with_dependents(state, with_dependents(state, changed)).keys().sorted()
 }
 
 fn with_dependents(state: State, ids: Set<Id>) -> Set<Id> {
@@ -202,6 +188,30 @@ fn with_dependents(state: State, ids: Set<Id>) -> Set<Id> {
   var reached = copy ids
   for id in ids { reached.extend(state.above(id)) }
   reached
+}
+
+// ## Drawing them
+
+spec fn was_drawn(id: Id) -> Bool {
+  any Screen.draw(_, _, drawn, _) returned _ { drawn == id }
+}
+
+fn Screen.draw_each<E>(edit self, state: State, ids: [Id], send: fn(Line) fails E) {
+  claim if succeeds {
+    every id in ids { was_drawn(id) }
+  }
+
+  claim if succeeds and (old @tally).lacks_just(state, ids) { @tally.is_of(state, all_ids(state)) }
+
+  var survey = Survey(state)
+  for at, id in ids {
+    invariant every done in ids[..at] { was_drawn(done) }
+    invariant every standing: Standing {
+      @tally.count(standing) == (old @tally).count(standing) + number_of(state, ids[..at], standing)
+    }
+
+    @draw(edit survey, id, send)
+  }
 }
 
 // Sends the item's card, and counts it toward the totals.

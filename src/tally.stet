@@ -2,8 +2,8 @@
 // and counts them again, so it needn't count the whole trace each time.
 import ./coverage { Gap }
 import ./meaning {
-  all_ids, are_totals_of, has_failed, is_a, is_coverage_of, is_covered, is_passing, is_verified,
-  standing_of,
+  all_ids, are_totals_of, has_failed, is_a, is_coverage_of, is_covered, is_passing, is_untouched,
+  is_verified, standing_of,
 }
 import ./state { Item, State, Totals }
 import ./words { Id }
@@ -51,7 +51,14 @@ pub spec fn Tally.is_of(self, state: State, ids: [Id]) -> Bool {
   every standing: Standing { @count(standing) == number_of(state, ids, standing) }
 }
 
-// Such a tally's numbers depend on the trace alone, and not on the order of counting.
+// Once it has counted these items too, it will have counted the whole trace.
+pub spec fn Tally.lacks_just(self, state: State, ids: [Id]) -> Bool {
+  every standing: Standing {
+    @count(standing) + number_of(state, ids, standing) == number_of(state, all_ids(state), standing)
+  }
+}
+
+// A whole tally's numbers depend on the trace alone, and not on the order of counting.
 pub proof fn counts_the_trace(tally: Tally, state: State) {
   require tally.is_of(state, all_ids(state))
 
@@ -65,27 +72,42 @@ pub spec fn number_of(state: State, ids: [Id], standing: Standing) -> Int {
   ids.count(id => standing_of(state, id) == standing)
 }
 
-// If only the items in `changed` can differ, then the rest count for the same in both States.
-pub proof fn the_rest_count_alike(earlier: State, later: State, changed: [Id], standing: Standing) {
-  require changed.all_distinct(id => id)
-  require every id: Id {
-    changed.has(id) or standing_of(earlier, id) == standing_of(later, id)
+// A list that has every item once counts for the whole trace, whatever its order.
+pub proof fn all_are_counted(state: State, ids: [Id]) {
+  require ids.all_distinct(id => id), every id in all_ids(state) { ids.has(id) }
+
+  claim every standing: Standing {
+    number_of(state, ids, standing) == number_of(state, all_ids(state), standing)
+  } by {
+    split_count(state, ids, standing)
   }
+}
 
-  claim number_of(earlier, all_ids(earlier), standing) - number_of(earlier, changed, standing)
-    == number_of(later, all_ids(later), standing) - number_of(later, changed, standing)
+// If only the items in `changed` can differ, then the rest count for the same in both States.
+pub proof fn the_rest_count_alike(earlier: State, later: State, changed: [Id]) {
+  require changed.all_distinct(id => id)
+  require every id: Id { changed.has(id) or is_untouched(earlier, later, id) }
 
-  split_count(earlier, changed, standing)
-  split_count(later, changed, standing)
-  same_ids_count_alike(others(earlier, changed, standing), others(later, changed, standing))
+  claim every standing: Standing {
+    number_of(earlier, all_ids(earlier), standing) - number_of(earlier, changed, standing)
+      == number_of(later, all_ids(later), standing) - number_of(later, changed, standing)
+  } by {
+    prove every id: Id {
+      changed.has(id) or standing_of(earlier, id) == standing_of(later, id)
+    }
+
+    split_count(earlier, changed, standing)
+    split_count(later, changed, standing)
+    same_ids_count_alike(others(earlier, changed, standing), others(later, changed, standing))
+  }
 }
 
 // The items with this standing that aren't among `ids`.
-pub spec fn others(state: State, ids: [Id], standing: Standing) -> List<Id> {
+spec fn others(state: State, ids: [Id], standing: Standing) -> List<Id> {
   all_ids(state).filter(id => standing_of(state, id) == standing and not ids.has(id))
 }
 
-pub proof fn split_count(state: State, ids: [Id], standing: Standing) {
+proof fn split_count(state: State, ids: [Id], standing: Standing) {
   require ids.all_distinct(id => id)
 
   claim number_of(state, all_ids(state), standing)
