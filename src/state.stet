@@ -2,8 +2,8 @@
 import server/saved_state
 import server/store
 import ./meaning {
-  is_confirmed, is_current, is_fully_covered, is_layered, is_stamped_after, is_valid, leads_to,
-  wording_now, wording_of,
+  is_confirmed, is_current, is_fully_covered, is_layered, is_linked, is_stamped_after, is_valid,
+  leads_to, wording_now, wording_of,
 }
 import ./refusal { Refusal }
 import ./words { Fingerprint, Id, Wording, fingerprint_of }
@@ -110,6 +110,10 @@ pub type State {
   pub readonly signed_cards: store.Table<(Id, Id), SignedCard> = store.Table(),
 }
 
+pub const database = saved_state.Database<State>.new()
+
+pub fn State.new() -> State { State {} }
+
 pub State is store.Tables
 
 pub State is saved_state.Stored {
@@ -120,75 +124,23 @@ pub State is saved_state.Stored {
 
   // This runs after every change, and nothing is saved if a rule is broken.
   fn rules(before: State, after: State, edit tx: saved_state.Tx) {
-    versions_are_fixed = after.versions.all_old_rows(before.versions, _ => false)
-    kept_versions_are_fixed =
-      tx.keeps_rule("a fingerprint names the same wording forever", versions_are_fixed)
-    proved require kept_versions_are_fixed
-
-    deletions_are_fixed = after.deletions.all_old_rows(before.deletions, _ => false)
-    kept_deletions_are_fixed = tx.keeps_rule("a deletion is on record forever", deletions_are_fixed)
-    proved require kept_deletions_are_fixed
-
-    releases_are_fixed = after.releases.all_old_rows(before.releases, _ => false)
-    kept_releases_are_fixed = tx.keeps_rule("a release is on record forever", releases_are_fixed)
-    proved require kept_releases_are_fixed
-
-    cards_are_fixed = after.signed_cards.all_changes(before.signed_cards, ((name, _), _, _) => {
-      after.releases.has(name) and not before.releases.has(name)
-    })
-
-    kept_cards_are_fixed =
-      tx.keeps_rule("a release's cards are only written as it's signed", cards_are_fixed)
-    proved require kept_cards_are_fixed
-
-    links_fit = after.links.all_changes(before.links, ((upper, lower), old_link, _) => {
-      old_link is not none
-        or (after.items.get(upper) is some(a)
-          and after.items.get(lower) is some(b)
-          and can_link(a.kind, b.kind))
-    })
-
-    kept_links_fit = tx.keeps_rule(
+    keep(edit tx, "a fingerprint names the same wording forever", keeps_versions(before, after))
+    keep(edit tx, "a deletion is on record forever", keeps_deletions(before, after))
+    keep(edit tx, "a release is on record forever", keeps_releases(before, after))
+    keep(edit tx, "a release's cards are only written as it's signed", keeps_cards(before, after))
+    keep(
+      edit tx,
       "a new link goes from a risk to a requirement, or from that to a test",
-      links_fit,
+      new_links_fit(before, after),
     )
-    proved require kept_links_fit
-
-    ends_stay = after.items.all_changes(before.items, (id, old_item, new_item) => {
-      old_item is none or new_item?.kind == old_item?.kind or not after.is_linked(id)
-    })
-
-    kept_ends_stay = tx.keeps_rule("a linked item stays, and keeps its kind", ends_stay)
-    proved require kept_ends_stay
-
-    reviews_are_current = after.links.all_changes(before.links, (ends, old_link, new_link) => {
-      link = new_link else return true
-      earlier = old_link?.reviews else []
-      link.reviews.all(review => earlier.has(review) or after.has_wordings_of(ends, review))
-    })
-
-    kept_reviews_are_current =
-      tx.keeps_rule("a new review is of the current wording", reviews_are_current)
-    proved require kept_reviews_are_current
-
-    passes_are_current = after.items.all_changes(before.items, (_, old_item, new_item) => {
-      run = new_item?.last_run else return true
-      :passed(seen) = run.outcome else return true
-      run == old_item?.last_run or (seen == old_item?.fingerprint and seen == new_item?.fingerprint)
-    })
-
-    kept_passes_are_current =
-      tx.keeps_rule("a new pass is of wording that the test had, and still has", passes_are_current)
-    proved require kept_passes_are_current
-
-    passes_name_the_build = after.items.all_changes(before.items, (_, old_item, new_item) => {
-      run = new_item?.last_run else return true
-      run.outcome is :failed or run == old_item?.last_run or run.build == after.build?.name
-    })
-
-    kept_passes_name_the_build =
-      tx.keeps_rule("a new pass is on the current build", passes_name_the_build)
-    proved require kept_passes_name_the_build
+    keep(edit tx, "a linked item stays, and keeps its kind", keeps_linked_items(before, after))
+    keep(edit tx, "a new review is of the current wording", new_reviews_are_current(before, after))
+    keep(
+      edit tx,
+      "a new pass is of wording that the test had, and still has",
+      new_passes_are_current(before, after),
+    )
+    keep(edit tx, "a new pass is on the current build", new_passes_name_the_build(before, after))
 
     // A proof can't follow how `stamp_changes` collects its ids, so this rule is only checked.
     is_stamped = after.stamps_every_change(before)
@@ -202,9 +154,73 @@ pub State is saved_state.Stored {
   }
 }
 
+// ## The store's rules
+
+// The rule is checked on every change, and also has to be proved of every change.
+inline fn keep(edit tx: saved_state.Tx, rule: Literal, holds: Bool) {
+  kept = tx.keeps_rule(rule, holds)
+  proved require kept
+}
+
+fn keeps_versions(before: State, after: State) -> Bool {
+  after.versions.all_old_rows(before.versions, _ => false)
+}
+
+fn keeps_deletions(before: State, after: State) -> Bool {
+  after.deletions.all_old_rows(before.deletions, _ => false)
+}
+
+fn keeps_releases(before: State, after: State) -> Bool {
+  after.releases.all_old_rows(before.releases, _ => false)
+}
+
+fn keeps_cards(before: State, after: State) -> Bool {
+  after.signed_cards.all_changes(before.signed_cards, ((name, _), _, _) => {
+    after.releases.has(name) and not before.releases.has(name)
+  })
+}
+
+fn new_links_fit(before: State, after: State) -> Bool {
+  after.links.all_changes(before.links, ((upper, lower), old_link, _) => {
+    old_link is not none
+      or (after.items.get(upper) is some(a)
+        and after.items.get(lower) is some(b)
+        and can_link(a.kind, b.kind))
+  })
+}
+
+fn keeps_linked_items(before: State, after: State) -> Bool {
+  after.items.all_changes(before.items, (id, old_item, new_item) => {
+    old_item is none or new_item?.kind == old_item?.kind or not after.has_any_link(id)
+  })
+}
+
+fn new_reviews_are_current(before: State, after: State) -> Bool {
+  after.links.all_changes(before.links, (ends, old_link, new_link) => {
+    link = new_link else return true
+    earlier = old_link?.reviews else []
+    link.reviews.all(review => earlier.has(review) or after.has_wordings_of(ends, review))
+  })
+}
+
 fn State.has_wordings_of(self, ends: (Id, Id), review: Review) -> Bool {
   @items.get(ends.0)?.fingerprint == review.upper
     and @items.get(ends.1)?.fingerprint == review.lower
+}
+
+fn new_passes_are_current(before: State, after: State) -> Bool {
+  after.items.all_changes(before.items, (_, old_item, new_item) => {
+    run = new_item?.last_run else return true
+    :passed(seen) = run.outcome else return true
+    run == old_item?.last_run or (seen == old_item?.fingerprint and seen == new_item?.fingerprint)
+  })
+}
+
+fn new_passes_name_the_build(before: State, after: State) -> Bool {
+  after.items.all_changes(before.items, (_, old_item, new_item) => {
+    run = new_item?.last_run else return true
+    run.outcome is :failed or run == old_item?.last_run or run.build == after.build?.name
+  })
 }
 
 // `all_changes` can only compare a table with an earlier copy from the same change.
@@ -229,10 +245,6 @@ fn State.stamps_every_change(self, before: State) -> Bool {
 fn State.stamps_anew(self, before: State, id: Id) -> Bool {
   @revision > before.revision and @stamps.get(id)?.revision == @revision
 }
-
-pub const database = saved_state.Database<State>.new()
-
-pub fn State.new() -> State { State {} }
 
 // ## Items
 
@@ -292,7 +304,7 @@ pub fn State.remove(edit self, id: Id, seen: Fingerprint, by: Signature) {
   claim if is_layered(old self) { is_layered(self) }
 
   _ = @item_as_seen(id, seen)
-  if @is_linked(id) { fail Refusal.still_linked }
+  if @has_any_link(id) { fail Refusal.still_linked }
   @items.remove(id)
   @record_deletion(id, Deletion { what: :item(id), by })
 }
@@ -333,21 +345,22 @@ fn State.record_deletion(edit self, id: Id, deletion: Deletion) {
 
 // Returns the ids of what this item is linked to, in order.
 pub fn State.below(self, id: Id) -> List<Id> {
-  claim every lower: Id { result.has(lower) == meaning.is_linked(self, id, lower) }
+  claim every lower: Id { result.has(lower) == is_linked(self, id, lower) }
 
   @links.all().under(id).keys().map(ends => ends.1)
 }
 
 // Returns the ids of what is linked to this item.
 pub fn State.above(self, id: Id) -> List<Id> {
-  claim every upper: Id { result.has(upper) == meaning.is_linked(self, upper, id) }
+  claim every upper: Id { result.has(upper) == is_linked(self, upper, id) }
 
   @links.all_with_key(it => it.lower, id).keys().map(ends => ends.0)
 }
 
-fn State.is_linked(self, id: Id) -> Bool {
+// Links from above count, as well as those that go down.
+fn State.has_any_link(self, id: Id) -> Bool {
   claim every other: Id {
-    if meaning.is_linked(self, id, other) or meaning.is_linked(self, other, id) { result }
+    if is_linked(self, id, other) or is_linked(self, other, id) { result }
   }
 
   @links.count_under(id) > 0 or @links.count_by(it => it.lower, id) > 0
