@@ -95,73 +95,81 @@ pub fn Survey.gap(edit self, id: Id) -> Gap? {
 
   item = known_item(@state, id)
   match item.kind {
-    :risk => @risk_gap(id)
-    :requirement => @remembered_requirement_gap(id)
+    :risk => @gap_below(id, :risk)
+    :requirement => @requirement_gap(id)
     :test => test_gap(@state, id, item)
   }
 }
 
-fn Survey.risk_gap(edit self, id: Id) -> Gap? {
-  claim identical(@state, old @state)
-  claim (result is none) == is_covered(@state, id)
-  claim if result is some(gap) { explains(@state, id, gap) }
-  claim fits(@state, id, :risk, result)
+// Walks the links down from a risk or a requirement, and returns the first gap in a link or under
+// it.
+fn Survey.gap_below(edit self, id: Id, kind: Kind) -> Gap? {
+  proved require kind is not :test
+  decreases if kind is :risk { 2 } else { 0 }  // A risk's walk only leads to a requirement's.
 
-  safeguards = @state.below(id)
-  if safeguards.is_empty() { return Gap { chain: [id], reason: :no_safeguard } }
-  for at, safeguard in safeguards {
-    invariant every done in safeguards[..at] {
-      is_confirmed(@state, id, done) and is_verified(@state, done)
+  claim identical(@state, old @state)
+  claim (result is none)
+    == if kind is :risk { is_covered(@state, id) } else { is_verified(@state, id) }
+  claim if result is some(gap) { explains(@state, id, gap) }
+  claim fits(@state, id, kind, result)
+
+  state = @state
+  if state.links.count_under(id) == 0 {
+    return Gap { chain: [id], reason: if kind is :risk { :no_safeguard } else { :no_test } }
+  }
+
+  // Most of an update's time goes here, so it looks up just one row for each link.
+  upper = known_item(state, id)
+  for link in state.links.all().under(id) {
+    invariant identical(@state, old @state)
+    invariant every done: Id {
+      if is_linked(state, id, done) and not _rest.rows_left().has((id, done)) {
+        is_confirmed(state, id, done)
+          and if kind is :risk { is_verified(state, done) } else { is_passing(state, done) }
+      }
     }
 
-    if link_gap(id, safeguard, link_status(@state, id, safeguard)) is some(gap) { return gap }
-    if @remembered_requirement_gap(safeguard) is some(gap) { return gap.reached_from(id) }
+    lower_id = link.key().1
+    prove state.links.row((id, lower_id)) == link.value()
+    lower = known_item(state, lower_id)
+    if link_gap(id, lower_id, status_of(link.value(), upper, lower)) is some(gap) { return gap }
+
+    under = if kind is :risk {
+      @requirement_gap(lower_id)
+    } else {
+      test_gap(state, lower_id, lower)
+    }
+
+    if under is some(gap) { return gap.reached_from(id) }
   }
 
   none
 }
 
-fn Survey.remembered_requirement_gap(edit self, id: Id) -> Gap? {
+fn Survey.requirement_gap(edit self, id: Id) -> Gap? {
+  decreases 1
+
   claim identical(@state, old @state)
   claim (result is none) == is_verified(@state, id)
   claim if result is some(gap) { explains(@state, id, gap) }
   claim fits(@state, id, :requirement, result)
 
   if @requirement_gaps.get(id) is some(known) { return known }
-  gap = requirement_gap(@state, id)
+  gap = @gap_below(id, :requirement)
   if is_worth_remembering(@state, id) { @requirement_gaps[id] = gap }
   gap
 }
 
-// Each screen has its own Survey, so it only keeps the answers that save the most work. The quota
-// on links allows 3,500 of those, and all the others together take under half a second.
+// Each screen has its own Survey, so it only keeps the answers that save the most work. With this
+// threshold, the quota on links allows 3,500 of those, and all the others together take under half
+// a second.
+const min_visits_to_remember = 200
+
+// Without the answer, each of the requirement's risks would visit each of its tests.
 fn is_worth_remembering(state: State, requirement: Id) -> Bool {
-  state.links.count_by(it => it.lower, requirement) * state.links.count_under(requirement) >= 200
-}
-
-fn requirement_gap(state: State, id: Id) -> Gap? {
-  claim (result is none) == is_verified(state, id)
-  claim if result is some(gap) { explains(state, id, gap) }
-  claim fits(state, id, :requirement, result)
-
-  // Most of an update's time goes here, so it looks up just one row for each link.
-  if state.links.count_under(id) == 0 { return Gap { chain: [id], reason: :no_test } }
-  requirement = known_item(state, id)
-  for link in state.links.all().under(id) {
-    invariant every done: Id {
-      if is_linked(state, id, done) and not _rest.rows_left().has((id, done)) {
-        is_confirmed(state, id, done) and is_passing(state, done)
-      }
-    }
-
-    test = link.key().1
-    prove state.links.row((id, test)) == link.value()
-    item = known_item(state, test)
-    if link_gap(id, test, status_of(link.value(), requirement, item)) is some(gap) { return gap }
-    if test_gap(state, test, item) is some(gap) { return gap.reached_from(id) }
-  }
-
-  none
+  risks = state.links.count_by(it => it.lower, requirement)
+  tests = state.links.count_under(requirement)
+  risks * tests >= min_visits_to_remember
 }
 
 fn test_gap(state: State, id: Id, item: Item) -> Gap? {
