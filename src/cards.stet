@@ -37,6 +37,7 @@ pub fn write<E>(state: State, id: Id, item: Item, gap: Gap?, send: fn(Line) fail
   // The result is the only Transcript, so it has all that was sent.
   claim Transcript.new.calls.size <= 1
 
+  // Rule 6: the last line is the true verdict.
   claim if succeeds { ends_with_verdict(result.bytes, state, id, gap) }
 
   // No line is left out, and there are no others.
@@ -151,6 +152,7 @@ fn write_links<E>(state: State, id: Id, edit sent: Transcript, send: fn(Line) fa
 }
 
 fn link_line(state: State, upper: Id, lower: Id) -> Text {
+  // Rule 4: the line says `confirmed` just when the link is.
   claim if is_confirmed(state, upper, lower) {
     any review: Review {
       is_current_review(state, upper, lower, review)

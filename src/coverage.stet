@@ -13,6 +13,7 @@ import ./words { Id }
 pub type LinkStatus = unreviewed | suspect(Review) | confirmed(Review)
 
 pub fn link_status(state: State, upper: Id, lower: Id) -> LinkStatus {
+  // Rule 4: a link is confirmed just while one of its reviews saw what both ends say now.
   claim (result is :confirmed(_)) == is_confirmed(state, upper, lower)
   claim (result is :unreviewed) == not was_reviewed(state, upper, lower)
   claim if result is :confirmed(review) { is_current_review(state, upper, lower, review) }
@@ -64,6 +65,8 @@ pub fn Survey.new(state: State) -> Survey { Survey { state } }
 // gaps, it returns the first in the order of ids.
 pub fn Survey.gap(edit self, id: Id) -> Gap? {
   claim identical(@state, old @state)
+
+  // Rule 6: the verdict is the true one, and so is the reason for an open item.
   claim if @state.items.row(id) is some(item) {
     (result is none) == match item.kind {
       :risk => is_covered(@state, id)

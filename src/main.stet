@@ -14,7 +14,7 @@ import ./state { database }
 import ./talk
 import ./team { Team }
 
-// No change gets round `save`, and none is made for a connection that hasn't signed in.
+// Rule 1: no change gets round `save`, and none is made for a connection that hasn't signed in.
 claim never uses saved_state.Database.change except [saving.save]
 claim before saving.save(_, _) inside talk.handle_connection { Team.sign_in returned _ }
 

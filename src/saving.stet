@@ -11,7 +11,7 @@ import ./words { Fingerprint }
 
 // Makes a change, and returns the reply. It fails with a Refusal if the change isn't allowed.
 pub fn save(user: User, change: Change) -> Text {
-  // "ok" means that the store has the change on disk.
+  // Rule 14: "ok" means that the store has the change on disk.
   claim if succeeds and result.starts_with("ok") { saved_state.Database.change returned _ }
   claim before commit(by, made) { by == user and made == change }
 

@@ -58,6 +58,7 @@ pub fn Screen.catch_up<E>(
   pause: fn() fails E,
   send: fn(Line) fails E,
 ) -> Text {
+  // Rule 12: however the screen got here, it ends with the totals of the whole trace.
   claim if succeeds and (old self).is_blank() { @shows(state) }
   claim every earlier: State {
     if succeeds and (old self).shows(earlier) and leads_to(earlier, state) { @shows(state) }
@@ -79,7 +80,8 @@ pub fn Screen.catch_up<E>(
         + "coverage {@tally.count(:covered)}/{@tally.risks()} revision {state.revision}\n"
   }
 
-  // It draws every card at first, and later leaves one out only if nothing behind it has changed.
+  // Rule 13: it draws every card at first, and later leaves one out only if nothing behind it has
+  // changed.
   claim every id: Id {
     if succeeds and (old self).is_blank() and state.items.row(id) is not none { was_drawn(id) }
   }

@@ -24,7 +24,7 @@ pub const options: listener.Options = listener.Options {
 }
 
 pub fn handle_connection(edit connection: listener.Connection, team: Team) {
-  // Nothing is read or changed for a stranger.
+  // Rule 1: nothing is read or changed for a stranger.
   claim never uses saved_state.Store except [serve_requests]
   claim before serve_requests(_, _) { Team.sign_in returned _ }
 

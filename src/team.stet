@@ -83,6 +83,7 @@ AlreadyRead is Fs {
 const min_token_size = 16
 
 pub fn Team.sign_in(self, socket: net.Conn, token: Str) -> User {
+  // Rule 2: the user is the one that the token was found under, in a role that the file gives them.
   claim if succeeds {
     any auth_throttle.verify_token_text(_, checked, _) returned outcome {
       checked == token and outcome == :valid(result.name)
