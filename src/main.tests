@@ -19,27 +19,49 @@ const team_file = """
   vic 0 vic-0123456789abcdef
   ann 1 ann-0123456789abcdef
   bo 1 bo-0123456789abcdef
-  max 1 max-0123456789abcdef
   rita 2 rita-0123456789abcdef
   """
 
-// Each of the team is signed in, on a connection that has their name.
-fn with_server(scenario: fn()) {
-  scenarios.run(main, settings: flags.map(flag => flag[..]), files: [("team", team_file)], () => {
+// Runs the scene on a server that has this team's file.
+fn with_team(file: Str, scene: fn()) {
+  scenarios.run(main, settings: flags.map(flag => flag[..]), files: [("team", file)], scene)
+}
+
+// Each of the usual team is signed in, on a connection that has their name.
+fn with_server(scene: fn()) {
+  with_team(team_file, () => {
     sign_in_team()
-    scenario()
+    scene()
   })
 }
 
+// The request that signs in one of the usual team.
+fn login(name: Str) -> Text { "login {name}-0123456789abcdef" }
+
 fn sign_in_team() {
-  for name in team_names {
-    expect ask(name, "login {name}-0123456789abcdef").starts_with("ok {name} ")
-  }
+  for name in team_names { expect ask(name, login(name)).starts_with("ok {name} ") }
 }
 
 fn reconnect_team() {
   for name in team_names { close(name) }
   sign_in_team()
+}
+
+type Ending = killed | stopped | power_lost
+
+fn restart(ending: Ending) {
+  match ending {
+    :killed => kill()
+    :stopped => send_sigterm()
+    :power_lost => power_loss()
+  }
+
+  start_again()
+}
+
+fn start_again() {
+  start([])
+  reconnect_team()
 }
 
 // Sends a request on the named connection, which stays open, and returns what comes back.
@@ -63,32 +85,47 @@ fn without_times(reply: Str) -> Text {
     .join("\n")
 }
 
-const overdose = fingerprint_of("Overdose")
-const bolus = fingerprint_of("Bolus")
-const limit = fingerprint_of("Limit")
-const underdose = fingerprint_of("Underdose")
+// Each of these is the fingerprint of the wording that it's named for, such as "Overdose". They're
+// written out, so that the tests don't take the code's word for them.
+const overdose = "ee85387cbd8ca231"
+const underdose = "5cea481c11482e47"
+const air = "aa42ff595bdb92d6"
+const limit = "674b0ed54bf76673"
+const cap = "1257ac04471db97b"
+const bolus = "93b5944d6168f9d5"
+const alarm = "f3b67957357963f7"
 
+// No wording has this one.
+const zero = "0000000000000000"
+
+// The risk R is linked to its safeguard S, with no review. That's revision 3.
 fn add_linked_risk() {
   expect ask("ann", `add risk R "Overdose"`) == "ok {overdose}"
   expect ask("ann", `add requirement S "Limit"`) == "ok {limit}"
   expect ask("ann", "link R S") == "ok"
 }
 
-fn add_covered_risk() {
+// R > S > T is covered. That's revision 8, or 9 with a build.
+fn add_covered_risk(build: Str = "") {
   add_linked_risk()
-  expect ask("ann", `add test T "Bolus"`) == "ok {bolus}"
-  expect ask("ann", "link S T") == "ok"
-  expect ask("ann", "pass T {bolus}") == "ok"
   expect ask("rita", "confirm R {overdose} S {limit}") == "ok"
-  expect ask("rita", "confirm S {limit} T {bolus}") == "ok"
+  if build != "" { expect ask("ann", "build {build}") == "ok" }
+  add_passing_test("T", "Bolus", build)
+}
+
+// Adds a test under S, confirms the link and reports a pass. That takes four revisions.
+fn add_passing_test(id: Str, wording: Wording, build: Str = "") {
+  seen = fingerprint_of(wording)
+  expect ask("ann", "add test {id} \"{wording}\"") == "ok {seen}"
+  expect ask("ann", "link S {id}") == "ok"
+  expect ask("ann", "pass {id} {seen} {build}".trim_end()) == "ok"
+  expect ask("rita", "confirm S {limit} {id} {seen}") == "ok"
 }
 
 test "an item that one client adds is there for another, even after a power failure" {
   with_server(() => {
     expect ask("ann", `add risk R "Overdose"`) == "ok {overdose}"
-    power_loss()
-    start([])
-    reconnect_team()
+    restart(:power_lost)
     expect ask("bo", "show R") == "risk R {overdose} \"Overdose\"\n  open R no_safeguard\nok"
     expect ask("bo", "show S") == "error no_such_item"
   })
@@ -177,7 +214,7 @@ fn hashed(token: Str) -> Text { "sha256:{codec.hex(sha256.sha256(token))}" }
 
 test "a token of 15 bytes is refused, even if it's listed, and one of 16 is let in" {
   file = "ann 1 ann-0123456789a\nbob 2 {hashed("bob-0123456789a")}\ncy 2 cy-0123456789abc\n"
-  scenarios.run(main, settings: flags.map(flag => flag[..]), files: [("team", file)], () => {
+  with_team(file, () => {
     expect ask("ann", "login ann-0123456789a") == "error bad_token"
     expect ask("bob", "login bob-0123456789a") == "error bad_token"
     expect ask("cy", "login cy-0123456789abc") == "ok cy reviewer"
@@ -189,7 +226,7 @@ test "only its size in bytes decides whether a listed token is let in, wherever 
   is_hashed = each(false, true)
   tokens = List.filled_by(20, n => "x".repeat(n + 1)) + ["é".repeat(7) + "x", "é".repeat(8)]
   file = tokens.map(token => "cy 2 {if is_hashed { hashed(token) } else { token }}\n").join("")
-  scenarios.run(main, settings: flags.map(flag => flag[..]), files: [("team", file)], () => {
+  with_team(file, () => {
     // However many wrong tokens an address has sent, the replies are the same.
     for _ in 0..5 {
       for token in tokens {
@@ -204,7 +241,7 @@ test "only its size in bytes decides whether a listed token is let in, wherever 
 test "padding doesn't make a short token long enough" {
   padding = each(" ", "\t", "\r", "\u{0}", "\u{a0}", "=").repeat(16)
   file = "cy 2 1234\n"
-  scenarios.run(main, settings: flags.map(flag => flag[..]), files: [("team", file)], () => {
+  with_team(file, () => {
     for token in ["1234{padding}", "{padding}1234", hashed("1234")] {
       expect log_in_from("127.0.0.1", token) == "error bad_token"
     }
@@ -262,7 +299,7 @@ test "a client has a minute to log in" {
 
 test "a viewer can read, but can't change anything" {
   with_server(() => {
-    expect ask("wall", "login vic-0123456789abcdef") == "ok vic viewer"
+    expect ask("wall", login("vic")) == "ok vic viewer"
     expect ask("wall", `add risk R "Overdose"`) == "error forbidden"
     expect ask("wall", "show R") == "error no_such_item"
   })
@@ -295,7 +332,7 @@ test "a bad role stops the server, even if another line gives that name a good o
 
 test "one name may have several tokens with the same role" {
   file = "rita 2 {old_token}\nrita 2 {new_token}\n"
-  scenarios.run(main, settings: flags.map(flag => flag[..]), files: [("team", file)], () => {
+  with_team(file, () => {
     for token in [old_token, new_token] { expect ask(token, "login {token}") == "ok rita reviewer" }
   })
 }
@@ -518,9 +555,7 @@ test "whatever fails, any change is kept whole or not at all, and its reply tell
     before = ask("vic", "report")
     reply = simulate(() => ask("rita", request))
 
-    power_loss()
-    start([])
-    reconnect_team()
+    restart(:power_lost)
     after = ask("vic", "report")
     expect not before.contains(sign)
     expect after.contains(sign) or after == before
@@ -534,13 +569,11 @@ test "whatever fails, a confirmation that repeats an unsaved one isn't acknowled
   set_time_limit(120s)
   with_server(() => {
     add_linked_risk()
-    expect ask("laptop", "login rita-0123456789abcdef") == "ok rita reviewer"
+    expect ask("laptop", login("rita")) == "ok rita reviewer"
     request = "confirm R {overdose} S {limit}"
     replies = simulate(() => tasks.map(["rita", "laptop"], name => ask(name, request)))
 
-    power_loss()
-    start([])
-    reconnect_team()
+    restart(:power_lost)
     card = ask("vic", "show R")
     if replies.has("ok") { expect card.contains("link S confirmed") }
     if replies.all(reply => reply == "error not_saved") {
@@ -616,7 +649,7 @@ test "a screen that stops reading holds nobody up, and then skips ahead" {
   with_server(() => {
     add_covered_risk()
     _ = ask("vic", "watch")
-    var seen = overdose
+    var seen: Text = overdose
     for n in 1..=40 {
       wording: Wording = "{n} {"long ".repeat(1_500)}"
       expect ask("ann", "edit R {seen} \"{wording}\"") == "ok {fingerprint_of(wording)}"
@@ -718,36 +751,13 @@ test "a wording can't hide characters from its reviewer" {
 
 // ## Unlinking and removing
 
-const one = fingerprint_of("one")
-const two = fingerprint_of("two")
-
-// HAZ-1 has the safeguard SRS-1, whose tests are TC-1 and TC-2. All is confirmed and has passed.
-fn add_risk_with_two_tests() {
-  (risk, safeguard) = (fingerprint_of("overdose"), fingerprint_of("limit"))
-  for request in [
-    `add risk HAZ-1 "overdose"`,
-    `add requirement SRS-1 "limit"`,
-    `add test TC-1 "one"`,
-    `add test TC-2 "two"`,
-    "link HAZ-1 SRS-1",
-    "link SRS-1 TC-1",
-    "link SRS-1 TC-2",
-    "confirm HAZ-1 {risk} SRS-1 {safeguard}",
-    "confirm SRS-1 {safeguard} TC-1 {one}",
-    "confirm SRS-1 {safeguard} TC-2 {two}",
-    "pass TC-1 {one}",
-    "pass TC-2 {two}",
-  ] {
-    expect ask("rita", request).starts_with("ok")
-  }
-}
-
 test "a member can't cover a risk by unlinking its failed test" {
   with_server(() => {
-    add_risk_with_two_tests()
-    expect ask("ann", "fail TC-2") == "ok"
-    expect ask("ann", "unlink SRS-1 TC-2") == "error forbidden"
-    expect ask("vic", "show HAZ-1").ends_with("  open HAZ-1 > SRS-1 > TC-2 test_failed\nok")
+    add_covered_risk()
+    add_passing_test("U", "Alarm")
+    expect ask("ann", "fail U") == "ok"
+    expect ask("ann", "unlink S U") == "error forbidden"
+    expect ask("vic", "show R").ends_with("  open R > S > U test_failed\nok")
     expect ask("vic", "report").ends_with("\ncoverage 0/1 revision 13\nok")
   })
 }
@@ -813,68 +823,65 @@ test "a history says who unlinked an item and who removed it" {
 
 test "a release can be explained from its histories, even after a crash" {
   with_server(() => {
-    (air, cap, limited) = (fingerprint_of("air"), fingerprint_of("cap"), fingerprint_of("limit"))
-    expect ask("max", "login max-0123456789abcdef") == "ok max member"
-    add_risk_with_two_tests()
-    safeguard_wording = "wording {limited} rita TIME \"limit\""
-    test_wording = "wording 3fc4ccfe745870e2 rita TIME \"two\""
-    by_rita = "unlinked SRS-1 TC-2 rita TIME"
-    by_max = "unlinked SRS-1 TC-2 max TIME"
+    add_covered_risk()
+    add_passing_test("U", "Alarm")
+    safeguard_wording = "wording {limit} ann TIME \"Limit\""
+    test_wording = "wording {alarm} ann TIME \"Alarm\""
+    by_rita = "unlinked S U rita TIME"
+    by_bo = "unlinked S U bo TIME"
 
     // A refusal leaves no line.
-    expect ask("max", "fail TC-2") == "ok"
-    expect ask("max", "unlink SRS-1 TC-2") == "error forbidden"
-    expect history("TC-2") == "{test_wording}\nok"
+    expect ask("bo", "fail U") == "ok"
+    expect ask("bo", "unlink S U") == "error forbidden"
+    expect history("U") == "{test_wording}\nok"
 
     // A reviewer's unlink is in the history of its two ends, and no other.
-    expect ask("rita", "unlink SRS-1 TC-2") == "ok"
-    expect ask("vic", "show HAZ-1").ends_with("\n  covered\nok")
-    expect history("SRS-1") == "{safeguard_wording}\n{by_rita}\nok"
-    expect history("TC-2") == "{test_wording}\n{by_rita}\nok"
-    expect history("HAZ-1") == "wording {fingerprint_of("overdose")} rita TIME \"overdose\"\nok"
+    expect ask("rita", "unlink S U") == "ok"
+    expect ask("vic", "show R").ends_with("\n  covered\nok")
+    expect history("S") == "{safeguard_wording}\n{by_rita}\nok"
+    expect history("U") == "{test_wording}\n{by_rita}\nok"
+    expect history("R") == "wording {overdose} ann TIME \"Overdose\"\nok"
 
     // A failed test holds even an unreviewed link, until it passes.
-    expect ask("max", "link SRS-1 TC-2") == "ok"
-    expect ask("vic", "show SRS-1").contains("\n  link TC-2 unreviewed\n")
-    expect ask("max", "unlink SRS-1 TC-2") == "error forbidden"
-    expect ask("max", "pass TC-2 3fc4ccfe745870e2") == "ok"
-    expect ask("max", "unlink SRS-1 TC-2") == "ok"
-    expect ask("max", "remove TC-2 3fc4ccfe745870e2") == "ok"
-    expect history("TC-2") == "{test_wording}\n{by_rita}\n{by_max}\nremoved TC-2 max TIME\nok"
+    expect ask("bo", "link S U") == "ok"
+    expect ask("vic", "show S").contains("\n  link U unreviewed\n")
+    expect ask("bo", "unlink S U") == "error forbidden"
+    expect ask("bo", "pass U {alarm}") == "ok"
+    expect ask("bo", "unlink S U") == "ok"
+    expect ask("bo", "remove U {alarm}") == "ok"
+    expect history("U") == "{test_wording}\n{by_rita}\n{by_bo}\nremoved U bo TIME\nok"
 
     // A suspect link still has its review. A later wording comes before the earlier unlinks.
-    expect ask("max", "edit SRS-1 {limited} \"cap\"") == "ok {cap}"
-    expect ask("max", "unlink HAZ-1 SRS-1") == "error forbidden"
-    expect ask("max", "unlink SRS-1 TC-1") == "error forbidden"
-    expect ask("max", "edit SRS-1 {cap} \"limit\"") == "ok {limited}"
-    expect ask("vic", "show HAZ-1").ends_with("\n  covered\nok")
-    expect history("SRS-1")
-      == "{safeguard_wording}\nwording {cap} max TIME \"cap\"\n{by_rita}\n{by_max}\nok"
+    expect ask("bo", "edit S {limit} \"Cap\"") == "ok {cap}"
+    expect ask("bo", "unlink R S") == "error forbidden"
+    expect ask("bo", "unlink S T") == "error forbidden"
+    expect ask("bo", "edit S {cap} \"Limit\"") == "ok {limit}"
+    expect ask("vic", "show R").ends_with("\n  covered\nok")
+    expect history("S")
+      == "{safeguard_wording}\nwording {cap} bo TIME \"Cap\"\n{by_rita}\n{by_bo}\nok"
 
     // A failed test also holds the links above its requirement.
-    expect ask("max", `add risk HAZ-2 "air"`) == "ok {air}"
-    expect ask("max", "link HAZ-2 SRS-1") == "ok"
-    expect ask("max", "fail TC-1") == "ok"
-    expect ask("max", "unlink HAZ-2 SRS-1") == "error forbidden"
-    expect ask("max", "pass TC-1 7692c3ad3540bb80") == "ok"
-    expect ask("max", "unlink HAZ-2 SRS-1") == "ok"
-    expect ask("max", "unlink HAZ-2 SRS-1") == "error no_such_link"
-    expect ask("max", "remove HAZ-2 9fe430e5274621be") == "error forbidden"
-    expect ask("max", "remove HAZ-2 0000000000000000") == "error forbidden"
-    expect ask("rita", "remove HAZ-2 0000000000000000") == "error outdated"
-    expect ask("rita", "remove HAZ-2 9fe430e5274621be") == "ok"
-    expect history("HAZ-2") == """
-      wording {air} max TIME "air"
-      unlinked HAZ-2 SRS-1 max TIME
-      removed HAZ-2 rita TIME
+    expect ask("bo", `add risk Q "Air"`) == "ok {air}"
+    expect ask("bo", "link Q S") == "ok"
+    expect ask("bo", "fail T") == "ok"
+    expect ask("bo", "unlink Q S") == "error forbidden"
+    expect ask("bo", "pass T {bolus}") == "ok"
+    expect ask("bo", "unlink Q S") == "ok"
+    expect ask("bo", "unlink Q S") == "error no_such_link"
+    expect ask("bo", "remove Q {air}") == "error forbidden"
+    expect ask("bo", "remove Q {zero}") == "error forbidden"
+    expect ask("rita", "remove Q {zero}") == "error outdated"
+    expect ask("rita", "remove Q {air}") == "ok"
+    expect history("Q") == """
+      wording {air} bo TIME "Air"
+      unlinked Q S bo TIME
+      removed Q rita TIME
       ok
       """
 
-    ids = ["HAZ-1", "HAZ-2", "SRS-1", "TC-1", "TC-2"]
+    ids = ["R", "Q", "S", "T", "U"]
     before = ids.map(id => ask("vic", "history {id}"))
-    kill()
-    start([])
-    reconnect_team()
+    restart(:killed)
     expect ids.map(id => ask("vic", "history {id}")) == before
     expect ask("vic", "report").contains("\ncoverage 1/1 ")
   })
@@ -923,9 +930,7 @@ test "whatever fails, an unlink or a removal is on record just when it was done"
     before = ask("vic", "report")
     reply = simulate(() => ask("bo", request))
 
-    power_loss()
-    start([])
-    reconnect_team()
+    restart(:power_lost)
     was_done = ask("vic", "report") != before
     if reply == "ok" { expect was_done }
     if reply == "error not_saved" { expect not was_done }
@@ -1011,12 +1016,6 @@ test "a pass that races with a switch of build never counts on the new one" {
 
 // ## Releases
 
-// R is covered on the build B1, at revision 10.
-fn get_ready_to_release() {
-  add_covered_risk()
-  expect ask("ann", "build B1\npass T {bolus} B1") == "ok\nok"
-}
-
 test "a release gets the first error that applies" {
   with_server(() => {
     for name in ["vic", "ann"] { expect ask(name, "release V1 1") == "error forbidden" }
@@ -1040,25 +1039,25 @@ test "a release gets the first error that applies" {
 
 test "releases are listed in the order of signing, and signing changes nothing else" {
   with_server(() => {
-    get_ready_to_release()
+    add_covered_risk(build: "B1")
     reads = "report\nhistory R\nhistory S\nhistory T"
     before = ask("bo", reads)
     _ = ask("vic", "watch")
 
     names: List<Text> = ["T", "R", "B1"] + List.filled_by(10, n => "{9 - n}")
-    for name in names { expect ask("rita", "release {name} 10") == "ok" }
+    for name in names { expect ask("rita", "release {name} 9") == "ok" }
     expect without_times(ask("bo", "releases"))
-      == names.map(name => "release {name} B1 10 rita TIME\n").join("") + "ok"
+      == names.map(name => "release {name} B1 9 rita TIME\n").join("") + "ok"
     expect receive("vic") == "" and ask("bo", reads) == before
   })
 }
 
 test "a release that races with a failure or a switch is of the trace before it, or is refused" {
   with_server(() => {
-    get_ready_to_release()
-    expect ask("laptop", "login rita-0123456789abcdef") == "ok rita reviewer"
+    add_covered_risk(build: "B1")
+    expect ask("laptop", login("rita")) == "ok rita reviewer"
     change = each("fail T", "build B2")
-    requests = [("ann", change), ("rita", "release V1 10"), ("laptop", "release V1 10")]
+    requests = [("ann", change), ("rita", "release V1 9"), ("laptop", "release V1 9")]
     replies = simulate(only: [], () => tasks.map(requests, ((name, line)) => ask(name, line)))
 
     list = without_times(ask("vic", "releases"))
@@ -1066,7 +1065,7 @@ test "a release that races with a failure or a switch is of the trace before it,
       expect list == "ok"
     } else {
       expect replies.sorted() == ["error id_taken", "ok", "ok"]
-      expect list == "release V1 B1 10 rita TIME\nok"
+      expect list == "release V1 B1 9 rita TIME\nok"
     }
   })
 }
@@ -1074,13 +1073,11 @@ test "a release that races with a failure or a switch is of the trace before it,
 test "whatever fails, a release is kept whole or not at all, and its reply tells the truth" {
   set_time_limit(120s)
   with_server(() => {
-    get_ready_to_release()
+    add_covered_risk(build: "B1")
     report = ask("vic", "report")
-    reply = simulate(() => ask("rita", "release V1 10"))
+    reply = simulate(() => ask("rita", "release V1 9"))
 
-    power_loss()
-    start([])
-    reconnect_team()
+    restart(:power_lost)
     list = ask("vic", "releases")
     if reply == "ok" { expect list != "ok" }
     if reply == "error not_saved" { expect list == "ok" }
@@ -1091,11 +1088,11 @@ test "whatever fails, a release is kept whole or not at all, and its reply tells
 
 test "a release keeps its wordings, with their escapes, after they're edited and removed" {
   with_server(() => {
-    get_ready_to_release()
+    add_covered_risk(build: "B1")
     quoted = `"25\u00ad0 µg\n  covered\nok"`
     print = ask("ann", "add test U {quoted}").trim_prefix("ok ")
     report = ask("vic", "report")
-    expect report.contains(quoted) and ask("rita", "release V1 11") == "ok"
+    expect report.contains(quoted) and ask("rita", "release V1 10") == "ok"
 
     expect ask("ann", "edit U {print} \"Bolus\"\nremove U {bolus}") == "ok {bolus}\nok"
     expect ask("vic", "report V1") == ask("vic", "releases").trim_suffix("ok") + report
@@ -1104,107 +1101,104 @@ test "a release keeps its wordings, with their escapes, after they're edited and
 
 // This leaves the trace at revision 26, on a server that has just been restarted.
 fn test_two_builds_and_sign_each() {
-  expect ask("max", "login max-0123456789abcdef") == "ok max member"
-  expect ask("wall", "login vic-0123456789abcdef") == "ok vic viewer"
-  add_risk_with_two_tests()
+  expect ask("wall", login("vic")) == "ok vic viewer"
+  add_covered_risk()
+  add_passing_test("U", "Alarm")
 
   // There's no build yet.
   expect_ending(
     "report",
     "  passing\ntotals verified 1/1 passing 2/2 failed 0\ncoverage 1/1 revision 12",
   )
-  expect ask("rita", "release R1 12") == "error no_build"
-  expect ask("rita", "pass TC-1 7692c3ad3540bb80 B1") == "error wrong_build"
+  expect ask("rita", "release V1 12") == "error no_build"
+  expect ask("rita", "pass T {bolus} B1") == "error wrong_build"
   expect ask("vic", "releases") == "ok"
 
   // Naming one opens the risk, in one update.
   _ = ask("wall", "watch")
   expect ask("wall", "build B1") == "error forbidden"
-  for name in ["max", "rita"] { expect ask(name, "build B1") == "ok" }
-  expect_ending("report", "build B1 max TIME\ncoverage 0/1 revision 13")
-  expect_ending("show HAZ-1", "  open HAZ-1 > SRS-1 > TC-1 pass_other_build")
+  for name in ["bo", "rita"] { expect ask(name, "build B1") == "ok" }
+  expect_ending("report", "build B1 bo TIME\ncoverage 0/1 revision 13")
+  expect_ending("show R", "  open R > S > T pass_other_build")
   whole = ask("vic", "report").trim_suffix("ok").lines().map(line => "* {line}").join("\n")
   expect receive("wall") == whole
-  expect ask("rita", "release R1 13") == "error not_covered"
+  expect ask("rita", "release V1 13") == "error not_covered"
 
   // The tests pass on it, and it's signed.
-  expect ask("max", "pass TC-1 7692c3ad3540bb80") == "error wrong_build"
-  expect ask("max", "pass TC-1 7692c3ad3540bb80 B0") == "error wrong_build"
-  expect ask("max", "pass TC-1 0000000000000000 B0") == "error outdated"
-  expect ask("max", "pass TC-1 {one} B1\npass TC-2 {two} B1") == "ok\nok"
-  expect ask("max", "release R1 15") == "error forbidden"
+  expect ask("bo", "pass T {bolus}") == "error wrong_build"
+  expect ask("bo", "pass T {bolus} B0") == "error wrong_build"
+  expect ask("bo", "pass T {zero} B0") == "error outdated"
+  expect ask("bo", "pass T {bolus} B1\npass U {alarm} B1") == "ok\nok"
+  expect ask("bo", "release V1 15") == "error forbidden"
   for revision in [14, 16] {
-    expect ask("rita", "release R1 {revision}") == "error outdated"
+    expect ask("rita", "release V1 {revision}") == "error outdated"
   }
 
-  expect ask("rita", "release R1 15") == "ok"
-  expect ask("rita", "release R1 14") == "error id_taken"
+  expect ask("rita", "release V1 15") == "ok"
+  expect ask("rita", "release V1 14") == "error id_taken"
   expect_ending("report", "coverage 1/1 revision 15")
   as_signed = ask("vic", "report")
 
   // Going back to a build restores its passes, but not over a failure.
-  expect ask("max", "build B2") == "ok"
+  expect ask("bo", "build B2") == "ok"
   expect_ending("report", "coverage 0/1 revision 16")
-  expect ask("max", "build B1") == "ok"
+  expect ask("bo", "build B1") == "ok"
   expect_ending("report", "coverage 1/1 revision 17")
-  expect ask("max", "build B2\nfail TC-1") == "ok\nok"
-  expect ask("max", "pass TC-1 7692c3ad3540bb80 B1") == "error wrong_build"
-  expect ask("max", "build B1") == "ok"
-  expect_ending("show HAZ-1", "  open HAZ-1 > SRS-1 > TC-1 test_failed")
-  expect ask("max", "build B2\npass TC-1 {one} B2") == "ok\nok"
-  expect_ending("show HAZ-1", "  open HAZ-1 > SRS-1 > TC-2 pass_other_build")
+  expect ask("bo", "build B2\nfail T") == "ok\nok"
+  expect ask("bo", "pass T {bolus} B1") == "error wrong_build"
+  expect ask("bo", "build B1") == "ok"
+  expect_ending("show R", "  open R > S > T test_failed")
+  expect ask("bo", "build B2\npass T {bolus} B2") == "ok\nok"
+  expect_ending("show R", "  open R > S > U pass_other_build")
   expect_ending("report", "coverage 0/1 revision 22")
 
   // An open test that's under no risk is in the release, even after it's removed.
-  (cap, air) = (fingerprint_of("cap"), fingerprint_of("air"))
-  expect ask("max", "edit TC-2 {two} \"cap\"") == "ok {cap}"
-  expect_ending("show TC-2", "  open TC-2 pass_outdated")
-  expect ask("rita", "unlink SRS-1 TC-2\nrelease R0 24\nremove TC-2 {cap}") == "ok\nok\nok"
-  expect ask("rita", "edit HAZ-1 ed8f9f77aa6a20e0 \"air\"") == "ok {air}"
+  expect ask("bo", "edit U {alarm} \"Cap\"") == "ok {cap}"
+  expect_ending("show U", "  open U pass_outdated")
+  expect ask("rita", "unlink S U\nrelease V0 24\nremove U {cap}") == "ok\nok\nok"
+  expect ask("rita", "edit R {overdose} \"Air\"") == "ok {air}"
   expect_ending("report", "coverage 0/1 revision 26")
   expect_ending(
-    "report R0",
+    "report V0",
     """
-      test TC-2 {cap} "cap"
-        run passed {two} max TIME B1
-        open TC-2 pass_outdated
+      test U {cap} "Cap"
+        run passed {alarm} bo TIME B1
+        open U pass_outdated
       totals verified 1/1 passing 1/2 failed 0
-      build B2 max TIME
+      build B2 bo TIME
       coverage 1/1 revision 24
       """,
   )
 
-  expect ask("vic", "report R1").ends_with("\n{as_signed}")
-  expect without_times(ask("vic", "report R1")) == """
-    release R1 B1 15 rita TIME
-    risk HAZ-1 ed8f9f77aa6a20e0 "overdose"
-      link SRS-1 confirmed ed8f9f77aa6a20e0 55ea09e5715d0a8d rita TIME
+  expect ask("vic", "report V1").ends_with("\n{as_signed}")
+  expect without_times(ask("vic", "report V1")) == """
+    release V1 B1 15 rita TIME
+    risk R {overdose} "Overdose"
+      link S confirmed {overdose} {limit} rita TIME
       covered
-    requirement SRS-1 55ea09e5715d0a8d "limit"
-      link TC-1 confirmed 55ea09e5715d0a8d 7692c3ad3540bb80 rita TIME
-      link TC-2 confirmed 55ea09e5715d0a8d 3fc4ccfe745870e2 rita TIME
+    requirement S {limit} "Limit"
+      link T confirmed {limit} {bolus} rita TIME
+      link U confirmed {limit} {alarm} rita TIME
       verified
-    test TC-1 7692c3ad3540bb80 "one"
-      run passed 7692c3ad3540bb80 max TIME B1
+    test T {bolus} "Bolus"
+      run passed {bolus} bo TIME B1
       passing
-    test TC-2 3fc4ccfe745870e2 "two"
-      run passed 3fc4ccfe745870e2 max TIME B1
+    test U {alarm} "Alarm"
+      run passed {alarm} bo TIME B1
       passing
     totals verified 1/1 passing 2/2 failed 0
-    build B1 max TIME
+    build B1 bo TIME
     coverage 1/1 revision 15
     ok
     """
 
   expect without_times(ask("vic", "releases"))
-    == "release R1 B1 15 rita TIME\nrelease R0 B2 24 rita TIME\nok"
-  expect ask("vic", "report HAZ-1") == "error no_such_release"
+    == "release V1 B1 15 rita TIME\nrelease V0 B2 24 rita TIME\nok"
+  expect ask("vic", "report R") == "error no_such_release"
 
-  reads = "report\nreleases\nreport R1\nreport R0"
+  reads = "report\nreleases\nreport V1\nreport V0"
   before = ask("vic", reads)
-  kill()
-  start([])
-  reconnect_team()
+  restart(:killed)
   expect ask("vic", reads) == before
 }
 
@@ -1217,7 +1211,7 @@ test "an auditor can see which build was tested, who signed it and what they saw
 // Expects what the wall was last sent, and a new report, to end with these lines. Returns the
 // first.
 fn expect_totals(totals: Str, build: Str, coverage: Str) -> ignorable Text {
-  lines = "totals {totals}\nbuild {build} max TIME\ncoverage {coverage}"
+  lines = "totals {totals}\nbuild {build} bo TIME\ncoverage {coverage}"
   expect_ending("report", lines)
   updates = without_times(receive("wall"))
   expect updates.ends_with("\n* {lines.replace("\n", "\n* ")}")
@@ -1227,71 +1221,66 @@ fn expect_totals(totals: Str, build: Str, coverage: Str) -> ignorable Text {
 test "the totals follow every requirement and test, whether or not it's under a risk" {
   with_server(() => {
     test_two_builds_and_sign_each()
-    for connection in ["max", "wall"] { close(connection) }
-    expect ask("max", "login max-0123456789abcdef") == "ok max member"
-    expect ask("wall", "login vic-0123456789abcdef") == "ok vic viewer"
-    (air, limited) = (fingerprint_of("air"), fingerprint_of("limit"))
-    (cap, overdosed) = (fingerprint_of("cap"), fingerprint_of("overdose"))
-    releases = ask("vic", "report R1\nreport R0")
+    close("wall")
+    expect ask("wall", login("vic")) == "ok vic viewer"
+    releases = ask("vic", "report V1\nreport V0")
 
     // A report and an update have the line, and a card doesn't.
     ending = """
-      test TC-1 {one} "one"
-        run passed {one} max TIME B2
+      test T {bolus} "Bolus"
+        run passed {bolus} bo TIME B2
         passing
       totals verified 1/1 passing 1/1 failed 0
-      build B2 max TIME
+      build B2 bo TIME
       coverage 0/1 revision 26
       """
     expect_ending("report", ending)
     expect without_times(ask("wall", "watch")).ends_with("\n* {ending.replace("\n", "\n* ")}")
-    expect not ask("vic", "show SRS-1").contains("totals")
+    expect not ask("vic", "show S").contains("totals")
 
     // A failure that's under no risk is counted, though every risk is covered.
-    expect ask("rita", "confirm HAZ-1 {air} SRS-1 {limited}") == "ok"
+    expect ask("rita", "confirm R {air} S {limit}") == "ok"
     for request in [
-      `add requirement SRS-2 "two"`,
-      `add test TC-3 "cap"`,
-      `add test TC-4 "overdose"`,
-      "link SRS-2 TC-1",
-      "link SRS-2 TC-3",
-      "fail TC-3",
+      `add requirement S2 "Alarm"`,
+      `add test T3 "Cap"`,
+      `add test T4 "Overdose"`,
+      "link S2 T",
+      "link S2 T3",
+      "fail T3",
     ] {
-      expect ask("max", request).starts_with("ok")
+      expect ask("bo", request).starts_with("ok")
     }
 
     expect_totals("verified 1/2 passing 1/3 failed 1", "B2", "1/1 revision 33")
 
     // A requirement needs its links confirmed, as well as its passes.
-    expect ask("max", "pass TC-3 {cap} B2") == "ok"
+    expect ask("bo", "pass T3 {cap} B2") == "ok"
     expect_totals("verified 1/2 passing 2/3 failed 0", "B2", "1/1 revision 34")
-    expect ask("rita", "confirm SRS-2 {two} TC-1 {one}\nconfirm SRS-2 {two} TC-3 {cap}") == "ok\nok"
+    expect ask("rita", "confirm S2 {alarm} T {bolus}\nconfirm S2 {alarm} T3 {cap}") == "ok\nok"
     expect_totals("verified 2/2 passing 2/3 failed 0", "B2", "1/1 revision 36")
 
     // A test with two links counts once, and no edit hides its failure.
-    expect ask("max", "fail TC-1") == "ok"
+    expect ask("bo", "fail T") == "ok"
     expect_totals("verified 0/2 passing 1/3 failed 1", "B2", "0/1 revision 37")
-    expect ask("max", "edit TC-1 {one} \"air\"") == "ok {air}"
+    expect ask("bo", "edit T {bolus} \"Air\"") == "ok {air}"
     expect_totals("verified 0/2 passing 1/3 failed 1", "B2", "0/1 revision 38")
-    expect ask("max", "edit TC-1 {air} \"one\"\npass TC-1 {one} B2") == "ok {one}\nok"
+    expect ask("bo", "edit T {air} \"Bolus\"\npass T {bolus} B2") == "ok {bolus}\nok"
     expect_totals("verified 2/2 passing 2/3 failed 0", "B2", "1/1 revision 40")
 
     // A failure counts on every build, and a pass only on its own.
-    expect ask("max", "fail TC-4\nbuild B3") == "ok\nok"
+    expect ask("bo", "fail T4\nbuild B3") == "ok\nok"
     expect_totals("verified 0/2 passing 0/3 failed 1", "B3", "0/1 revision 42")
-    expect ask("max", "build B2") == "ok"
+    expect ask("bo", "build B2") == "ok"
     expect_totals("verified 2/2 passing 2/3 failed 1", "B2", "1/1 revision 43")
 
     // A removed test doesn't count, and a crash changes nothing.
-    expect ask("max", "remove TC-4 {overdosed}") == "ok"
+    expect ask("bo", "remove T4 {overdose}") == "ok"
     update = expect_totals("verified 2/2 passing 2/2 failed 0", "B2", "1/1 revision 44")
-    expect update.starts_with("* removed TC-4\n* totals ")
+    expect update.starts_with("* removed T4\n* totals ")
     before = ask("vic", "report")
-    kill()
-    start([])
-    reconnect_team()
+    restart(:killed)
     expect ask("vic", "report") == before
-    expect ask("vic", "report R1\nreport R0") == releases
+    expect ask("vic", "report V1\nreport V0") == releases
   })
 }
 
@@ -1321,20 +1310,20 @@ test "when several people report runs at once, each update's totals are of its o
 
 test "with the memory full, an unlink, a removal or a release is refused, but not a failure" {
   with_server(() => {
-    get_ready_to_release()
+    add_covered_risk(build: "B1")
     expect ask("ann", `add test U "Bolus"`) == "ok {bolus}"
     reads = "report\nreleases\nhistory R\nhistory S\nhistory U"
     before = ask("vic", reads)
 
     runtime.simulate_memory_shortage(true)
-    for request in [`add risk Q "a"`, "unlink R S", "remove U {bolus}", "release V1 11"] {
+    for request in [`add risk Q "Underdose"`, "unlink R S", "remove U {bolus}", "release V1 10"] {
       expect ask("rita", request) == "error not_saved"
     }
 
     expect ask("ann", "unlink R S") == "error forbidden"
     expect ask("rita", "unlink R T") == "error no_such_link"
     expect ask("rita", "remove T {bolus}") == "error still_linked"
-    expect ask("rita", "release V1 10") == "error outdated"
+    expect ask("rita", "release V1 9") == "error outdated"
     expect ask("vic", reads) == before
 
     expect ask("ann", "fail T") == "ok"
@@ -1346,26 +1335,6 @@ test "with the memory full, an unlink, a removal or a release is refused, but no
 }
 
 // ## A line that's cut short
-
-const print_of_a = fingerprint_of("a")
-const login_as_max = "login max-0123456789abcdef"
-
-// HAZ-1 > SRS-1 > TC-1 is covered on the build B1, at revision 9.
-fn add_small_trace() {
-  for request in [
-    `add risk HAZ-1 "a"`,
-    `add requirement SRS-1 "a"`,
-    `add test TC-1 "a"`,
-    "link HAZ-1 SRS-1",
-    "link SRS-1 TC-1",
-    "confirm HAZ-1 {print_of_a} SRS-1 {print_of_a}",
-    "confirm SRS-1 {print_of_a} TC-1 {print_of_a}",
-    "build B1",
-    "pass TC-1 {print_of_a} B1",
-  ] {
-    expect ask("rita", request).starts_with("ok")
-  }
-}
 
 // Sends the input on a new connection, and closes that side after the pause. Returns all that the
 // server sent before it closed its own.
@@ -1382,18 +1351,18 @@ fn pipe_in(input: [u8], pause: Duration = 0s) -> Text {
 
 test "a last line with no line break isn't carried out, and its sender is told" {
   with_server(() => {
-    add_small_trace()
-    expect pipe_in("{login_as_max}\nfail TC-1") == "ok max member\nerror incomplete_line\n"
-    expect pipe_in("{login_as_max}\nwatch\nfail TC-1").ends_with("\nerror incomplete_line\n")
-    expect pipe_in(login_as_max) == "error incomplete_line\n"
+    add_covered_risk(build: "B1")
+    expect pipe_in("{login("bo")}\nfail T") == "ok bo member\nerror incomplete_line\n"
+    expect pipe_in("{login("bo")}\nwatch\nfail T").ends_with("\nerror incomplete_line\n")
+    expect pipe_in(login("bo")) == "error incomplete_line\n"
     expect_ending("report", "coverage 1/1 revision 9")
   })
 }
 
 test "a client that closes its side after a whole line, or none, gets no error" {
   with_server(() => {
-    add_small_trace()
-    expect pipe_in("{login_as_max}\nfail TC-1\n") == "ok max member\nok\n"
+    add_covered_risk(build: "B1")
+    expect pipe_in("{login("bo")}\nfail T\n") == "ok bo member\nok\n"
     expect_ending("report", "coverage 0/1 revision 10")
     expect pipe_in("") == ""
   })
@@ -1402,11 +1371,11 @@ test "a client that closes its side after a whole line, or none, gets no error" 
 test "wherever a client's input is cut, each line that it began gets one reply" {
   set_time_limit(120s)
   pause = each(0s, 1s)
-  script = "{login_as_max}\r\nfail TC-12\nshow µ\nwatch\nfail TC-12\r\nping\n".bytes
-  replies = ["ok max member", "ok", "error bad_request", "ok", "ok", "ok"]
+  script = "{login("bo")}\r\nfail T12\nshow µ\nwatch\nfail T12\r\nping\n".bytes
+  replies = ["ok bo member", "ok", "error bad_request", "ok", "ok", "ok"]
   with_server(() => {
-    add_small_trace()
-    expect ask("rita", `add test TC-12 "a"`) == "ok {print_of_a}"
+    add_covered_risk(build: "B1")
+    expect ask("rita", `add test T12 "Alarm"`) == "ok {alarm}"
     for size in 0..=script.size {
       input = script[..size]
       var expected = copy replies[..input.count(byte => byte == '\n')]
@@ -1417,14 +1386,14 @@ test "wherever a client's input is cut, each line that it began gets one reply" 
       if expected.last() == "error incomplete_line" { expect lines.last() == expected.last() }
     }
 
-    // The start of `fail TC-12` was never taken for a request of its own.
-    expect_ending("show TC-1", "  passing")
+    // The start of `fail T12` was never taken for a request of its own.
+    expect_ending("show T", "  passing")
   })
 }
 
 test "what a browser sends gets no reply, even if it doesn't end with a line break" {
   with_server(() => {
-    expect pipe_in("POST / HTTP/1.1\r\nhost: a\r\n\r\n{login_as_max}") == ""
+    expect pipe_in("POST / HTTP/1.1\r\nhost: a\r\n\r\n{login("bo")}") == ""
     expect pipe_in([0x16, 3, 1, 2, 0, 1, 0, 1, 0xfc, 3, 3]) == ""
   })
 }
@@ -1441,31 +1410,18 @@ fn ask_until_ok(request: Str) {
   expect becomes_true(1m, () => ask("rita", request).starts_with("ok"))
 }
 
-fn look() -> Text { ask("vic", "report\nreleases\nhistory TC-1") }
-
-type Ending = killed | stopped | power_lost
-
-fn restart(ending: Ending) {
-  match ending {
-    :killed => kill()
-    :stopped => send_sigterm()
-    :power_lost => power_loss()
-  }
-
-  start([])
-  reconnect_team()
-}
+fn look() -> Text { ask("vic", "report\nreleases\nhistory T") }
 
 test "naming the current build isn't acknowledged while a switch may still come back" {
   with_server(() => {
-    add_small_trace()
+    add_covered_risk(build: "B1")
     break_disk(truncations: 3)
     expect ask("rita", "build B2") == "error maybe_saved"
     expect ask("rita", "build B1") == "error not_saved"
 
     set_disk_fault(:ok)
     ask_until_ok("build B1")
-    expect_ending("report", "build B1 rita TIME\ncoverage 1/1 revision 9")
+    expect_ending("report", "build B1 ann TIME\ncoverage 1/1 revision 9")
     before = ask("vic", "report")
     restart(:killed)
     expect ask("vic", "report") == before
@@ -1474,16 +1430,16 @@ test "naming the current build isn't acknowledged while a switch may still come 
 
 test "once any later change gets ok, no restart alters what became of one that was in doubt" {
   set_time_limit(120s)
-  doubtful = each("build B2", "fail TC-1", "unlink SRS-1 TC-1", "release V1 9")
+  doubtful = each("build B2", "fail T", "unlink S T", "release V1 9")
   later = each(
     "build B1",
-    "confirm HAZ-1 {print_of_a} SRS-1 {print_of_a}",
-    "edit TC-1 {print_of_a} \"a\"",
-    `add test TC-2 "a"`,
+    "confirm R {overdose} S {limit}",
+    "edit T {bolus} \"Bolus\"",
+    `add test U "Alarm"`,
   )
 
   with_server(() => {
-    add_small_trace()
+    add_covered_risk(build: "B1")
     break_disk(truncations: each(0, 2))
     expect ask("rita", doubtful) == "error maybe_saved"
 
@@ -1497,7 +1453,7 @@ test "once any later change gets ok, no restart alters what became of one that w
 
 test "a change that's in doubt may come back whole at a restart, and a look then settles it" {
   with_server(() => {
-    add_small_trace()
+    add_covered_risk(build: "B1")
     report = ask("vic", "report")
     break_disk(truncations: 1)
     expect ask("rita", "release V1 9") == "error maybe_saved"
@@ -1505,8 +1461,7 @@ test "a change that's in doubt may come back whole at a restart, and a look then
 
     kill()
     set_disk_fault(:ok)
-    start([])
-    reconnect_team()
+    start_again()
     expect ask("vic", "report V1") == ask("vic", "releases").trim_suffix("ok") + report
 
     before = look()
@@ -1518,9 +1473,9 @@ test "a change that's in doubt may come back whole at a restart, and a look then
 // A release is signed in a task of its own, so it's also in doubt if that task is stopped.
 test "whatever fails, a look after an ok that altered nothing is still true after a restart" {
   set_time_limit(120s)
-  doubtful = each("fail TC-1", "release V1 9")
+  doubtful = each("fail T", "release V1 9")
   with_server(() => {
-    add_small_trace()
+    add_covered_risk(build: "B1")
     (later_reply, seen) = simulate(() => {
       _ = ask("rita", doubtful)
       reply = ask("ann", "build B1")
