@@ -1099,111 +1099,108 @@ test "a release keeps its wordings, with their escapes, after they're edited and
   })
 }
 
-// This leaves the trace at revision 26, on a server that has just been restarted.
-fn test_two_builds_and_sign_each() {
-  expect ask("wall", login("vic")) == "ok vic viewer"
-  add_covered_risk()
-  add_passing_test("U", "Alarm")
-
-  // There's no build yet.
-  expect_ending(
-    "report",
-    "  passing\ntotals verified 1/1 passing 2/2 failed 0\ncoverage 1/1 revision 12",
-  )
-  expect ask("rita", "release V1 12") == "error no_build"
-  expect ask("rita", "pass T {bolus} B1") == "error wrong_build"
-  expect ask("vic", "releases") == "ok"
-
-  // Naming one opens the risk, in one update.
-  _ = ask("wall", "watch")
-  expect ask("wall", "build B1") == "error forbidden"
-  for name in ["bo", "rita"] { expect ask(name, "build B1") == "ok" }
-  expect_ending("report", "build B1 bo TIME\ncoverage 0/1 revision 13")
-  expect_ending("show R", "  open R > S > T pass_other_build")
-  whole = ask("vic", "report").trim_suffix("ok").lines().map(line => "* {line}").join("\n")
-  expect receive("wall") == whole
-  expect ask("rita", "release V1 13") == "error not_covered"
-
-  // The tests pass on it, and it's signed.
-  expect ask("bo", "pass T {bolus}") == "error wrong_build"
-  expect ask("bo", "pass T {bolus} B0") == "error wrong_build"
-  expect ask("bo", "pass T {zero} B0") == "error outdated"
-  expect ask("bo", "pass T {bolus} B1\npass U {alarm} B1") == "ok\nok"
-  expect ask("bo", "release V1 15") == "error forbidden"
-  for revision in [14, 16] {
-    expect ask("rita", "release V1 {revision}") == "error outdated"
-  }
-
-  expect ask("rita", "release V1 15") == "ok"
-  expect ask("rita", "release V1 14") == "error id_taken"
-  expect_ending("report", "coverage 1/1 revision 15")
-  as_signed = ask("vic", "report")
-
-  // Going back to a build restores its passes, but not over a failure.
-  expect ask("bo", "build B2") == "ok"
-  expect_ending("report", "coverage 0/1 revision 16")
-  expect ask("bo", "build B1") == "ok"
-  expect_ending("report", "coverage 1/1 revision 17")
-  expect ask("bo", "build B2\nfail T") == "ok\nok"
-  expect ask("bo", "pass T {bolus} B1") == "error wrong_build"
-  expect ask("bo", "build B1") == "ok"
-  expect_ending("show R", "  open R > S > T test_failed")
-  expect ask("bo", "build B2\npass T {bolus} B2") == "ok\nok"
-  expect_ending("show R", "  open R > S > U pass_other_build")
-  expect_ending("report", "coverage 0/1 revision 22")
-
-  // An open test that's under no risk is in the release, even after it's removed.
-  expect ask("bo", "edit U {alarm} \"Cap\"") == "ok {cap}"
-  expect_ending("show U", "  open U pass_outdated")
-  expect ask("rita", "unlink S U\nrelease V0 24\nremove U {cap}") == "ok\nok\nok"
-  expect ask("rita", "edit R {overdose} \"Air\"") == "ok {air}"
-  expect_ending("report", "coverage 0/1 revision 26")
-  expect_ending(
-    "report V0",
-    """
-      test U {cap} "Cap"
-        run passed {alarm} bo TIME B1
-        open U pass_outdated
-      totals verified 1/1 passing 1/2 failed 0
-      build B2 bo TIME
-      coverage 1/1 revision 24
-      """,
-  )
-
-  expect ask("vic", "report V1").ends_with("\n{as_signed}")
-  expect without_times(ask("vic", "report V1")) == """
-    release V1 B1 15 rita TIME
-    risk R {overdose} "Overdose"
-      link S confirmed {overdose} {limit} rita TIME
-      covered
-    requirement S {limit} "Limit"
-      link T confirmed {limit} {bolus} rita TIME
-      link U confirmed {limit} {alarm} rita TIME
-      verified
-    test T {bolus} "Bolus"
-      run passed {bolus} bo TIME B1
-      passing
-    test U {alarm} "Alarm"
-      run passed {alarm} bo TIME B1
-      passing
-    totals verified 1/1 passing 2/2 failed 0
-    build B1 bo TIME
-    coverage 1/1 revision 15
-    ok
-    """
-
-  expect without_times(ask("vic", "releases"))
-    == "release V1 B1 15 rita TIME\nrelease V0 B2 24 rita TIME\nok"
-  expect ask("vic", "report R") == "error no_such_release"
-
-  reads = "report\nreleases\nreport V1\nreport V0"
-  before = ask("vic", reads)
-  restart(:killed)
-  expect ask("vic", reads) == before
-}
-
 test "an auditor can see which build was tested, who signed it and what they saw" {
-  with_server(test_two_builds_and_sign_each)
+  with_server(() => {
+    expect ask("wall", login("vic")) == "ok vic viewer"
+    add_covered_risk()
+    add_passing_test("U", "Alarm")
+
+    // There's no build yet.
+    expect_ending(
+      "report",
+      "  passing\ntotals verified 1/1 passing 2/2 failed 0\ncoverage 1/1 revision 12",
+    )
+    expect ask("rita", "release V1 12") == "error no_build"
+    expect ask("rita", "pass T {bolus} B1") == "error wrong_build"
+    expect ask("vic", "releases") == "ok"
+
+    // Naming one opens the risk, in one update.
+    _ = ask("wall", "watch")
+    expect ask("wall", "build B1") == "error forbidden"
+    for name in ["bo", "rita"] { expect ask(name, "build B1") == "ok" }
+    expect_ending("report", "build B1 bo TIME\ncoverage 0/1 revision 13")
+    expect_ending("show R", "  open R > S > T pass_other_build")
+    whole = ask("vic", "report").trim_suffix("ok").lines().map(line => "* {line}").join("\n")
+    expect receive("wall") == whole
+    expect ask("rita", "release V1 13") == "error not_covered"
+
+    // The tests pass on it, and it's signed.
+    expect ask("bo", "pass T {bolus}") == "error wrong_build"
+    expect ask("bo", "pass T {bolus} B0") == "error wrong_build"
+    expect ask("bo", "pass T {zero} B0") == "error outdated"
+    expect ask("bo", "pass T {bolus} B1\npass U {alarm} B1") == "ok\nok"
+    expect ask("bo", "release V1 15") == "error forbidden"
+    for revision in [14, 16] {
+      expect ask("rita", "release V1 {revision}") == "error outdated"
+    }
+
+    expect ask("rita", "release V1 15") == "ok"
+    expect ask("rita", "release V1 14") == "error id_taken"
+    expect_ending("report", "coverage 1/1 revision 15")
+    as_signed = ask("vic", "report")
+
+    // Going back to a build restores its passes, but not over a failure.
+    expect ask("bo", "build B2") == "ok"
+    expect_ending("report", "coverage 0/1 revision 16")
+    expect ask("bo", "build B1") == "ok"
+    expect_ending("report", "coverage 1/1 revision 17")
+    expect ask("bo", "build B2\nfail T") == "ok\nok"
+    expect ask("bo", "pass T {bolus} B1") == "error wrong_build"
+    expect ask("bo", "build B1") == "ok"
+    expect_ending("show R", "  open R > S > T test_failed")
+    expect ask("bo", "build B2\npass T {bolus} B2") == "ok\nok"
+    expect_ending("show R", "  open R > S > U pass_other_build")
+    expect_ending("report", "coverage 0/1 revision 22")
+
+    // An open test that's under no risk is in the release, even after it's removed.
+    expect ask("bo", "edit U {alarm} \"Cap\"") == "ok {cap}"
+    expect_ending("show U", "  open U pass_outdated")
+    expect ask("rita", "unlink S U\nrelease V0 24\nremove U {cap}") == "ok\nok\nok"
+    expect ask("rita", "edit R {overdose} \"Air\"") == "ok {air}"
+    expect_ending("report", "coverage 0/1 revision 26")
+    expect_ending(
+      "report V0",
+      """
+        test U {cap} "Cap"
+          run passed {alarm} bo TIME B1
+          open U pass_outdated
+        totals verified 1/1 passing 1/2 failed 0
+        build B2 bo TIME
+        coverage 1/1 revision 24
+        """,
+    )
+
+    expect ask("vic", "report V1").ends_with("\n{as_signed}")
+    expect without_times(ask("vic", "report V1")) == """
+      release V1 B1 15 rita TIME
+      risk R {overdose} "Overdose"
+        link S confirmed {overdose} {limit} rita TIME
+        covered
+      requirement S {limit} "Limit"
+        link T confirmed {limit} {bolus} rita TIME
+        link U confirmed {limit} {alarm} rita TIME
+        verified
+      test T {bolus} "Bolus"
+        run passed {bolus} bo TIME B1
+        passing
+      test U {alarm} "Alarm"
+        run passed {alarm} bo TIME B1
+        passing
+      totals verified 1/1 passing 2/2 failed 0
+      build B1 bo TIME
+      coverage 1/1 revision 15
+      ok
+      """
+
+    expect without_times(ask("vic", "releases"))
+      == "release V1 B1 15 rita TIME\nrelease V0 B2 24 rita TIME\nok"
+    expect ask("vic", "report R") == "error no_such_release"
+
+    reads = "report\nreleases\nreport V1\nreport V0"
+    before = ask("vic", reads)
+    restart(:killed)
+    expect ask("vic", reads) == before
+  })
 }
 
 // ## Totals
@@ -1211,7 +1208,7 @@ test "an auditor can see which build was tested, who signed it and what they saw
 // Expects what the wall was last sent, and a new report, to end with these lines. Returns the
 // first.
 fn expect_totals(totals: Str, build: Str, coverage: Str) -> ignorable Text {
-  lines = "totals {totals}\nbuild {build} bo TIME\ncoverage {coverage}"
+  lines = "totals {totals}\nbuild {build} ann TIME\ncoverage {coverage}"
   expect_ending("report", lines)
   updates = without_times(receive("wall"))
   expect updates.ends_with("\n* {lines.replace("\n", "\n* ")}")
@@ -1220,19 +1217,23 @@ fn expect_totals(totals: Str, build: Str, coverage: Str) -> ignorable Text {
 
 test "the totals follow every requirement and test, whether or not it's under a risk" {
   with_server(() => {
-    test_two_builds_and_sign_each()
-    close("wall")
+    // Since V1 was signed, a test has been removed and the risk reworded, which opened it.
+    add_covered_risk(build: "B1")
+    add_passing_test("U", "Alarm", build: "B1")
+    expect ask("rita", "release V1 13\nunlink S U\nremove U {alarm}") == "ok\nok\nok"
+    expect ask("ann", "edit R {overdose} \"Air\"") == "ok {air}"
+    restart(:killed)
     expect ask("wall", login("vic")) == "ok vic viewer"
-    releases = ask("vic", "report V1\nreport V0")
+    release = ask("vic", "report V1")
 
     // A report and an update have the line, and a card doesn't.
     ending = """
       test T {bolus} "Bolus"
-        run passed {bolus} bo TIME B2
+        run passed {bolus} ann TIME B1
         passing
       totals verified 1/1 passing 1/1 failed 0
-      build B2 bo TIME
-      coverage 0/1 revision 26
+      build B1 ann TIME
+      coverage 0/1 revision 16
       """
     expect_ending("report", ending)
     expect without_times(ask("wall", "watch")).ends_with("\n* {ending.replace("\n", "\n* ")}")
@@ -1248,39 +1249,39 @@ test "the totals follow every requirement and test, whether or not it's under a 
       "link S2 T3",
       "fail T3",
     ] {
-      expect ask("bo", request).starts_with("ok")
+      expect ask("ann", request).starts_with("ok")
     }
 
-    expect_totals("verified 1/2 passing 1/3 failed 1", "B2", "1/1 revision 33")
+    expect_totals("verified 1/2 passing 1/3 failed 1", "B1", "1/1 revision 23")
 
     // A requirement needs its links confirmed, as well as its passes.
-    expect ask("bo", "pass T3 {cap} B2") == "ok"
-    expect_totals("verified 1/2 passing 2/3 failed 0", "B2", "1/1 revision 34")
+    expect ask("ann", "pass T3 {cap} B1") == "ok"
+    expect_totals("verified 1/2 passing 2/3 failed 0", "B1", "1/1 revision 24")
     expect ask("rita", "confirm S2 {alarm} T {bolus}\nconfirm S2 {alarm} T3 {cap}") == "ok\nok"
-    expect_totals("verified 2/2 passing 2/3 failed 0", "B2", "1/1 revision 36")
+    expect_totals("verified 2/2 passing 2/3 failed 0", "B1", "1/1 revision 26")
 
     // A test with two links counts once, and no edit hides its failure.
-    expect ask("bo", "fail T") == "ok"
-    expect_totals("verified 0/2 passing 1/3 failed 1", "B2", "0/1 revision 37")
-    expect ask("bo", "edit T {bolus} \"Air\"") == "ok {air}"
-    expect_totals("verified 0/2 passing 1/3 failed 1", "B2", "0/1 revision 38")
-    expect ask("bo", "edit T {air} \"Bolus\"\npass T {bolus} B2") == "ok {bolus}\nok"
-    expect_totals("verified 2/2 passing 2/3 failed 0", "B2", "1/1 revision 40")
+    expect ask("ann", "fail T") == "ok"
+    expect_totals("verified 0/2 passing 1/3 failed 1", "B1", "0/1 revision 27")
+    expect ask("ann", "edit T {bolus} \"Air\"") == "ok {air}"
+    expect_totals("verified 0/2 passing 1/3 failed 1", "B1", "0/1 revision 28")
+    expect ask("ann", "edit T {air} \"Bolus\"\npass T {bolus} B1") == "ok {bolus}\nok"
+    expect_totals("verified 2/2 passing 2/3 failed 0", "B1", "1/1 revision 30")
 
     // A failure counts on every build, and a pass only on its own.
-    expect ask("bo", "fail T4\nbuild B3") == "ok\nok"
-    expect_totals("verified 0/2 passing 0/3 failed 1", "B3", "0/1 revision 42")
-    expect ask("bo", "build B2") == "ok"
-    expect_totals("verified 2/2 passing 2/3 failed 1", "B2", "1/1 revision 43")
+    expect ask("ann", "fail T4\nbuild B2") == "ok\nok"
+    expect_totals("verified 0/2 passing 0/3 failed 1", "B2", "0/1 revision 32")
+    expect ask("ann", "build B1") == "ok"
+    expect_totals("verified 2/2 passing 2/3 failed 1", "B1", "1/1 revision 33")
 
     // A removed test doesn't count, and a crash changes nothing.
-    expect ask("bo", "remove T4 {overdose}") == "ok"
-    update = expect_totals("verified 2/2 passing 2/2 failed 0", "B2", "1/1 revision 44")
+    expect ask("ann", "remove T4 {overdose}") == "ok"
+    update = expect_totals("verified 2/2 passing 2/2 failed 0", "B1", "1/1 revision 34")
     expect update.starts_with("* removed T4\n* totals ")
     before = ask("vic", "report")
     restart(:killed)
     expect ask("vic", "report") == before
-    expect ask("vic", "report V1\nreport V0") == releases
+    expect ask("vic", "report V1") == release
   })
 }
 
