@@ -1,7 +1,7 @@
 // How a scene starts the real main, on a simulated network, disk and clock, and the scenes about
-// the team's file. The rest are in scenes/, with a file for each subject.
+// starting it. The rest are in scenes/, with a file for each subject.
 import server/scenarios
-import ./scenes/steps { ask, hashed, log_in_from, sign_in_team }
+import ./scenes/steps { add_covered_risk, ask, expect_ending, hashed, log_in_from, sign_in_team }
 
 with scenarios
 
@@ -26,12 +26,29 @@ pub fn with_server(scene: fn()) {
   })
 }
 
+// ## The data's folder
+
+test "a second server on the same data exits with 3, and leaves the first alone" {
+  with_server(() => {
+    add_covered_risk(build: "B1")
+    second = scenarios.start_command(flags.join(" ").replace("8090", "8091"))
+    expect second.wait_for_exit(1m) == 3
+    expect_ending("report", "coverage 1/1 revision 9")
+  })
+}
+
 // ## The team's file
 
 test "the server doesn't start if the team's file leaves someone's name or role in doubt" {
   line =
     each("ann 2 another-0123456789abcdef", "cy 3 cy-0123456789abcdef", "c>y 1 cy-0123456789abcdef")
   scenarios.run(main, autostart: false, files: [("team", "{team_file}\n{line}\n")], () => {
+    expect scenarios.start_command(flags.join(" ")).wait_for_exit(5s) == 2
+  })
+}
+
+test "the server doesn't start without the team's file" {
+  scenarios.run(main, autostart: false, () => {
     expect scenarios.start_command(flags.join(" ")).wait_for_exit(5s) == 2
   })
 }

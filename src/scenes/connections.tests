@@ -50,6 +50,13 @@ test "a last line with no line break isn't carried out, and its sender is told" 
   })
 }
 
+test "a last line with no line break is incomplete, unless it's already too long" {
+  (size, reply) = each((40_000, "error incomplete_line"), (50_000, "bye line_too_long"))
+  with_server(() => {
+    expect pipe_in("{login("bo")}\n{"x".repeat(size)}") == "ok bo member\n{reply}\n"
+  })
+}
+
 test "a client that closes its side after a whole line, or none, gets no error" {
   with_server(() => {
     add_covered_risk(build: "B1")

@@ -4,7 +4,8 @@ import server/scenarios
 import ../main { with_server }
 import ../words { fingerprint_of }
 import ./steps {
-  add_linked_risk, ask, limit, no_totals, overdose, receive, restart, underdose, without_times,
+  add_covered_risk, add_linked_risk, ask, expect_ending, limit, no_totals, overdose, receive,
+  restart, underdose, without_times, zero,
 }
 
 with scenarios
@@ -98,6 +99,24 @@ test "a card lists an item's links" {
     expect ask("bo", "unlink R S") == "ok"
     expect ask("ann", "unlink R S") == "error no_such_link"
     expect not ask("vic", "show R").contains("link")
+  })
+}
+
+test "a change that's wrong in two ways gets the first error, and changes nothing" {
+  with_server(() => {
+    add_covered_risk(build: "B1")
+    for (name, request, refusal) in [
+      ("vic", `add risk Q ""`, "bad_request"),
+      ("vic", `add risk R "Overdose"`, "forbidden"),
+      ("ann", "confirm R {zero} T {zero}", "forbidden"),
+      ("rita", "confirm R {zero} T {zero}", "no_such_link"),
+      ("rita", "link T U", "no_such_item"),
+      ("rita", "link T R", "wrong_kind"),
+    ] {
+      expect ask(name, request) == "error {refusal}"
+    }
+
+    expect_ending("report", "coverage 1/1 revision 9")
   })
 }
 

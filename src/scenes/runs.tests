@@ -3,8 +3,8 @@ import tasks
 import server/scenarios
 import ../main { with_server }
 import ./steps {
-  add_covered_risk, add_linked_risk, ask, bolus, expect_ending, limit, overdose, receive, underdose,
-  without_times,
+  add_covered_risk, add_linked_risk, ask, bolus, expect_ending, limit, no_totals, overdose, receive,
+  underdose, without_times,
 }
 
 with scenarios
@@ -19,6 +19,18 @@ test "a card has a test's last run, and a pass of outdated wording isn't one" {
     expect ask("bo", "fail T") == "ok"
     expect ask("bo", "pass T {bolus}") == "error outdated"
     expect without_times(ask("vic", "show T")).contains("\n  run failed bo TIME\n")
+  })
+}
+
+test "a second failure replaces the first, and makes a revision" {
+  with_server(() => {
+    add_covered_risk(build: "B1")
+    for name in ["ann", "rita"] { expect ask(name, "fail T") == "ok" }
+    expect_ending("show T", "  run failed rita TIME\n  open T test_failed")
+    expect_ending(
+      "report",
+      "totals verified 0/1 passing 0/1 failed 1\nbuild B1 ann TIME\ncoverage 0/1 revision 11",
+    )
   })
 }
 
@@ -64,6 +76,15 @@ test "a switch of build opens the risks that passed before it, in one update" {
       * build B1 ann TIME
       * coverage 0/2 revision 10
       """
+  })
+}
+
+test "a switch of build is an update even if there are no items" {
+  with_server(() => {
+    _ = ask("vic", "watch")
+    expect ask("ann", "build B1") == "ok"
+    expect without_times(receive("vic"))
+      == "* {no_totals}\n* build B1 ann TIME\n* coverage 0/0 revision 1"
   })
 }
 

@@ -4,7 +4,8 @@ import server/scenarios { checkpoint, send_sigterm, set_disk_fault, wait, write_
 import ../main { with_server }
 import ../words { Wording, fingerprint_of }
 import ./steps {
-  add_covered_risk, ask, bolus, limit, no_totals, overdose, receive, underdose, without_times,
+  add_covered_risk, add_linked_risk, add_passing_test, air, ask, bolus, limit, no_totals, overdose,
+  receive, underdose, without_times,
 }
 
 with scenarios
@@ -69,6 +70,53 @@ test "a watcher can stay silent for days, and can still make changes" {
     send_sigterm()
     expect checkpoint().at - since.at < 1000
     expect receive("ann") == "bye shutting_down"
+  })
+}
+
+test "a watcher's queries get the same bytes as anyone's, and a release is no update" {
+  with_server(() => {
+    add_covered_risk(build: "B1")
+    _ = ask("vic", "watch")
+    expect ask("rita", "release V1 009") == "ok"
+    expect without_times(ask("rita", "releases")) == "release V1 B1 9 rita TIME\nok"
+    for query in ["show T", "history T", "report", "report V1"] {
+      expect ask("vic", query) == ask("rita", query)
+    }
+
+    expect receive("vic") == ""
+  })
+}
+
+// With 14 tests, it takes 15 risks for a Survey to remember their requirement's verdict.
+test "every risk above a shared requirement names its first failed test, in the order of ids" {
+  risks = each(14, 15)
+  with_server(() => {
+    add_linked_risk()
+    expect ask("rita", "confirm R {overdose} S {limit}\nbuild B1") == "ok\nok"
+    for n in 1..=14 { add_passing_test("T{n}", "Bolus", build: "B1") }
+    other_risks = List.filled_by(risks - 1, n => "R{n}")
+    for id in other_risks {
+      expect ask("rita", "add risk {id} \"Air\"\nlink {id} S\nconfirm {id} {air} S {limit}")
+        == "ok {air}\nok\nok"
+    }
+
+    _ = ask("vic", "watch")
+    var update = ""
+    for failed in ["T2", "T10"] {
+      expect ask("ann", "fail {failed}") == "ok"
+      update = without_times(receive("vic"))
+      for id in other_risks + ["R"] {
+        expect update.contains("\n*   open {id} > S > {failed} test_failed\n")
+      }
+
+      expect update.count("* test ") == 1 and update.contains("* test {failed} ")
+    }
+
+    expect update.ends_with("""
+      * totals verified 0/1 passing 12/14 failed 2
+      * build B1 rita TIME
+      * coverage 0/{risks} revision {if risks == 15 { 105 } else { 102 }}
+      """)
   })
 }
 
