@@ -4,28 +4,27 @@ import concurrent.futures
 import socket
 import time
 
-from run import LONG_TOKEN, SIGNER, VIEWER_TOKEN, Client
-from run import fingerprint, running_server, wording, write_team
-from traces import Reader, add, named
+from harness import MEMBER, SIGNER, VIEWER, Client, running_server
+from traces import SEEN_A, Trace, link_all, longest_wording, named
 
-REQUIREMENTS, TESTS = named("SRS", 19_999, id_size=64), named("TC", 1, id_size=64)
+REQUIREMENTS, TESTS = named("SRS", 19_999, are_longest=True), named("TC", 1, are_longest=True)
 
 
 def read_rest(reader):
     """Returns the lines up to a `coverage` line, or the server's close. A reset fails the test."""
     lines = []
-    with reader.socket, reader.socket.makefile("rb") as received:
-        for line in received:
-            lines.append(line.decode())
-            if line.startswith((b"coverage", b"* coverage")):
-                break
+    for line in reader.received:
+        lines.append(line.decode())
+        if line.startswith((b"coverage", b"* coverage")):
+            break
+    reader.close()
     return lines
 
 
 def check_each_is_served_or_told(request):
     client = Client()
-    readers = [Reader(token) for token in [VIEWER_TOKEN, LONG_TOKEN, SIGNER[0]] * 7]
-    whole = read_rest(Reader().send(request))
+    readers = [Client(person, is_slow=True) for person in [VIEWER, MEMBER, SIGNER] * 7]
+    whole = read_rest(Client(VIEWER, is_slow=True).send(request))
     for reader in readers:
         reader.send(request)
 
@@ -45,14 +44,13 @@ def check_each_is_served_or_told(request):
     assert 0 < len(cut_short) < len(replies), "this no longer tests a shortage of memory"
 
 
-write_team()
 with running_server("data"):
-    add([], REQUIREMENTS, TESTS, [(requirement, TESTS[0]) for requirement in REQUIREMENTS])
+    Trace([], REQUIREMENTS, TESTS, link_all(REQUIREMENTS, TESTS)).add()
 
     # These wordings leave room for the replies of only some of the readers.
-    client, seen = Client(), fingerprint("a")
+    client, seen = Client(), SEEN_A
     for n in range(5_000):
-        seen = client.ask(f'edit {TESTS[0]} {seen} "{wording(str(n))}"').split()[1]
+        seen = client.ask(f'edit {TESTS[0]} {seen} "{longest_wording(str(n))}"').split()[1]
 for request in ["watch", "report", "ping\nreport\nping"]:
     with running_server("data", STET_MEMORY="96M"):
         check_each_is_served_or_told(request)

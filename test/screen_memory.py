@@ -2,12 +2,12 @@
 """Holds each kind of long reply to the memory that README.md gives it, on the costliest traces."""
 import contextlib
 
-from run import Client, running_server, write_team
-from traces import Reader, add, add_wide_trace, named
+from harness import VIEWER, Client, running_server
+from traces import Trace, link_all, named, wide_trace
 
 READERS = 6
 READER_MB = 4
-WORKING_MB = 15  # This is for working out an update, which the server does for one reader at a time.
+WORKING_MB = 15  # for working out an update, which the server does for one reader at a time
 
 
 def memory_mb(server):
@@ -24,7 +24,7 @@ def measured_server(data):
         def read_in_step(what, readers, last_line):
             peak = before
             while readers:
-                readers = [reader for reader in readers if not reader.read_piece(last_line)]
+                readers = [reader for reader in readers if not reader.skim_piece(last_line)]
                 peak = max(peak, memory_mb(server))
             print(f"{peak - before:6.1f} MB  {READERS} readers of {what}, on {data}", flush=True)
             assert peak - before <= READERS * READER_MB + WORKING_MB
@@ -34,7 +34,7 @@ def measured_server(data):
 
 def check_screens(data, changes):
     with measured_server(data) as read_in_step:
-        screens = [Reader().send("watch") for _ in range(READERS)]
+        screens = [Client(VIEWER, is_slow=True).send("watch") for _ in range(READERS)]
         read_in_step("a first update", screens, "* coverage")
         for change in changes:
             assert Client().ask(change) == "ok"
@@ -43,16 +43,18 @@ def check_screens(data, changes):
 
 def check_reply(data, request):
     with measured_server(data) as read_in_step:
-        readers = [Reader().send(request) for _ in range(READERS)]
+        readers = [Client(VIEWER, is_slow=True).send(request) for _ in range(READERS)]
         read_in_step(f"`{request.rstrip('-')}`", readers, "ok")
 
 
-RISKS, REQUIREMENTS, TESTS = (named(prefix, 20_000, id_size=64) for prefix in ["HAZ", "SRS", "TC"])
+RISKS, REQUIREMENTS, TESTS = (
+    named(prefix, 20_000, are_longest=True) for prefix in ["HAZ", "SRS", "TC"]
+)
 
 
 def check_longest_cards():
     with running_server("wide"):
-        add_wide_trace(RISKS[0], REQUIREMENTS[:5], TESTS[:19_994])
+        wide_trace(RISKS[0], REQUIREMENTS[:5], TESTS[:19_994]).add().cover()
         assert Client().ask("release V1 239945") == "ok"
     for request in [f"show {REQUIREMENTS[0]}", "report", "report V1"]:
         check_reply("wide", request)
@@ -61,22 +63,21 @@ def check_longest_cards():
 
 def check_most_requirements():
     """They all depend on one test."""
+    requirements, tests = REQUIREMENTS[:19_999], TESTS[:1]
     with running_server("many"):
-        add([], REQUIREMENTS[:19_999], TESTS[:1], [(r, TESTS[0]) for r in REQUIREMENTS[:19_999]])
+        Trace([], requirements, tests, link_all(requirements, tests)).add()
     check_screens("many", [f"fail {TESTS[0]}", "build B1"])
 
 
 def check_most_shared_requirements():
     """Each has just enough risks and tests for a screen to remember its verdict."""
     risks, requirements, tests = RISKS[:14], REQUIREMENTS[:3_448], TESTS[:16_538]
-    links = [(r, s) for r in risks for s in requirements]
-    links += [(s, t) for s in requirements for t in tests[:15]]
+    links = link_all(risks, requirements) + link_all(requirements, tests[:15])
     with running_server("shared"):
-        add(risks, requirements, tests, links)
+        Trace(risks, requirements, tests, links).add()
     check_screens("shared", [f"fail {TESTS[0]}", "build B1"])
 
 
-write_team()
 check_longest_cards()
 check_most_requirements()
 check_most_shared_requirements()

@@ -1,58 +1,78 @@
-"""Large traces, and screens that read them, for the scripts that test what a screen costs."""
-import socket
+"""Builds large traces on the running server, for the scripts in test/ and slow/."""
+import hashlib
 
-from run import PORT, SIGNER, VIEWER_TOKEN, Client, fingerprint, send_all
-
-SEEN = fingerprint("a")
+from harness import REVIEWER, SIGNER, Client, send_all
 
 
-def named(prefix, count, id_size=0):
-    return [f"{prefix}-{n}".ljust(id_size, "-") for n in range(count)]
+def fingerprint(wording):
+    return hashlib.sha256(wording.encode()).hexdigest()[:16]
 
 
-def add(risks, requirements, tests, links):
-    kinds = [("risk", risks), ("requirement", requirements), ("test", tests)]
-    send_all([f'add {kind} {name} "a"' for kind, names in kinds for name in names])
-    send_all([f"link {upper} {lower}" for upper, lower in links])
+# An item's wording is "a" wherever that doesn't matter.
+SEEN_A = fingerprint("a")
 
 
-def cover(tests, links):
-    send_all([f"confirm {upper} {SEEN} {lower} {SEEN}" for upper, lower in links], *SIGNER)
-    assert Client().ask("build B1") == "ok"
-    send_all([f"pass {test} {SEEN} B1" for test in tests], *SIGNER)
+def longest_wording(start):
+    return start.ljust(8_000, ".")
 
 
-def add_wide_trace(risk, requirements, tests):
+def longest_id(start):
+    return start.ljust(64, "-")
+
+
+def named(prefix, count, are_longest=False):
+    names = [f"{prefix}-{n}" for n in range(count)]
+    return [longest_id(name) for name in names] if are_longest else names
+
+
+def link_all(uppers, lowers):
+    return [(upper, lower) for upper in uppers for lower in lowers]
+
+
+class Trace:
+    """Some items and links. `wording` gives an item's wording from its id."""
+
+    def __init__(self, risks, requirements, tests, links, wording=lambda name: "a"):
+        self.kinds = {"risk": risks, "requirement": requirements, "test": tests}
+        self.tests, self.links, self.wording = tests, links, wording
+        self.seen = {name: fingerprint(wording(name)) for name in risks + requirements + tests}
+
+    def add(self):
+        items = [(kind, name) for kind, names in self.kinds.items() for name in names]
+        send_all([f'add {kind} {name} "{self.wording(name)}"' for kind, name in items])
+        send_all([f"link {upper} {lower}" for upper, lower in self.links])
+        return self
+
+    def confirm_links(self, by=REVIEWER):
+        seen = self.seen
+        send_all([f"confirm {a} {seen[a]} {b} {seen[b]}" for a, b in self.links], by)
+        return self
+
+    def pass_tests(self, tests, build="", by=REVIEWER):
+        """Names the build first, if there is one."""
+        if build:
+            assert Client(by).ask(f"build {build}") == "ok"
+        send_all([f"pass {test} {self.seen[test]} {build}".rstrip() for test in tests], by)
+
+    def cover(self):
+        """Covers every risk on the build B1, under the longest name."""
+        self.confirm_links(SIGNER).pass_tests(self.tests, "B1", SIGNER)
+
+
+def wide_trace(risk, requirements, tests):
     """Each requirement's card has a line for every test."""
-    links = [(risk, r) for r in requirements] + [(r, t) for r in requirements for t in tests]
-    add([risk], requirements, tests, links)
-    cover(tests, links)
+    links = link_all([risk], requirements) + link_all(requirements, tests)
+    return Trace([risk], requirements, tests, links)
 
 
-class Reader:
-    """A client that keeps just the end of what it has read, and can stop reading at any point."""
+def fill_memory(client, names, kind="risk"):
+    """Adds items until even a short one doesn't fit, and returns how many it added.
 
-    def __init__(self, token=VIEWER_TOKEN):
-        self.socket = socket.create_connection(("127.0.0.1", PORT), timeout=300)
-        self.socket.setsockopt(socket.SOL_SOCKET, socket.SO_RCVBUF, 128 << 10)
-        self.tail = b"\n"
-        self.send(f"login {token}").read_through("ok", "error", "bye")
-
-    def send(self, request):
-        self.socket.sendall(f"{request}\n".encode())
-        return self
-
-    def read_piece(self, *prefixes):
-        """Returns whether the last line so far is whole, and begins with one of the prefixes."""
-        piece = self.socket.recv(128 << 10)
-        assert piece, f"the server closed the connection after {self.tail[-80:]}"
-        self.tail = (self.tail + piece)[-1_000:]
-        return self.tail.endswith(b"\n") and self.last_lines(1)[0].startswith(prefixes)
-
-    def read_through(self, *prefixes):
-        while not self.read_piece(*prefixes):
-            pass
-        return self
-
-    def last_lines(self, count):
-        return self.tail.decode().splitlines()[-count:]
+    The server frees a little memory now and then, so call this before each try.
+    """
+    added = 0
+    for wording in [longest_wording("a"), "a"]:
+        while (reply := client.ask(f'add {kind} {next(names)} "{wording}"')).startswith("ok"):
+            added += 1
+        assert reply == "error not_saved", reply
+    return added
