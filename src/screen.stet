@@ -3,7 +3,8 @@
 import ./cards { build_line, totals_line }
 import ./coverage { Survey }
 import ./meaning {
-  all_ids, are_totals_of, is_coverage_of, is_linked, is_untouched, leads_to, standing_of,
+  all_ids, are_totals_of, current_build, is_coverage_of, is_linked, is_untouched, leads_to,
+  standing_of,
 }
 import ./state { State }
 import ./tally {
@@ -96,7 +97,7 @@ pub fn Screen.catch_up<E>(
   claim never uses Transcript.emit except [Screen.draw]
   claim before Screen.draw(_, survey, _, _) { identical(survey.state, state.value) }
 
-  // This lets go of the earlier State before it sends anything, since a client may read slowly.
+  // The earlier State is given away before anything is sent, so a slow client doesn't keep it.
   ids = uncount_stale_cards(edit @tally, @shown.take(), state, pause)
   @draw_each(state, ids, send)
   @shown = state
@@ -111,7 +112,7 @@ pub fn Screen.catch_up<E>(
 // Takes each card that may have changed since `shown` out of the tally, and returns their ids.
 fn uncount_stale_cards<E>(
   edit tally: Tally,
-  shown: Frozen<State>?,
+  take shown: Frozen<State>?,
   state: State,
   pause: fn() fails E,
 ) -> List<Id> {
@@ -131,25 +132,53 @@ fn uncount_stale_cards<E>(
     return ids
   }
 
-  var changed = Set.of(state.changed_since(earlier.revision))
-
-  // A switch of build stamps no item, since it may change every verdict.
-  if earlier.build?.name != state.build?.name {
-    changed.extend(state.items.all().keys())
-    ids = spread_doubt(state, changed)
+  has_new_build = earlier.build?.name != state.build?.name
+  ids = stale_ids(earlier, state, has_new_build)
+  if has_new_build {
     tally = Tally.new()
     proof all_are_counted(state, ids)
-    return ids
-  }
-
-  ids = spread_doubt(state, changed)
-  uncount(edit tally, earlier, ids, pause)
-  proof if leads_to(earlier, state) {
-    prove every id: Id { ids.has(id) or is_untouched(earlier, state, id) }
-    the_rest_count_alike(earlier, state, ids)
+  } else {
+    uncount(edit tally, earlier, ids, pause)
+    proof if leads_to(earlier, state) { the_rest_count_alike(earlier, state, ids) }
   }
 
   ids
+}
+
+// This is a function of its own so that its sets are freed before the screen waits for anything.
+fn stale_ids(earlier: State, state: State, has_new_build: Bool) -> List<Id> {
+  proved require has_new_build == (current_build(earlier) != current_build(state))
+
+  claim result.all_distinct(id => id)
+  claim if has_new_build {
+    every id in all_ids(state) { result.has(id) }
+  }
+
+  claim every id: Id {
+    if leads_to(earlier, state) { result.has(id) or is_untouched(earlier, state, id) }
+  }
+
+  var changed = Set.of(state.changed_since(earlier.revision))
+
+  // A switch of build stamps no item, since it may change every verdict.
+  if has_new_build { changed.extend(state.items.all().keys()) }
+
+  // Doubt spreads up from a test to its requirements, and from those to their risks.
+  with_dependents(state, with_dependents(state, changed)).keys().sorted()
+}
+
+fn with_dependents(state: State, ids: Set<Id>) -> Set<Id> {
+  claim every id: Id {
+    if ids.has(id) { result.has(id) }
+  }
+
+  claim every upper: Id, lower: Id {
+    if ids.has(lower) and is_linked(state, upper, lower) { result.has(upper) }
+  }
+
+  var reached = copy ids
+  for id in ids { reached.extend(state.above(id)) }
+  reached
 }
 
 // Takes these cards out of the tally, as they were in the earlier State.
@@ -168,28 +197,6 @@ fn uncount<E>(edit tally: Tally, earlier: State, ids: [Id], pause: fn() fails E)
     if earlier.items.get(id) is some(item) { tally.subtract(standing_from(item, survey.gap(id))) }
     pause()
   }
-}
-
-// Doubt spreads up from a test to its requirements, and from those to their risks. This takes the
-// set so that it's freed before the screen waits for anything.
-fn spread_doubt(state: State, take changed: Set<Id>) -> List<Id> {
-  claim result.all_distinct(id => id)
-
-  with_dependents(state, with_dependents(state, changed)).keys().sorted()
-}
-
-fn with_dependents(state: State, ids: Set<Id>) -> Set<Id> {
-  claim every id: Id {
-    if ids.has(id) { result.has(id) }
-  }
-
-  claim every upper: Id, lower: Id {
-    if ids.has(lower) and is_linked(state, upper, lower) { result.has(upper) }
-  }
-
-  var reached = copy ids
-  for id in ids { reached.extend(state.above(id)) }
-  reached
 }
 
 // ## Drawing them
