@@ -32,11 +32,9 @@ These are the ones that neither SPEC.md nor README.md gives.
 - An open item shows one chain, the first in the order of ids.
 - A release's REVISION is written in digits. A sign, or a number over 2^63 - 1, gets `error bad_request`.
 - A wording can't be blank. Nor can it hold a control character other than a tab or a line feed, a change of text direction, or U+FFFD.
-- The quotas are 20,000 items, 100,000 links, 10,000 wordings for an item and 1,000 reviews for a link. A change that would go over one gets `error full`.
 - Every history is kept in memory, even a removed item's. Once that's full, new wordings and links are refused until the server is given more.
-- Unlinks, removals and releases begin to get `error not_saved` 1 MB before new items do, unless another error applies. Any of the three may get through while memory dips, provided that every `fail` is still accepted.
+- Unlinks, removals and releases begin to get `error not_saved` 1 MB before new items do, unless another error applies.
 - The server doesn't start if a name in the team's file isn't written like an id.
 - A short token in the team's file gets a warning at startup. If it's the very end of the file, with no line break after it, the file is taken to be cut off and the server doesn't start.
 - Guesses at a token aren't limited.
-- One name may have half of the connections that the server has room for. It has room for one for each 4 MB of its memory, if it may open enough files. A further login gets `error too_many_connections`.
 - A client is disconnected if it takes a minute to log in, is silent for an hour while not watching, or reads nothing or very little for a minute while the server waits to send.

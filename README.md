@@ -1,7 +1,11 @@
 # Live Requirements Trace
-A TCP server that keeps a team's risks, requirements and tests, and the links between them.
+Before a release, a medical software team has to show that every risk has a safeguard, and that every
+safeguard has a passing test. This server keeps the team's risks, requirements and tests, and the
+links between them, and says at every moment which risks are covered.
+
 Reviewers confirm each link against the exact wording that they saw. An edit makes the links around
 it suspect and opens every risk that depends on them, and each screen that's watching is told why.
+Once every risk is covered, a reviewer can sign a release, which keeps that report for good.
 
     risk ──▶ requirement (a safeguard) ──▶ test
 
@@ -9,23 +13,125 @@ A risk is **covered** when it has a safeguard, each safeguard has a test, all of
 confirmed, and each of those tests last passed with the wording that it has now, on the build that's
 under test.
 
-## Running it
-The team's file has a line for each person: a name, a role and a token. Role 0 is a viewer, who only
-reads. Role 1 is a member, who also edits, names builds and reports test runs. Role 2 is a reviewer,
-who also confirms links, signs releases, and may unlink or remove what a member can't. A token has
-to be random, and at least 16 bytes long. A shorter one gets `error bad_token`, even if the file
-lists it. A name may have several tokens, all with the same role. If any line doesn't give the role
-0, 1 or 2, the server exits with 2. To revoke a token, delete its line or put `#` before it, and
-restart the server.
+## From a team's file to a signed release
+Build the server, make a team of one reviewer, rita, and start it. Her token is a random number that
+`openssl` makes up, and it's her password.
 
-    stet build
-    echo "rita 2 $(openssl rand -hex 16)" > team
-    tmp/main --listen 127.0.0.1:9000 --data data --team team
+```console
+$ stet build
+$ echo "rita 2 $(openssl rand -hex 16)" > team
+$ tmp/main --listen 127.0.0.1:9000 --data data --team team
+listening on 127.0.0.1:9000
+```
 
-Give it 2 GB of memory or more, and add to that when its log warns that half is used. Its memory is
-full at three quarters. A full server keeps what's left for `fail` and for screens, so an unlink, a
-removal or a release gets `error not_saved`, as a new item does. Any of those three may still get
-through while the memory in use dips, but never so that a `fail` is refused.
+Leave it running, and open bash in the same folder. Any client that sends lines over TCP will do,
+such as `nc`, but bash needs nothing installed. Here, `ask` sends a request and prints its reply. The
+first one signs in with the token from the team's file.
+
+```console
+$ exec 3<>/dev/tcp/127.0.0.1/9000
+$ ask() { echo "$1" >&3; sed -E '/^(ok|error)/q' <&3; }
+$ ask "login $(cut -d' ' -f3 team)"
+ok rita reviewer
+```
+
+Add a risk, its safeguard and a test, and link them. Each `add` replies with the fingerprint of its
+wording.
+
+```console
+$ ask 'add risk HAZ-1 "The pump delivers an overdose"'
+ok daf2a5852ad38e3f
+$ ask 'add requirement SRS-1 "A bolus is at most 25 units"'
+ok ec5840fb8bef7ad6
+$ ask 'add test TC-1 "A bolus of 26 units is refused"'
+ok 12a6ee2ad5817703
+$ ask 'link HAZ-1 SRS-1'
+ok
+$ ask 'link SRS-1 TC-1'
+ok
+```
+
+Confirm both links, name the build that's under test, and report that the test has passed on it. The
+fingerprints say which wording you saw.
+
+```console
+$ ask 'confirm HAZ-1 daf2a5852ad38e3f SRS-1 ec5840fb8bef7ad6'
+ok
+$ ask 'confirm SRS-1 ec5840fb8bef7ad6 TC-1 12a6ee2ad5817703'
+ok
+$ ask 'build B1'
+ok
+$ ask 'pass TC-1 12a6ee2ad5817703 B1'
+ok
+```
+
+The risk is now covered. If someone rewords the test, it's open again, and its card says why. A
+confirmation of the old wording is refused, but restoring that wording needs no new review.
+
+```console
+$ ask 'edit TC-1 12a6ee2ad5817703 "A bolus of 62 units is refused"'
+ok 2ba06e2a3d9e462d
+$ ask 'show HAZ-1'
+risk HAZ-1 daf2a5852ad38e3f "The pump delivers an overdose"
+  link SRS-1 confirmed daf2a5852ad38e3f ec5840fb8bef7ad6 rita 2027-01-07T09:00:00.000Z
+  open HAZ-1 > SRS-1 > TC-1 link_suspect
+ok
+$ ask 'confirm SRS-1 ec5840fb8bef7ad6 TC-1 12a6ee2ad5817703'
+error outdated
+$ ask 'edit TC-1 2ba06e2a3d9e462d "A bolus of 26 units is refused"'
+ok 12a6ee2ad5817703
+```
+
+Read the report, and sign it as the release V1, naming the revision on its `coverage` line. From then
+on, `report V1` sends this report again, whatever happens to the trace.
+
+```console
+$ ask 'report'
+risk HAZ-1 daf2a5852ad38e3f "The pump delivers an overdose"
+  link SRS-1 confirmed daf2a5852ad38e3f ec5840fb8bef7ad6 rita 2027-01-07T09:00:00.000Z
+  covered
+requirement SRS-1 ec5840fb8bef7ad6 "A bolus is at most 25 units"
+  link TC-1 confirmed ec5840fb8bef7ad6 12a6ee2ad5817703 rita 2027-01-07T09:00:00.000Z
+  verified
+test TC-1 12a6ee2ad5817703 "A bolus of 26 units is refused"
+  run passed 12a6ee2ad5817703 rita 2027-01-07T09:00:00.000Z B1
+  passing
+totals verified 1/1 passing 1/1 failed 0
+build B1 rita 2027-01-07T09:00:00.000Z
+coverage 1/1 revision 11
+ok
+$ ask 'release V1 11'
+ok
+$ ask 'releases'
+release V1 B1 11 rita 2027-01-07T09:00:00.000Z
+ok
+```
+
+Your times will differ. Press Ctrl-C in the first terminal to stop the server.
+
+## Running it for a team
+The server needs all three of its options. `--listen` is the address that clients connect to,
+`--data` is the folder that it saves in, which it creates if it's missing, and `--team` is the team's
+file. Nothing is encrypted, so reach it from other machines through an SSH or TLS tunnel.
+
+### The team's file
+The file has a line for each person, with a name, a role and a token.
+
+- Role 0 is a viewer, who only reads.
+- Role 1 is a member, who also edits, names builds and reports test runs.
+- Role 2 is a reviewer, who also confirms links, signs releases, and may unlink or remove what a
+  member can't.
+
+A token has to be random, and at least 16 bytes long. A shorter one gets `error bad_token`, even if
+the file lists it. A name may have several tokens, all with the same role. If any line doesn't give
+the role 0, 1 or 2, the server exits with 2. To revoke a token, delete its line or put `#` before it,
+and restart the server.
+
+### Memory
+Give the server 2 GB of memory or more, and add to that when its log warns that half is used. Its
+memory is full at three quarters. A full server keeps what's left for `fail` and for screens, so an
+unlink, a removal or a release gets `error not_saved`, as a new item does. Any of those three may
+still get through while the memory in use dips, provided that every `fail` is still accepted.
 
 A screen takes about 0.2 MB between updates, and most while it's being sent one that has every card.
 A `report` that's under way counts as a screen. These are for the costliest traces that we found:
@@ -43,47 +149,23 @@ are slow.
 The server lets in more screens than this, since most take far less. If it has no memory for a report
 or an update, it tries to send `bye busy`, on a line of its own, and closes the connection.
 
+### Backups and upgrades
+Always stop the server before you copy its data, or the copy may lack changes that were acknowledged.
+
 Data from an older server still opens, with any build and releases that it has. That server can't
-open it again afterwards, so copy the folder first if you may go back. Always stop the server before
-you copy its data, or the copy may lack changes that were acknowledged.
+open it again afterwards, so copy the folder first if you may go back.
 
-Nothing is encrypted, so reach it from other machines through an SSH or TLS tunnel. Connect with any
-client that sends lines, such as `nc 127.0.0.1 9000`. Here, `>` marks what you type:
-
-    > login TOKEN
-    ok rita reviewer
-    > add risk HAZ-1 "The pump delivers an overdose"
-    ok daf2a5852ad38e3f
-    > add requirement SRS-1 "A bolus is at most 25 units"
-    ok ec5840fb8bef7ad6
-    > add test TC-1 "A bolus of 26 units is refused"
-    ok 12a6ee2ad5817703
-    > link HAZ-1 SRS-1
-    ok
-    > link SRS-1 TC-1
-    ok
-    > confirm HAZ-1 daf2a5852ad38e3f SRS-1 ec5840fb8bef7ad6
-    ok
-    > confirm SRS-1 ec5840fb8bef7ad6 TC-1 12a6ee2ad5817703
-    ok
-    > pass TC-1 12a6ee2ad5817703
-    ok
-    > show HAZ-1
-    risk HAZ-1 daf2a5852ad38e3f "The pump delivers an overdose"
-      link SRS-1 confirmed daf2a5852ad38e3f ec5840fb8bef7ad6 rita 2027-01-06T09:00:00.000Z
-      covered
-    ok
-    > edit TC-1 12a6ee2ad5817703 "A bolus of 62 units is refused"
-    ok 2ba06e2a3d9e462d
-    > show HAZ-1
-    risk HAZ-1 daf2a5852ad38e3f "The pump delivers an overdose"
-      link SRS-1 confirmed daf2a5852ad38e3f ec5840fb8bef7ad6 rita 2027-01-06T09:00:00.000Z
-      open HAZ-1 > SRS-1 > TC-1 link_suspect
-    ok
-    > confirm SRS-1 ec5840fb8bef7ad6 TC-1 12a6ee2ad5817703
-    error outdated
-
-Editing TC-1 back to "26 units" would cover the risk again, with no new review.
+### Exit codes
+| Code | Meaning |
+|-|-|
+| 0 | It stopped cleanly, after SIGTERM or Ctrl-C |
+| 1 | It couldn't listen on its address, or failed in a way that isn't listed below |
+| 2 | An option is wrong, the team's file is missing or invalid, or this version can't keep the data |
+| 3 | Another server has the data open, or the data is older than its last backup |
+| 4 | The data is damaged |
+| 101 | It met a bug outside any connection |
+| 102 | It ran out of memory |
+| 143 | Stopping it interrupted a write |
 
 ## The protocol
 A request is one line of UTF-8. Its reply is any number of lines, and ends with one that begins with
@@ -122,11 +204,43 @@ leads to a failed test. A link does that if its lower end is a test whose last r
 requirement that's linked to one. A member gets `error forbidden`, which comes after `no_such_item`
 and `no_such_link`, and before `outdated` and `still_linked`.
 
-After any error nothing has changed, except perhaps after `maybe_saved` (below).
-`not_saved` means that the disk failed or the server is out of room, and src/refusal.stet lists the
-rest. The server closes the connection after a failed login or a line that isn't a command. When it
-closes one for another reason, it tries to send `bye` and `busy`, `idle`, `line_too_long` or
-`shutting_down`. A request that had no reply by then may or may not have been carried out.
+### Errors
+After any error nothing has changed, except perhaps after `maybe_saved`. The server closes the
+connection after each of the first six, and carries on after the rest.
+
+| Error | Meaning |
+|-|-|
+| `login_first` | The connection's first line isn't `login TOKEN` |
+| `bad_token` | The token isn't in the team's file, or is under 16 bytes |
+| `try_later` | The token couldn't be checked just now |
+| `too_many_connections` | This name already has half of the connections that the server has room for. It has room for one for each 4 MB of its memory, if it may open enough files |
+| `unknown_command` | The line doesn't begin with a command, or is a second `login` |
+| `incomplete_line` | You closed your side before the line's line break |
+| `bad_request` | An argument is missing, extra or malformed |
+| `forbidden` | Your role doesn't allow it |
+| `no_such_item`, `no_such_link`, `no_such_release` | What you named doesn't exist |
+| `id_taken` | An item has or once had that id, or a release has that name |
+| `already_linked` | The link exists already |
+| `still_linked` | An item can't be removed while it has links |
+| `wrong_kind` | The link wouldn't go from a risk to a requirement or from that to a test, or the run isn't of a test |
+| `outdated` | The fingerprint or the revision isn't the current one |
+| `wrong_build` | A pass doesn't name the build that's under test |
+| `no_build` | A release needs a build, and none has been named |
+| `not_covered` | A release needs at least one risk, and no open one |
+| `fingerprint_clash` | The item has had a different wording with the same fingerprint, so word it another way |
+| `full` | It would go over a quota. Those are 20,000 items, 100,000 links, 10,000 wordings for an item and 1,000 reviews for a link |
+| `not_saved` | The disk failed, or the server is out of room |
+| `maybe_saved` | The disk failed, and may or may not have the change (see below) |
+
+When the server closes a connection for another reason, it tries to send one of these. A request that
+had no reply by then may or may not have been carried out.
+
+| Line | Meaning |
+|-|-|
+| `bye busy` | The server has no room for the connection, or no memory for its reply |
+| `bye idle` | The client was silent for too long |
+| `bye line_too_long` | A line was over 48,256 bytes, or over 1,024 before signing in |
+| `bye shutting_down` | The server is stopping |
 
 Half a line ends a connection after 30 seconds, even one that's watching. A very slow reader is cut
 off too, with no `bye`: 2 KB a second is too slow for a long reply, and 20 KB a second is enough.
@@ -230,8 +344,12 @@ as covered that no longer is. Mark it so, drop any update that lacks its `covera
 again on a new connection.
 
 ## What's proved, and what's only tested
-src/meaning.stet defines the terms. The proofs trust the library's store and its check of a token.
-They start once a request has been parsed, and stop at the text of a card or a total.
+What's proved holds for every trace and every request, and `stet prove` checks it. What's only tested
+has held in the cases that `stet test --scripts` tries.
+
+The proofs trust the library's store and its check of a token. They start once a request has been
+parsed, and stop where the lines of a card or a total are handed over to be sent. src/meaning.stet
+defines their terms.
 
 **Proved of changes** (src/changes.stet). "Accepted" supposes a role that allows it, and room to save.
 A "refusal" is any error but `not_saved` and `maybe_saved`, which are only tested.
@@ -277,14 +395,17 @@ This is about `show`, `report` and live updates, and not `report RELEASE`.
 - A card has a line for each link down from its item. That says `confirmed` exactly when the link is,
   and names a review of the present wording. A `suspect` line names one of the link's reviews. That
   it's the latest is only tested.
-- A report works out every card, and its `coverage` line counts exactly the covered risks and all
+- A card is sent as just its own lines, in order, with none left out and none added. A report or an
+  update sends nothing but such cards and `removed` lines before its totals, and says `removed` only
+  of an id that has no item.
+- A report sends every card, and its `coverage` line counts exactly the covered risks and all
   risks. Its `totals` line counts exactly the verified requirements, all requirements, the passing
   tests, all tests and the failed tests, each item once, at the revision on that `coverage` line.
 - An update has the same totals and coverage as a report of its revision, however the screen got
   there. It leaves out a card only if nothing that the card is made from has changed. Both rest on
   the check of stamps below, and on the store giving a screen its revisions in order.
 
-**Proved of a connection** (src/talk.stet, src/team.stet)
+**Proved of a connection** (src/talk.stet, src/saving.stet, src/team.stet)
 - It reaches no saved data until it has signed in. It then has the name that its token was found
   under, and a role that the team's file gives that name. That this is the role on the token's own
   line is only tested. A token under 16 bytes is refused.
@@ -300,7 +421,7 @@ That's proved of a new store and of every change, but isn't checked of the data 
   release's REVISION stands for the very trace that the reviewer saw.
 - A wording whose invisible characters have been escaped still decodes to the same text.
 
-**Only tested**
+**Only tested.** Tests check each of these, and no proof does.
 - Parsing requests, which error most refusals get, and that a valid `add`, `link`, `remove` or edit
   to new wording is accepted. That part of a line is refused, wherever a session is cut.
 - Which chain a card shows if there are several, its `run` line, the `build` line, and that a wording
@@ -309,8 +430,9 @@ That's proved of a new store and of every change, but isn't checked of the data 
 - That `report RELEASE` sends the very bytes that `report` would have, which is also compared with
   the model, and that a release from before the `totals` line reads as it did. That `releases` keeps
   the order of signing, that signing makes no revision, and that a switch of build makes just one.
-- That a report or an update reaches the client whole, that a watcher is woken by each change and
-  told of each removal, and that an update is never mixed with a later one.
+- That the lines that are handed over to be sent reach the client, whole and unchanged. That `show`
+  and `report` ask for the right cards, that a watcher is woken by each change and told of each
+  removal, and that an update is never mixed with a later one.
 - That `history` sends what was recorded, in order and with the right times.
 - That a good token is let in with the role on its own line, and that a bad role stops the server, on
   random team files. That no token reaches a reply, the log or the saved data.
@@ -318,9 +440,11 @@ That's proved of a new store and of every change, but isn't checked of the data 
 - That an acknowledged change survives crashes and disk faults, that nothing has changed after
   `not_saved`, and that clients who race get consistent answers. That a later `ok` or a restart
   settles a change that got `maybe_saved`. These are simulated.
-- On the built server: that older data opens, and that when memory is full a test's failure is
-  accepted, while an unlink, a removal or a release isn't. slow/reserve.py, which is run by hand,
-  tries the most unlinks there can be then, and every failure after them has to be accepted.
+- That the server exits with 0, 2 or 3 when it should. The other exit codes aren't tested.
+- On the built server: that the example above runs as shown, that older data opens, and that when
+  memory is full a test's failure is accepted, while an unlink, a removal or a release isn't.
+  slow/reserve.py, which is run by hand, tries the most unlinks there can be then, and every failure
+  after them has to be accepted.
 - Also on the built server: that six readers of a large update, report, release or card take at most
   4 MB each, and 15 MB more between them. That a client gets `bye busy` when memory runs out.
   slow/screens.py, which is run by hand, has 250 screens on a trace with 20,000 links on a card, and

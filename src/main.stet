@@ -24,8 +24,7 @@ data Options is cli.Cli {
   team: cli.File,       // who may sign in, with a line for each: NAME ROLE TOKEN
 }
 
-// The exit code is 2 for a bad option, 3 if the data is in use, 4 if it's damaged, and 1 for any
-// other failure.
+// The library picks the exit code for a failure. README.md lists them.
 fn main() {
   system.private_file_modes()  // so that this machine's other users can't read what it saves
   options = cli.read<Options>("live-trace")
