@@ -140,7 +140,6 @@ fn write_links<E>(state: State, id: Id, edit sent: Transcript, send: fn(Line) fa
     invariant every ends: (Id, Id) { _rest.rows_left().has(ends) == links[done..].has(ends) }
     invariant sent.bytes
       == old sent.bytes + links[..done].flat_map(ends => link_line(state, id, ends.1).bytes)
-    invariant if (old sent.bytes).ends_with("\n") { sent.bytes.ends_with("\n") }
 
     prove link.key() == links[done]
     sent.emit(link_line(state, id, link.key().1), send)

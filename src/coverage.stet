@@ -124,7 +124,6 @@ fn Survey.gap_below(edit self, id: Id, kind: Kind) -> Gap? {
   // Most of an update's time goes here, so it looks up just one row for each link.
   upper = known_item(state, id)
   for link in state.links.all().under(id) {
-    invariant identical(@state, old @state)
     invariant every done: Id {
       if is_linked(state, id, done) and not _rest.rows_left().has((id, done)) {
         is_confirmed(state, id, done)

@@ -36,8 +36,8 @@ pub proof fn screens_agree(one: Screen, other: Screen, state: State) {
 
   claim one.tally.totals() == other.tally.totals()
 
-  counts_the_trace(one.tally, state)
-  counts_the_trace(other.tally, state)  // So both are the State's own totals.
+  counts_the_trace(one.tally, state)    // One has the State's own totals,
+  counts_the_trace(other.tally, state)  // and so has the other.
 }
 
 pub fn Screen.is_behind(self, state: State) -> Bool {
