@@ -116,8 +116,10 @@ fn uncount_stale_cards<E>(
   state: State,
   pause: fn() fails E,
 ) -> List<Id> {
+  claim if succeeds { result.all_distinct(id => id) }
   claim if succeeds and shown is none {
-    tally.lacks_just(state, result) and every id in all_ids(state) { result.has(id) }
+    tally.lacks_just(state, result)
+      and every id: Id { result.has(id) == (state.items.row(id) is not none) }
   }
 
   claim if succeeds and shown is some(earlier) and leads_to(earlier, state) {
